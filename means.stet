@@ -1,0 +1,74 @@
+// Pools points by their exact weighted means, which gives the fit with the least squared error.
+
+pub module
+
+import big { Integer }
+import ./isotonic { Direction, Fit, Rule }
+import ./weights { Weight }
+
+// The exact fraction `total / weight`. It isn't reduced, so `==` tells 1/2 from 2/4. To compare
+// values, use `is_below`.
+pub data Mean { total: i128, weight: Weight }
+
+pub Mean is Shown {
+  fn text(self) -> Text { "{@total}/{@weight}" }
+}
+
+pub fn Mean.is_below(self, other: Mean) -> Bool {
+  if Int.of(@total) is some(total) and Int.of(other.total) is some(other_total) {
+    return i128(total) * other.weight < i128(other_total) * @weight
+  }
+
+  left = Integer.from_i128(@total).mul_int(other.weight)
+  left.compare(Integer.from_i128(other.total).mul_int(@weight)) < 0
+}
+
+// Returns the nearest F64. It rounds only once, so means that are in order stay in order.
+pub fn Mean.to_float(self) -> F64 {
+  exact_limit = 1 << 53
+  if -exact_limit <= @total <= exact_limit and @weight <= exact_limit {
+    return F64(@total) / F64(@weight)
+  }
+
+  Integer.from_i128(@total).divide_to_float(Integer.from_int(@weight))
+    else panic("an i128 divided by a weight is finite")
+}
+
+// One observation. Its own mean is always within an Int's range, so the total of any points fits in
+// an i128 if their weight fits in an Int.
+pub type Point<Position: Ordered + Copy> {
+  pub readonly position: Position,
+  pub readonly mean: Mean,
+}
+
+// A value that counts `weight` times.
+pub fn Point.of(take position: Position, value: Int, weight: Int = 1) -> Point<Position>
+    fails weights.WeightError {
+  Point { position, mean: Mean { total: i128(value) * weight, weight: weights.checked(weight) } }
+}
+
+// The value `total / weight`, counted `weight` times, such as 3 failures among 40 units.
+pub fn Point.of_total(take position: Position, total: Int, weight: Int) -> Point<Position>
+    fails weights.WeightError {
+  Point { position, mean: Mean { total, weight: weights.checked(weight) } }
+}
+
+// Fits points that are sorted by position.
+pub fn fit<Position: Ordered + Copy>(points: [Point<Position>], direction: Direction) -> Fit<Mean>
+    fails isotonic.Unsorted | weights.WeightError {
+  weights.check_total(points, point => point.mean.weight)
+  isotonic.pool(points, direction, ByMean<Position> {})
+}
+
+type ByMean<Position: Ordered + Copy> {}
+
+ByMean<Position> is Rule {
+  fn position(self, item: Point<Position>) -> Position { item.position }
+  fn summarize(self, item: Point<Position>) -> Mean { item.mean }
+
+  fn combine(self, take earlier: Mean, take later: Mean) -> Mean {
+    Mean { total: earlier.total + later.total, weight: earlier.weight + later.weight }
+  }
+
+  fn is_below(self, a: Mean, b: Mean) -> Bool { a.is_below(b) }
+}

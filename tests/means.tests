@@ -1,0 +1,102 @@
+import isotonic { Block, Direction, Unsorted }
+import isotonic/means { Mean, Point }
+import ./model { LargeDraw, Ratio, Sample, SmallDraw, ratio }
+
+fn points_of(values: [Int]) -> List<Point<Int>> {
+  var points = List<Point<Int>>()
+  for index, value in values { points.push(Point.of(index, value)) }
+  points
+}
+
+fn fitted(points: [Point<Int>], direction: Direction) -> List<F64> {
+  means.fit(points, direction).fitted().map(mean => mean.to_float())
+}
+
+expect fitted([], :rising).is_empty()
+expect fitted(points_of([1, 3, 2, 4]), :rising) == [1.0, 2.5, 2.5, 4.0]
+expect fitted(points_of([1, 3, 2, 0]), :falling) == [2.0, 2.0, 2.0, 0.0]
+expect fitted([Point.of(1, 10, weight: 3), Point.of(2, 2)], :rising) == [8.0, 8.0]
+expect fitted([Point.of(1, 0), Point.of(1, 5)], :rising) == [2.5, 2.5]
+
+test "failure rates are pooled by their counts" {
+  rates = [Point.of_total(0.5, 1, 50), Point.of_total(1.5, 3, 40), Point.of_total(2.5, 1, 30)]
+  expect means.fit(rates, :rising).blocks == [
+    Block { start: 0, end: 1, summary: Mean { total: 1, weight: 50 } },
+    Block { start: 1, end: 3, summary: Mean { total: 4, weight: 70 } },
+  ]
+}
+
+test "means that floats can't tell apart are still put in order" {
+  n = 1 << 61
+  points = [Point.of_total("a", n, n + 1), Point.of_total("b", n - 1, n)]
+  expect means.fit(points, :rising).blocks.size == 1
+  expect means.fit(points, :falling).blocks.size == 2
+}
+
+test "the largest values and weights keep their exact total" {
+  value = each(Int.min_value(), Int.max_value())
+  points = [Point.of(0, value, Int.max_value() - 1), Point.of(0, value)]
+  [block] = means.fit(points, :rising).blocks else panic("expected one block")
+  expect block.summary == Mean { total: i128(value) * Int.max_value(), weight: Int.max_value() }
+  expect block.summary.to_float() == F64(value)
+}
+
+test "a mean is rounded to a float only once" {
+  expect Mean { total: 3 * ((1 << 53) + 1), weight: 3 }.to_float() == F64(1 << 53)
+}
+
+test "bad weights and unsorted points are refused" {
+  expect Point.of(0, 5, weight: 0) fails :not_positive(0)
+  expect Point.of_total(0, 5, -1) fails :not_positive(-1)
+  expect fitted([Point.of(0, 1, Int.max_value()), Point.of(1, 2)], :rising) fails :total_too_large
+  expect fitted([Point.of(1, 1), Point.of(0, 2)], :rising) fails Unsorted { index: 1 }
+}
+
+fn mean_of(points: [Point<Int>]) -> Ratio {
+  ratio(points.sum(point => point.mean.total), points.sum(point => point.mean.weight))
+}
+
+// The textbook formula, which pools nothing: the best rising fit at a point is the greatest, over
+// the starts before it, of the least mean over the ends after it. `sign` is -1 for a falling fit.
+fn formula(points: [Point<Int>], cuts: [Int], at: Int, sign: Int) -> Ratio {
+  var greatest: Ratio? = none
+  for start in cuts.filter(cut => cut <= at) {
+    var least = mean_of(points[start..])
+    for end in cuts.filter(cut => cut > at) {
+      mean = mean_of(points[start..end])
+      if mean.compare(least) == -sign { least = mean }
+    }
+
+    if greatest is some(known) and least.compare(known) != sign { continue }
+    greatest = least
+  }
+
+  greatest else panic("0 is always a cut")
+}
+
+fn as_points(samples: [Sample], are_totals: Bool) -> List<Point<Int>> {
+  samples.map(Sample { position, value, weight } => {
+    if are_totals {
+      Point.of_total(position, value, weight)
+    } else {
+      Point.of(position, value, weight)
+    }
+  })
+}
+
+fn matches_formula(samples: [Sample], are_totals: Bool, direction: Direction) -> Bool {
+  points = as_points(samples, are_totals)
+  values = means.fit(points, direction).fitted()
+  sign = if direction == :rising { 1 } else { -1 }
+  values.size == points.size and every at, mean in values {
+    ratio(mean.total, mean.weight).compare(formula(points, model.cuts(samples), at, sign)) == 0
+  }
+}
+
+test "small points get the formula's fit" (draws: [SmallDraw], are_totals: Bool, way: Direction) {
+  expect matches_formula(model.small_samples(draws.first_items(16)), are_totals, way)
+}
+
+test "large points get the formula's fit" (draws: [LargeDraw], are_totals: Bool, way: Direction) {
+  expect matches_formula(model.large_samples(draws.first_items(16)), are_totals, way)
+}
