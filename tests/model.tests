@@ -46,3 +46,36 @@ pub fn ratio(numerator: i128, denominator: Int = 1) -> Ratio {
 pub fn Ratio.compare(self, other: Ratio) -> Int {
   @numerator.mul(other.denominator).compare(other.numerator.mul(@denominator))
 }
+
+pub fn lower_median(samples: [Sample]) -> Int {
+  weight = samples.sum(sample => i128(sample.weight))
+  var seen: i128 = 0
+  for sample in samples.sorted_by(sample => sample.value) {
+    seen += sample.weight
+    if 2 * seen >= weight { return sample.value }
+  }
+
+  panic("there are no samples")
+}
+
+pub fn absolute_error(samples: [Sample], level: Int) -> i128 {
+  samples.sum(sample => (i128(sample.value) - level).abs() * sample.weight)
+}
+
+// The least absolute error of any fit in one direction. Some best fit only takes values that the
+// samples have, so this tries each of those at each position.
+pub fn least_absolute_error(samples: [Sample], is_rising: Bool) -> i128 {
+  var levels = samples.map(sample => sample.value).sorted()
+  if not is_rising { levels.reverse() }
+
+  // For each level, the least error so far of a fit that hasn't gone past it.
+  var least = List.filled(levels.size, i128(0))
+  for run in samples.chunks_by(sample => sample.position) {
+    for at, level in levels {
+      least[at] += absolute_error(run, level)
+      if at > 0 { least[at] = min(least[at], least[at - 1]) }
+    }
+  }
+
+  least.last() else 0
+}

@@ -1,0 +1,73 @@
+// Weighted values that can be merged with others and asked for their median.
+//
+// It's a binary trie that has a node only where its values' bits part. So it's at most 64 levels
+// deep, whatever the data, and a merge only visits the nodes where two tries overlap. Two heaps
+// would be simpler, but a heavy value can drag any number of light ones from one to the other.
+
+import ./weights { Weight }
+
+pub type Tally {
+  // Any one of the values. They all agree with it, apart from their lowest `spread` bits.
+  value: Int,
+  spread: Int,
+  pub readonly weight: Weight,
+  // This is none if there's only one distinct value.
+  halves: Box<Halves>?,
+}
+
+// A tally's values, parted by the highest bit in which they differ.
+type Halves { low: Tally, high: Tally }
+
+pub fn Tally.new(value: Int, weight: Weight) -> Tally {
+  Tally { value, spread: 0, weight, halves: none }
+}
+
+// Adds another tally's values. The two weights together have to fit in an Int.
+pub fn Tally.absorb(edit self, take other: Tally) {
+  var narrower = other
+  if narrower.spread > @spread { swap(edit self, edit narrower) }
+
+  weight = @weight + narrower.weight
+  spread = 64 - (key(@value) ^ key(narrower.value)).leading_zeros()
+  if spread > @spread {
+    wider = replace(edit self, Tally { value: @value, spread, weight, halves: none })
+    @halves = Box.of(Halves.in_order(wider, narrower))
+  } else {
+    @weight = weight
+    if edit @halves is some(halves) { halves.absorb(narrower, @spread) }
+  }
+}
+
+fn Halves.in_order(take a: Tally, take b: Tally) -> Halves {
+  if a.value < b.value { Halves { low: a, high: b } } else { Halves { low: b, high: a } }
+}
+
+// Adds values that agree with these, apart from their lowest `spread` bits.
+fn Halves.absorb(edit self, take other: Tally, spread: Int) {
+  if other.spread == spread {
+    halves = take other.halves else panic("a tally with a spread has halves")
+    Halves { low, high } = take halves.value
+    @low.absorb(low)
+    @high.absorb(high)
+  } else if (key(other.value) >> (spread - 1)) & 1 == 0 {
+    @low.absorb(other)
+  } else {
+    @high.absorb(other)
+  }
+}
+
+// Returns the least value that has at least half of the weight at or below it.
+pub fn Tally.median(self) -> Int { @value_reaching(@weight.ceil_div(2)) }
+
+fn Tally.value_reaching(self, weight: Int) -> Int {
+  halves = @halves else return @value
+  Halves { low, high } = halves.value
+  if weight <= low.weight {
+    low.value_reaching(weight)
+  } else {
+    high.value_reaching(weight - low.weight)
+  }
+}
+
+// Flipping the sign bit puts the bits in the same order as the values.
+fn key(value: Int) -> u64 { u64.wrap(value) ^ (1 << 63) }
