@@ -44,17 +44,7 @@ pub Unsorted is Shown {
 pub fn pool<R: Rule>(items: [R.Item], direction: Direction, rule: R) -> Fit<R.Summary>
     fails R.Failure | Unsorted {
   check_sorted(items, rule)
-
-  var blocks = List<Block<R.Summary>>(), start: Size = 0
-  while start < items.size {
-    // A position is summarized in full before it's compared. Part of one could look out of order
-    // when the whole isn't, and pooling can't be undone.
-    block = block_at(items, start, rule)
-    start = block.end
-    push_pooled(edit blocks, block, direction, rule)
-  }
-
-  Fit { blocks }
+  Fit { blocks: pool_from(items, 0, direction, rule) }
 }
 
 // Returns a fitted value for each item, which is the summary of its block.
@@ -64,15 +54,34 @@ pub fn Fit.fitted<Summary: Owned + Copy>(self) -> List<Summary> {
   values
 }
 
-fn check_sorted<R: Rule>(items: [R.Item], rule: R) {
+internal fn check_sorted<R: Rule>(items: [R.Item], rule: R) {
   for index in 1..items.size {
     is_in_order = rule.position(items[index - 1]) <= rule.position(items[index])
     if not is_in_order { fail Unsorted { index } }
   }
 }
 
+// Pools the items from `first` on.
+internal fn pool_from<R: Rule>(
+  items: [R.Item],
+  first: Size,
+  direction: Direction,
+  rule: R,
+) -> List<Block<R.Summary>> {
+  var blocks = List<Block<R.Summary>>(), start = first
+  while start < items.size {
+    // A position is summarized in full before it's compared. Part of one could look out of order
+    // when the whole isn't, and pooling can't be undone.
+    block = block_at(items, start, rule)
+    start = block.end
+    push_pooled(edit blocks, block, direction, rule)
+  }
+
+  blocks
+}
+
 // Returns one block of the items from `start` on that share its position.
-fn block_at<R: Rule>(items: [R.Item], start: Size, rule: R) -> Block<R.Summary> {
+internal fn block_at<R: Rule>(items: [R.Item], start: Size, rule: R) -> Block<R.Summary> {
   var summary = rule.summarize(items[start]), end = start + 1
   while end < items.size and rule.position(items[end - 1]) == rule.position(items[end]) {
     summary = rule.combine(summary, rule.summarize(items[end]))
@@ -83,7 +92,7 @@ fn block_at<R: Rule>(items: [R.Item], start: Size, rule: R) -> Block<R.Summary> 
 }
 
 // Adds a block at the end, pooled with as many of those before it as are out of order.
-fn push_pooled<R: Rule>(
+internal fn push_pooled<R: Rule>(
   edit blocks: List<Block<R.Summary>>,
   take block: Block<R.Summary>,
   direction: Direction,

@@ -1,0 +1,65 @@
+import isotonic { Rule, Unsorted }
+import isotonic/peaks { Cost, PeakRule }
+import ./model { Sample, SmallDraw }
+
+// The lowest fit that's never under a sample. Its error is the area under it, and its summary also
+// says which positions it covers, so that groups combined in the wrong order are noticed.
+type Ceiling {}
+data Span { first: Int, last: Int, height: Int, weight: Int }
+
+Ceiling is Rule, PeakRule {
+  fn position(self, item: Sample) -> Int { item.position }
+
+  fn summarize(self, item: Sample) -> Span {
+    Span { first: item.position, last: item.position, height: item.value, weight: item.weight }
+  }
+
+  fn combine(self, take earlier: Span, take later: Span) -> Span {
+    if later.first - earlier.last is not 0..=1 { panic("the groups aren't adjacent and in order") }
+    Span {
+      first: earlier.first,
+      last: later.last,
+      height: max(earlier.height, later.height),
+      weight: earlier.weight + later.weight,
+    }
+  }
+
+  fn is_below(self, a: Span, b: Span) -> Bool { a.height < b.height }
+  fn error(self, summary: Span) -> Int { summary.height * summary.weight }
+}
+
+fn samples_of(values: [Int]) -> List<Sample> {
+  List.filled_by(values.size, position => Sample { position, value: values[position], weight: 1 })
+}
+
+fn ceiling(samples: [Sample]) -> (List<Int>, Size?) {
+  peak = peaks.pool(samples, Ceiling {})
+  (peak.fit.fitted().map(span => span.height), peak.top)
+}
+
+expect ceiling([]) == ([], none)
+expect ceiling(samples_of([4])) == ([4], 0)
+expect ceiling(samples_of([1, 2, 3])) == ([1, 2, 3], 2)
+expect ceiling(samples_of([3, 2, 1])) == ([3, 2, 1], 0)
+expect ceiling(samples_of([2, 1, 5, 1, 3, 0])) == ([2, 2, 5, 3, 3, 0], 1)
+expect ceiling(samples_of([1, 2]).reversed()) fails Unsorted { index: 1 }
+
+test "the error is the least of any cut's" (draws: [SmallDraw]) {
+  samples = model.small_samples(draws)
+  peak = peaks.pool(samples, Ceiling {})
+
+  // The lowest such ceiling is at the lower of the highest values on each side.
+  expected = samples.map(sample => {
+    before = samples.filter(other => other.position <= sample.position).map(other => other.value)
+    after = samples.filter(other => other.position >= sample.position).map(other => other.value)
+    min(before.max() else sample.value, after.max() else sample.value)
+  })
+
+  expect peak.fit.fitted().map(span => span.height) == expected
+  expect peak.top.map(top => peak.fit.blocks[top].summary.height) == expected.max()
+}
+
+expect Int.adds_up_to_less([Int.max_value(), 1], [Int.max_value(), 2])
+expect not Int.adds_up_to_less([1, 2], [3])
+expect F64.adds_up_to_less([0.5, 0.25], [1.0])
+expect not F64.adds_up_to_less([0.5, 0.5], [1.0])
