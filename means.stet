@@ -4,6 +4,8 @@ pub module
 
 import big { Integer }
 import ./isotonic { Direction, Fit, Rule }
+import ./peaks { Peak, PeakRule }
+import ./squared_error { SquaredError }
 import ./weights { Weight }
 
 // The exact fraction `total / weight`. It isn't reduced, so `==` tells 1/2 from 2/4. To compare
@@ -60,9 +62,16 @@ pub fn fit<Position: Ordered + Copy>(points: [Point<Position>], direction: Direc
   isotonic.pool(points, direction, ByMean<Position> {})
 }
 
+// Fits points that are sorted by position, around the peak that gives the least squared error.
+pub fn fit_peak<Position: Ordered + Copy>(points: [Point<Position>]) -> Peak<Mean>
+    fails isotonic.Unsorted | weights.WeightError {
+  weights.check_total(points, point => point.mean.weight)
+  peaks.pool(points, ByMean<Position> {})
+}
+
 type ByMean<Position: Ordered + Copy> {}
 
-ByMean<Position> is Rule {
+ByMean<Position> is Rule, PeakRule {
   fn position(self, item: Point<Position>) -> Position { item.position }
   fn summarize(self, item: Point<Position>) -> Mean { item.mean }
 
@@ -71,4 +80,8 @@ ByMean<Position> is Rule {
   }
 
   fn is_below(self, a: Mean, b: Mean) -> Bool { a.is_below(b) }
+
+  fn error(self, summary: Mean) -> SquaredError {
+    SquaredError { total: summary.total, weight: summary.weight }
+  }
 }

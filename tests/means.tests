@@ -100,3 +100,72 @@ test "small points get the formula's fit" (draws: [SmallDraw], are_totals: Bool,
 test "large points get the formula's fit" (draws: [LargeDraw], are_totals: Bool, way: Direction) {
   expect matches_formula(model.large_samples(draws.first_items(16)), are_totals, way)
 }
+
+fn peak_of(values: [Int]) -> (List<F64>, Size?) {
+  peak = means.fit_peak(points_of(values))
+  (peak.fit.fitted().map(mean => mean.to_float()), peak.top)
+}
+
+expect peak_of([]) == ([], none)
+expect peak_of([1, 3, 2, 9, 4, 5, 0]) == ([1.0, 2.5, 2.5, 9.0, 4.5, 4.5, 0.0], 2)
+expect peak_of([5, 5, 5]) == ([5.0, 5.0, 5.0], 0)
+
+test "the best peak needn't be at the highest value" {
+  expect peak_of([9, 0, 0, 7, 8, 7]) == ([3.0, 3.0, 3.0, 7.0, 8.0, 7.0], 2)
+}
+
+test "of two peaks that are as good, the earlier wins" {
+  expect peak_of([0, 4, 0, 4, 0]) == ([0.0, 4.0, 2.0, 2.0, 0.0], 1)
+}
+
+test "a peak that's better by less than floats can show wins" {
+  n = 1 << 60
+  expect means.fit_peak(points_of([0, n, 0, n + 1, 0])).top == 2
+  expect means.fit_peak(points_of([0, n + 1, 0, n, 0])).top == 1
+}
+
+test "a peak refuses what a plain fit does" {
+  expect means.fit_peak([Point.of(0, 1, Int.max_value()), Point.of(1, 2)]) fails :total_too_large
+  expect means.fit_peak([Point.of(1, 1), Point.of(0, 2)]) fails Unsorted { index: 1 }
+}
+
+fn error_of(points: [Point<Int>], values: [Mean]) -> Ratio {
+  var error = ratio(0)
+  for at, Point { mean, .. } in points {
+    level = ratio(values[at].total, values[at].weight)
+    error = error.add(model.squared_error(ratio(mean.total, mean.weight), level, mean.weight))
+  }
+
+  error
+}
+
+// Fits both sides of every cut afresh, and keeps the first that has the least error.
+fn best_of_all_cuts(points: [Point<Int>], cuts: [Int]) -> List<Mean> {
+  var best = means.fit(points, :falling).fitted()
+  for cut in cuts {
+    values =
+      means.fit(points[..cut], :rising).fitted() + means.fit(points[cut..], :falling).fitted()
+    if error_of(points, values).compare(error_of(points, best)) < 0 { best = values }
+  }
+
+  best
+}
+
+fn check_peak(samples: [Sample], are_totals: Bool) {
+  points = as_points(samples, are_totals)
+  peak = means.fit_peak(points)
+  expect peak.fit.fitted() == best_of_all_cuts(points, model.cuts(samples))
+
+  top = peak.top else return
+  heights = peak.fit.blocks.map(block => ratio(block.summary.total, block.summary.weight))
+  expect every at in 0..top { heights[at].compare(heights[top]) < 0 }
+  expect every height in heights { height.compare(heights[top]) <= 0 }
+}
+
+test "small points get the best peak" (draws: [SmallDraw], are_totals: Bool) {
+  check_peak(model.small_samples(draws.first_items(24)), are_totals)
+}
+
+test "large points get the best peak" (draws: [LargeDraw], are_totals: Bool) {
+  check_peak(model.large_samples(draws.first_items(12)), are_totals)
+}

@@ -79,3 +79,16 @@ pub fn least_absolute_error(samples: [Sample], is_rising: Bool) -> i128 {
 
   least.last() else 0
 }
+
+pub fn Ratio.add(self, other: Ratio) -> Ratio {
+  Ratio {
+    numerator: @numerator.mul(other.denominator).add(other.numerator.mul(@denominator)),
+    denominator: @denominator.mul(other.denominator),
+  }
+}
+
+// Returns `weight * (value - level)²`.
+pub fn squared_error(value: Ratio, level: Ratio, weight: Int) -> Ratio {
+  gap = value.add(Ratio { ..level, numerator: level.numerator.neg() })
+  Ratio { numerator: gap.numerator.pow(2).mul_int(weight), denominator: gap.denominator.pow(2) }
+}
