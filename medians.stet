@@ -4,7 +4,8 @@
 pub module
 
 import ./isotonic { Block, Direction, Fit, Rule }
-import ./tally { Tally }
+import ./peaks { Cost, Peak, PeakRule }
+import ./tally { Median, Tally }
 import ./weights { Weight }
 
 pub type Point<Position: Ordered + Copy> {
@@ -27,24 +28,35 @@ pub fn fit<Position: Ordered + Copy>(points: [Point<Position>], direction: Direc
   only_medians(isotonic.pool(points, direction, ByMedian<Position> {}))
 }
 
+// Fits points that are sorted by position, around the peak that gives the least absolute error.
+pub fn fit_peak<Position: Ordered + Copy>(points: [Point<Position>]) -> Peak<Int>
+    fails isotonic.Unsorted | weights.WeightError {
+  weights.check_total(points, point => point.weight)
+  peak = peaks.pool(points, ByMedian<Position> {})
+  Peak { fit: only_medians(peak.fit), top: peak.top }
+}
+
 fn only_medians(groups: Fit<Group>) -> Fit<Int> {
   blocks = groups.blocks.map(block => {
-    Block { start: block.start, end: block.end, summary: block.summary.median }
+    Block { start: block.start, end: block.end, summary: block.summary.median.value }
   })
 
   Fit { blocks }
 }
 
 // The median is kept, since it's compared more often than it changes.
-type Group { values: Tally, median: Int }
+type Group { values: Tally, median: Median }
 
 type ByMedian<Position: Ordered + Copy> {}
 
-ByMedian<Position> is Rule {
+ByMedian<Position> is Rule, PeakRule {
   fn position(self, item: Point<Position>) -> Position { item.position }
 
   fn summarize(self, item: Point<Position>) -> Group {
-    Group { values: Tally.new(item.value, item.weight), median: item.value }
+    Group {
+      values: Tally.new(item.value, item.weight),
+      median: Median { value: item.value, error: 0 },
+    }
   }
 
   fn combine(self, take earlier: Group, take later: Group) -> Group {
@@ -54,5 +66,15 @@ ByMedian<Position> is Rule {
     Group { values, median }
   }
 
-  fn is_below(self, a: Group, b: Group) -> Bool { a.median < b.median }
+  fn is_below(self, a: Group, b: Group) -> Bool { a.median.value < b.median.value }
+  fn error(self, summary: Group) -> AbsoluteError { AbsoluteError { amount: summary.median.error } }
+}
+
+// No fit by medians is further from the values than 0 is, so its whole error fits in an i128.
+type AbsoluteError { amount: i128 }
+
+AbsoluteError is Cost {
+  fn adds_up_to_less(a: [AbsoluteError], b: [AbsoluteError]) -> Bool {
+    a.sum(error => error.amount) < b.sum(error => error.amount)
+  }
 }

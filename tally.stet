@@ -10,7 +10,9 @@ pub type Tally {
   // Any one of the values. They all agree with it, apart from their lowest `spread` bits.
   value: Int,
   spread: Int,
-  pub readonly weight: Weight,
+  weight: Weight,
+  // The sum of each value times its weight.
+  total: i128,
   // This is none if there's only one distinct value.
   halves: Box<Halves>?,
 }
@@ -19,7 +21,7 @@ pub type Tally {
 type Halves { low: Tally, high: Tally }
 
 pub fn Tally.new(value: Int, weight: Weight) -> Tally {
-  Tally { value, spread: 0, weight, halves: none }
+  Tally { value, spread: 0, weight, total: i128(value) * weight, halves: none }
 }
 
 // Adds another tally's values. The two weights together have to fit in an Int.
@@ -28,12 +30,14 @@ pub fn Tally.absorb(edit self, take other: Tally) {
   if narrower.spread > @spread { swap(edit self, edit narrower) }
 
   weight = @weight + narrower.weight
+  total = @total + narrower.total
   spread = 64 - (key(@value) ^ key(narrower.value)).leading_zeros()
   if spread > @spread {
-    wider = replace(edit self, Tally { value: @value, spread, weight, halves: none })
+    wider = replace(edit self, Tally { value: @value, spread, weight, total, halves: none })
     @halves = Box.of(Halves.in_order(wider, narrower))
   } else {
     @weight = weight
+    @total = total
     if edit @halves is some(halves) { halves.absorb(narrower, @spread) }
   }
 }
@@ -56,17 +60,26 @@ fn Halves.absorb(edit self, take other: Tally, spread: Int) {
   }
 }
 
-// Returns the least value that has at least half of the weight at or below it.
-pub fn Tally.median(self) -> Int { @value_reaching(@weight.ceil_div(2)) }
+// `error` is the weighted sum of all the values' distances from `value`.
+pub data Median { value: Int, error: i128 }
 
-fn Tally.value_reaching(self, weight: Int) -> Int {
-  halves = @halves else return @value
+// Finds the least value that has at least half of the weight at or below it.
+pub fn Tally.median(self) -> Median { @value_reaching(@weight.ceil_div(2)) }
+
+// Finds the least value that has at least this much weight at or below it.
+fn Tally.value_reaching(self, weight: Int) -> Median {
+  halves = @halves else return Median { value: @value, error: 0 }
   Halves { low, high } = halves.value
   if weight <= low.weight {
-    low.value_reaching(weight)
+    high.add_distances(low.value_reaching(weight))
   } else {
-    high.value_reaching(weight - low.weight)
+    low.add_distances(high.value_reaching(weight - low.weight))
   }
+}
+
+// Adds these values' distances to the error of a median that they're all on one side of.
+fn Tally.add_distances(self, median: Median) -> Median {
+  Median { ..median, error: median.error + (@total - i128(median.value) * @weight).abs() }
 }
 
 // Flipping the sign bit puts the bits in the same order as the values.

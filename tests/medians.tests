@@ -70,3 +70,46 @@ test "small points get the least absolute error" (draws: [SmallDraw], direction:
 test "large points get the least absolute error" (draws: [LargeDraw], direction: Direction) {
   check_fit(model.large_samples(draws), direction)
 }
+
+test "one outlier doesn't take the peak" {
+  peak = medians.fit_peak(points_of([1, 12, 1, 2, 8, 9, 8, 3]))
+  expect peak.fit.fitted() == [1, 1, 1, 2, 8, 9, 8, 3] and peak.top == 4
+}
+
+expect medians.fit_peak(points_of([])).top is none
+
+test "the largest errors are compared exactly" {
+  weight = Int.max_value() / 3
+  low = Int.min_value()
+  high = Int.max_value()
+  points = [Point.of(0, high - 1, weight), Point.of(1, low, weight + 1), Point.of(2, high, weight)]
+  expect medians.fit_peak(points).fit.fitted() == [low, low, high]
+}
+
+test "a peak refuses what a plain fit does" {
+  expect medians.fit_peak([Point.of(0, 1, Int.max_value()), Point.of(1, 2)]) fails :total_too_large
+  expect medians.fit_peak([Point.of(1, 1), Point.of(0, 2)]) fails Unsorted { index: 1 }
+}
+
+fn check_peak(samples: [Sample]) {
+  peak = medians.fit_peak(as_points(samples))
+  errors = model.cuts(samples).map(cut => {
+    model.least_absolute_error(samples[..cut], true)
+      + model.least_absolute_error(samples[cut..], false)
+  })
+
+  expect checked_error(samples, peak.fit) == errors.min()
+  expect (peak.top is none) == samples.is_empty()
+
+  top = peak.top else return
+  heights = peak.fit.blocks.map(block => block.summary)
+  expect heights[..top + 1].is_sorted() and heights[top..].reversed().is_sorted()
+}
+
+test "small points get the best peak" (draws: [SmallDraw]) {
+  check_peak(model.small_samples(draws.first_items(32)))
+}
+
+test "large points get the best peak" (draws: [LargeDraw]) {
+  check_peak(model.large_samples(draws.first_items(32)))
+}
