@@ -43,18 +43,33 @@ pub Unsorted is Shown {
 // that, and compares at most twice for each item.
 pub fn pool<R: Rule>(items: [R.Item], direction: Direction, rule: R) -> Fit<R.Summary>
     fails R.Failure | Unsorted {
+  claim if succeeds { covers(result.blocks, 0, items.size) }
+  claim if succeeds { follows(result.blocks, direction, rule) }
+  claim if succeeds { keeps_positions_whole(items, result.blocks, rule) }
+  claim if is_sorted(items, rule) { never fails Unsorted { .. } } else { fails Unsorted { .. } }
+
   check_sorted(items, rule)
-  Fit { blocks: pool_from(items, 0, direction, rule) }
+  blocks = pool_from(items, 0, direction, rule)
+  proof cuts_separate(items, blocks, rule)
+  Fit { blocks }
 }
 
 // Returns a fitted value for each item, which is the summary of its block.
 pub fn Fit.fitted<Summary: Owned + Copy>(self) -> List<Summary> {
+  claim if covers(@blocks, 0, @blocks.last()?.end else 0) {
+    result.size == (@blocks.last()?.end else 0) and every block in @blocks {
+      every at in block.start..block.end { identical(result[at], block.summary) }
+    }
+  }
+
   var values = List<Summary>()
   for block in @blocks { values.grow_by(block.end - block.start, block.summary) }
   values
 }
 
 internal fn check_sorted<R: Rule>(items: [R.Item], rule: R) {
+  claim succeeds == is_sorted(items, rule)
+
   for index in 1..items.size {
     is_in_order = rule.position(items[index - 1]) <= rule.position(items[index])
     if not is_in_order { fail Unsorted { index } }
@@ -68,8 +83,20 @@ internal fn pool_from<R: Rule>(
   direction: Direction,
   rule: R,
 ) -> List<Block<R.Summary>> {
+  require first <= items.size
+  claim if succeeds { covers(result, first, items.size) }
+  claim if succeeds { follows(result, direction, rule) }
+  claim if succeeds {
+    every block in result { is_cut(items, block.end, rule) }
+  }
+
   var blocks = List<Block<R.Summary>>(), start = first
   while start < items.size {
+    invariant start <= items.size and covers(blocks, first, start)
+    invariant follows(blocks, direction, rule)
+    invariant every block in blocks { is_cut(items, block.end, rule) }
+    decreases items.size - start
+
     // A position is summarized in full before it's compared. Part of one could look out of order
     // when the whole isn't, and pooling can't be undone.
     block = block_at(items, start, rule)
@@ -82,6 +109,10 @@ internal fn pool_from<R: Rule>(
 
 // Returns one block of the items from `start` on that share its position.
 internal fn block_at<R: Rule>(items: [R.Item], start: Size, rule: R) -> Block<R.Summary> {
+  require start < items.size
+  claim if succeeds { result.start == start and start < result.end <= items.size }
+  claim if succeeds { is_cut(items, result.end, rule) }
+
   var summary = rule.summarize(items[start]), end = start + 1
   while end < items.size and rule.position(items[end - 1]) == rule.position(items[end]) {
     summary = rule.combine(summary, rule.summarize(items[end]))
@@ -121,5 +152,59 @@ fn is_out_of_order<R: Rule>(
   match direction {
     :rising => rule.is_below(later, earlier)
     :falling => rule.is_below(earlier, later)
+  }
+}
+
+// The blocks are consecutive, and each index in `start..end` is in exactly one.
+pub spec fn covers<Summary: Owned>(blocks: [Block<Summary>], start: Int, end: Int) -> Bool {
+  if blocks.is_empty() { return start == end }
+  blocks[0].start == start
+    and blocks[blocks.size - 1].end == end
+    and (every block in blocks { start <= block.start < block.end <= end })
+    and (every at in 1..blocks.size { blocks[at - 1].end == blocks[at].start })
+}
+
+pub spec fn follows<R: Rule>(blocks: [Block<R.Summary>], direction: Direction, rule: R) -> Bool {
+  every at in 1..blocks.size {
+    if direction == :rising {
+      not rule.is_below(blocks[at].summary, blocks[at - 1].summary)
+    } else {
+      not rule.is_below(blocks[at - 1].summary, blocks[at].summary)
+    }
+  }
+}
+
+pub spec fn is_sorted<R: Rule>(items: [R.Item], rule: R) -> Bool {
+  every at in 1..items.size { rule.position(items[at - 1]) <= rule.position(items[at]) }
+}
+
+// Whether `at` is one of the two ends, or has different positions on each side.
+internal spec fn is_cut<R: Rule>(items: [R.Item], at: Int, rule: R) -> Bool {
+  at == 0
+    or at == items.size
+    or (0 < at < items.size and rule.position(items[at - 1]) != rule.position(items[at]))
+}
+
+// No position has items on both sides of a block's end.
+pub spec fn keeps_positions_whole<R: Rule>(
+  items: [R.Item],
+  blocks: [Block<R.Summary>],
+  rule: R,
+) -> Bool {
+  every block in blocks { separates(items, block.end, rule) }
+}
+
+internal spec fn separates<R: Rule>(items: [R.Item], cut: Int, rule: R) -> Bool {
+  0 <= cut <= items.size and every before in 0..cut {
+    every after in cut..items.size { rule.position(items[before]) != rule.position(items[after]) }
+  }
+}
+
+internal proof fn cuts_separate<R: Rule>(items: [R.Item], blocks: [Block<R.Summary>], rule: R) {
+  require is_sorted(items, rule), every block in blocks { is_cut(items, block.end, rule) }
+  claim keeps_positions_whole(items, blocks, rule)
+
+  prove every after in 0..items.size {
+    every before in 0..=after { rule.position(items[before]) <= rule.position(items[after]) }
   }
 }
