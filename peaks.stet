@@ -46,13 +46,42 @@ pub data Peak<Summary: Owned> { fit: Fit<Summary>, top: Size? }
 // That's the best of all peaks if the rule's summary is the value with the least error for its
 // group, and the error is convex, as it is for means, medians and quantiles.
 pub fn pool<R: PeakRule>(items: [R.Item], rule: R) -> Peak<R.Summary> fails R.Failure | Unsorted {
+  claim if succeeds { isotonic.covers(result.fit.blocks, 0, items.size) }
+  claim if succeeds and is_strict(result.fit.blocks, rule) { has_one_peak(result, rule) }
+  claim if succeeds {
+    isotonic.keeps_positions_whole(items, result.fit.blocks, rule)
+  }
+
+  claim if isotonic.is_sorted(items, rule) {
+    never fails Unsorted { .. }
+  } else {
+    fails Unsorted { .. }
+  }
+
   isotonic.check_sorted(items, rule)
   cut = best_cut(items, rule)
   var blocks = isotonic.pool_from(items[..cut], 0, :rising, rule)
   fall = isotonic.pool_from(items, cut, :falling, rule)
   top = find_top(blocks, fall, rule)
   blocks.append(fall)
+  proof isotonic.cuts_separate(items, blocks, rule)
   Peak { fit: Fit { blocks }, top }
+}
+
+pub spec fn has_one_peak<R: Rule>(peak: Peak<R.Summary>, rule: R) -> Bool {
+  blocks = peak.fit.blocks
+  top = peak.top else return blocks.is_empty()
+  top < blocks.size
+    and isotonic.follows(blocks[..top + 1], :rising, rule)
+    and isotonic.follows(blocks[top..], :falling, rule)
+}
+
+// No two neighbors are each below the other, as they can be if `is_below` is written with `<=`.
+pub spec fn is_strict<R: Rule>(blocks: [Block<R.Summary>], rule: R) -> Bool {
+  every at in 1..blocks.size {
+    not rule.is_below(blocks[at - 1].summary, blocks[at].summary)
+      or not rule.is_below(blocks[at].summary, blocks[at - 1].summary)
+  }
 }
 
 fn find_top<R: Rule>(rise: [Block<R.Summary>], fall: [Block<R.Summary>], rule: R) -> Size? {
@@ -63,6 +92,8 @@ fn find_top<R: Rule>(rise: [Block<R.Summary>], fall: [Block<R.Summary>], rule: R
 
 // Returns the index of the first item of the falling part.
 fn best_cut<R: PeakRule>(items: [R.Item], rule: R) -> Size {
+  claim if succeeds { isotonic.is_cut(items, result, rule) }
+
   cuts = cuts_between_positions(items, rule)
   count = cuts.size - 1
   rises = climb(count, rule, step => isotonic.block_at(items, cuts[step], rule).summary)
@@ -75,6 +106,8 @@ fn best_cut<R: PeakRule>(items: [R.Item], rule: R) -> Size {
 
 // Returns the index at which each position starts, and then the number of items.
 fn cuts_between_positions<R: Rule>(items: [R.Item], rule: R) -> List<Size> {
+  claim result.size > 0 and every cut in result { isotonic.is_cut(items, cut, rule) }
+
   var cuts: List<Size> = [0]
   for end in 1..=items.size {
     if end == items.size or rule.position(items[end - 1]) != rule.position(items[end]) {
@@ -140,8 +173,13 @@ fn best_between<Error: Cost>(
   rises: Climb<Error>,
   falls: Climb<Error>,
 ) -> Size {
+  require least <= most
+  claim least <= result <= most
+
   if least == most { return least }
   middle = (least + most) / 2
+
+  // allow(may-not-terminate): each call has half of the range, so it's under 50 levels deep.
   early = best_between(least, middle, rises, falls)
   late = best_between(middle + 1, most, rises, falls)
 

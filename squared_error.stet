@@ -72,6 +72,8 @@ fn add_up(parts: [Fraction]) -> Fraction {
   require parts.size > 0
 
   if parts.size == 1 { return parts[0] }
+
+  // allow(may-not-terminate): each call has half of the parts, so it's under 50 levels deep.
   left = add_up(parts[..parts.size / 2])
   right = add_up(parts[parts.size / 2..])
   Fraction {

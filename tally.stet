@@ -38,6 +38,8 @@ pub fn Tally.absorb(edit self, take other: Tally) {
   } else {
     @weight = weight
     @total = total
+
+    // allow(may-not-terminate): each level down has a smaller spread, and the first is at most 64.
     if edit @halves is some(halves) { halves.absorb(narrower, @spread) }
   }
 }
