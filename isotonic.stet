@@ -25,6 +25,17 @@ pub trait Rule {
 
   // Whether `a` is strictly less than `b`.
   is_below(self, a: Self.Summary, b: Self.Summary) -> Bool
+
+  // This is optional, and only for proofs. It states something that `summarize` makes true of a
+  // block and `combine` keeps true, and pooling then claims it of each block that it returns.
+  spec describes(
+    self,
+    _items: [Self.Item],
+    _block: Block<Self.Summary>,
+    _direction: Direction,
+  ) -> Bool {
+    true
+  }
 }
 
 // The items in `start..end`, and their summary.
@@ -46,10 +57,14 @@ pub fn pool<R: Rule>(items: [R.Item], direction: Direction, rule: R) -> Fit<R.Su
   claim if succeeds { covers(result.blocks, 0, items.size) }
   claim if succeeds { follows(result.blocks, direction, rule) }
   claim if succeeds { keeps_positions_whole(items, result.blocks, rule) }
+  claim if succeeds {
+    every block in result.blocks { rule.describes(items, block, direction) }
+  }
+
   claim if is_sorted(items, rule) { never fails Unsorted { .. } } else { fails Unsorted { .. } }
 
   check_sorted(items, rule)
-  blocks = pool_from(items, 0, direction, rule)
+  blocks = pool_range(items, 0, items.size, direction, rule)
   proof cuts_separate(items, blocks, rule)
   Fit { blocks }
 }
@@ -76,26 +91,32 @@ internal fn check_sorted<R: Rule>(items: [R.Item], rule: R) {
   }
 }
 
-// Pools the items from `first` on.
-internal fn pool_from<R: Rule>(
+// Pools the items in `first..end`.
+internal fn pool_range<R: Rule>(
   items: [R.Item],
   first: Size,
+  end: Size,
   direction: Direction,
   rule: R,
 ) -> List<Block<R.Summary>> {
-  require first <= items.size
-  claim if succeeds { covers(result, first, items.size) }
+  proved require first <= end and is_cut(items, end, rule)
+  claim if succeeds { covers(result, first, end) }
   claim if succeeds { follows(result, direction, rule) }
+  claim if succeeds {
+    every block in result { rule.describes(items, block, direction) }
+  }
+
   claim if succeeds {
     every block in result { is_cut(items, block.end, rule) }
   }
 
   var blocks = List<Block<R.Summary>>(), start = first
-  while start < items.size {
-    invariant start <= items.size and covers(blocks, first, start)
+  while start < end {
+    invariant start <= end and covers(blocks, first, start)
     invariant follows(blocks, direction, rule)
     invariant every block in blocks { is_cut(items, block.end, rule) }
-    decreases items.size - start
+    invariant are_described(items, blocks, direction, rule)
+    decreases end - start
 
     // A position is summarized in full before it's compared. Part of one could look out of order
     // when the whole isn't, and pooling can't be undone.
@@ -112,6 +133,13 @@ internal fn block_at<R: Rule>(items: [R.Item], start: Size, rule: R) -> Block<R.
   require start < items.size
   claim if succeeds { result.start == start and start < result.end <= items.size }
   claim if succeeds { is_cut(items, result.end, rule) }
+  claim if succeeds {
+    every at in start + 1..result.end { not is_cut(items, at, rule) }
+  }
+
+  claim if succeeds {
+    rule.describes(items, result, :rising) and rule.describes(items, result, :falling)
+  }
 
   var summary = rule.summarize(items[start]), end = start + 1
   while end < items.size and rule.position(items[end - 1]) == rule.position(items[end]) {
@@ -129,9 +157,24 @@ internal fn push_pooled<R: Rule>(
   direction: Direction,
   rule: R,
 ) {
+  claim if succeeds {
+    every items: [R.Item] {
+      if are_described(items, old blocks + [block], direction, rule) {
+        are_described(items, blocks, direction, rule)
+      }
+    }
+  }
+
+  spec unpooled = blocks + [block]
   var last = block
   while blocks.last() is some(before)
       and is_out_of_order(before.summary, last.summary, direction, rule) {
+    invariant every items: [R.Item] {
+      if are_described(items, unpooled, direction, rule) {
+        are_described(items, blocks + [last], direction, rule)
+      }
+    }
+
     earlier = blocks.remove(blocks.size - 1)
     last = Block {
       start: earlier.start,
@@ -198,6 +241,16 @@ internal spec fn separates<R: Rule>(items: [R.Item], cut: Int, rule: R) -> Bool 
   0 <= cut <= items.size and every before in 0..cut {
     every after in cut..items.size { rule.position(items[before]) != rule.position(items[after]) }
   }
+}
+
+spec fn are_described<R: Rule>(
+  items: [R.Item],
+  blocks: [Block<R.Summary>],
+  direction: Direction,
+  rule: R,
+) -> Bool {
+  (every block in blocks { rule.describes(items, block, direction) })
+    and (every at in 1..blocks.size { blocks[at - 1].end == blocks[at].start })
 }
 
 internal proof fn cuts_separate<R: Rule>(items: [R.Item], blocks: [Block<R.Summary>], rule: R) {

@@ -3,7 +3,7 @@
 pub module
 
 import big { Integer }
-import ./isotonic { Direction, Fit, Rule }
+import ./isotonic { Block, Direction, Fit, Rule }
 import ./peaks { Peak, PeakRule }
 import ./squared_error { SquaredError }
 import ./weights { Weight }
@@ -17,6 +17,8 @@ pub Mean is Shown {
 }
 
 pub fn Mean.is_below(self, other: Mean) -> Bool {
+  claim result == (@total * other.weight < other.total * @weight)
+
   if Int.of(@total) is some(total) and Int.of(other.total) is some(other_total) {
     return i128(total) * other.weight < i128(other_total) * @weight
   }
@@ -46,18 +48,34 @@ pub type Point<Position: Ordered + Copy> {
 // A value that counts `weight` times.
 pub fn Point.of(take position: Position, value: Int, weight: Int = 1) -> Point<Position>
     fails weights.WeightError {
+  claim succeeds == (weight >= 1)
+  claim if succeeds {
+    result.mean.total == value * weight and result.mean.weight == weight
+  }
+
+  claim if succeeds { identical(result.position, position) }
+
   Point { position, mean: Mean { total: i128(value) * weight, weight: weights.checked(weight) } }
 }
 
 // The value `total / weight`, counted `weight` times, such as 3 failures among 40 units.
 pub fn Point.of_total(take position: Position, total: Int, weight: Int) -> Point<Position>
     fails weights.WeightError {
+  claim succeeds == (weight >= 1)
+  claim if succeeds { result.mean.total == total and result.mean.weight == weight }
+  claim if succeeds { identical(result.position, position) }
+
   Point { position, mean: Mean { total, weight: weights.checked(weight) } }
 }
 
 // Fits points that are sorted by position.
 pub fn fit<Position: Ordered + Copy>(points: [Point<Position>], direction: Direction) -> Fit<Mean>
     fails isotonic.Unsorted | weights.WeightError {
+  claim succeeds == are_valid(points)
+  claim if succeeds {
+    is_partition(points, result.blocks) and follows(result.blocks, direction)
+  }
+
   weights.check_total(points, point => point.mean.weight)
   isotonic.pool(points, direction, ByMean<Position> {})
 }
@@ -65,6 +83,18 @@ pub fn fit<Position: Ordered + Copy>(points: [Point<Position>], direction: Direc
 // Fits points that are sorted by position, around the peak that gives the least squared error.
 pub fn fit_peak<Position: Ordered + Copy>(points: [Point<Position>]) -> Peak<Mean>
     fails isotonic.Unsorted | weights.WeightError {
+  claim succeeds == are_valid(points)
+  claim if succeeds { is_partition(points, result.fit.blocks) }
+  claim if succeeds {
+    if result.top is some(top) {
+      top < result.fit.blocks.size
+        and follows(result.fit.blocks[..top + 1], :rising)
+        and follows(result.fit.blocks[top..], :falling)
+    } else {
+      points.is_empty()
+    }
+  }
+
   weights.check_total(points, point => point.mean.weight)
   peaks.pool(points, ByMean<Position> {})
 }
@@ -81,7 +111,54 @@ ByMean<Position> is Rule, PeakRule {
 
   fn is_below(self, a: Mean, b: Mean) -> Bool { a.is_below(b) }
 
+  spec fn describes(
+    self,
+    items: [Point<Position>],
+    block: Block<Mean>,
+    _direction: Direction,
+  ) -> Bool {
+    has_exact_sums(items, block)
+  }
+
   fn error(self, summary: Mean) -> SquaredError {
     SquaredError { total: summary.total, weight: summary.weight }
   }
+}
+
+pub spec fn are_valid<Position: Ordered + Copy>(points: [Point<Position>]) -> Bool {
+  points.sum(point => point.mean.weight) <= Int.max_value()
+    and every at in 1..points.size { points[at - 1].position <= points[at].position }
+}
+
+// The blocks share out the points, and no position, total or weight is split or lost.
+pub spec fn is_partition<Position: Ordered + Copy>(
+  points: [Point<Position>],
+  blocks: [Block<Mean>],
+) -> Bool {
+  isotonic.covers(blocks, 0, points.size) and every block in blocks {
+    has_exact_sums(points, block) and every before in 0..block.end {
+      every after in block.end..points.size { points[before].position != points[after].position }
+    }
+  }
+}
+
+pub spec fn follows(blocks: [Block<Mean>], direction: Direction) -> Bool {
+  every at in 1..blocks.size {
+    earlier = blocks[at - 1].summary
+    later = blocks[at].summary
+    is_toward(earlier.total * later.weight, later.total * earlier.weight, direction)
+  }
+}
+
+pub spec fn is_toward(earlier: Int, later: Int, direction: Direction) -> Bool {
+  if direction == :rising { earlier <= later } else { earlier >= later }
+}
+
+pub spec fn has_exact_sums<Position: Ordered + Copy>(
+  points: [Point<Position>],
+  block: Block<Mean>,
+) -> Bool {
+  block.start <= block.end <= points.size
+    and block.summary.total == points[block.start..block.end].sum(point => point.mean.total)
+    and block.summary.weight == points[block.start..block.end].sum(point => point.mean.weight)
 }

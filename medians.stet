@@ -24,6 +24,11 @@ pub fn Point.of(take position: Position, value: Int, weight: Int = 1) -> Point<P
 // values that has at least half of its weight at or below it.
 pub fn fit<Position: Ordered + Copy>(points: [Point<Position>], direction: Direction) -> Fit<Int>
     fails isotonic.Unsorted | weights.WeightError {
+  claim succeeds == are_valid(points)
+  claim if succeeds {
+    is_partition(points, result.blocks) and follows(result.blocks, direction)
+  }
+
   weights.check_total(points, point => point.weight)
   only_medians(isotonic.pool(points, direction, ByMedian<Position> {}))
 }
@@ -31,6 +36,18 @@ pub fn fit<Position: Ordered + Copy>(points: [Point<Position>], direction: Direc
 // Fits points that are sorted by position, around the peak that gives the least absolute error.
 pub fn fit_peak<Position: Ordered + Copy>(points: [Point<Position>]) -> Peak<Int>
     fails isotonic.Unsorted | weights.WeightError {
+  claim succeeds == are_valid(points)
+  claim if succeeds { is_partition(points, result.fit.blocks) }
+  claim if succeeds {
+    if result.top is some(top) {
+      top < result.fit.blocks.size
+        and follows(result.fit.blocks[..top + 1], :rising)
+        and follows(result.fit.blocks[top..], :falling)
+    } else {
+      points.is_empty()
+    }
+  }
+
   weights.check_total(points, point => point.weight)
   peak = peaks.pool(points, ByMedian<Position> {})
   Peak { fit: only_medians(peak.fit), top: peak.top }
@@ -76,5 +93,30 @@ type AbsoluteError { amount: i128 }
 AbsoluteError is Cost {
   fn adds_up_to_less(a: [AbsoluteError], b: [AbsoluteError]) -> Bool {
     a.sum(error => error.amount) < b.sum(error => error.amount)
+  }
+}
+
+pub spec fn are_valid<Position: Ordered + Copy>(points: [Point<Position>]) -> Bool {
+  points.sum(point => point.weight) <= Int.max_value()
+    and every at in 1..points.size { points[at - 1].position <= points[at].position }
+}
+
+// The blocks share out the points, and no position is split.
+pub spec fn is_partition<Position: Ordered + Copy>(
+  points: [Point<Position>],
+  blocks: [Block<Int>],
+) -> Bool {
+  isotonic.covers(blocks, 0, points.size) and every block in blocks {
+    every before in 0..block.end {
+      every after in block.end..points.size { points[before].position != points[after].position }
+    }
+  }
+}
+
+pub spec fn follows(blocks: [Block<Int>], direction: Direction) -> Bool {
+  every at in 1..blocks.size {
+    earlier = blocks[at - 1].summary
+    later = blocks[at].summary
+    if direction == :rising { earlier <= later } else { earlier >= later }
   }
 }

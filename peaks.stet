@@ -52,6 +52,12 @@ pub fn pool<R: PeakRule>(items: [R.Item], rule: R) -> Peak<R.Summary> fails R.Fa
     isotonic.keeps_positions_whole(items, result.fit.blocks, rule)
   }
 
+  claim if succeeds {
+    every block in result.fit.blocks {
+      rule.describes(items, block, :rising) or rule.describes(items, block, :falling)
+    }
+  }
+
   claim if isotonic.is_sorted(items, rule) {
     never fails Unsorted { .. }
   } else {
@@ -60,8 +66,8 @@ pub fn pool<R: PeakRule>(items: [R.Item], rule: R) -> Peak<R.Summary> fails R.Fa
 
   isotonic.check_sorted(items, rule)
   cut = best_cut(items, rule)
-  var blocks = isotonic.pool_from(items[..cut], 0, :rising, rule)
-  fall = isotonic.pool_from(items, cut, :falling, rule)
+  var blocks = isotonic.pool_range(items, 0, cut, :rising, rule)
+  fall = isotonic.pool_range(items, cut, items.size, :falling, rule)
   top = find_top(blocks, fall, rule)
   blocks.append(fall)
   proof isotonic.cuts_separate(items, blocks, rule)

@@ -21,6 +21,8 @@ internal fn checked(weight: Int) -> Weight {
 
 // Any of the points may end up in one block, whose weight is an Int.
 internal fn check_total<Point>(points: [Point], weight_of: fn(Point) -> Weight) {
+  claim succeeds == (points.sum(point => weight_of(point)) <= Int.max_value())
+
   var total = 0
   for point in points {
     total = total.checked_add(weight_of(point)) else fail WeightError.total_too_large
