@@ -2,6 +2,8 @@
 
 pub module
 
+part proofs/least_squares
+
 import big { Integer }
 import ./isotonic { Block, Direction, Fit, Rule }
 import ./peaks { Peak, PeakRule }
@@ -76,8 +78,12 @@ pub fn fit<Position: Ordered + Copy>(points: [Point<Position>], direction: Direc
     is_partition(points, result.blocks) and follows(result.blocks, direction)
   }
 
+  claim if succeeds { has_least_error(points, result.blocks, direction) }
+
   weights.check_total(points, point => point.mean.weight)
-  isotonic.pool(points, direction, ByMean<Position> {})
+  pooled = isotonic.pool(points, direction, ByMean<Position> {})
+  proof balanced_blocks_are_best(points, pooled.blocks, direction)
+  pooled
 }
 
 // Fits points that are sorted by position, around the peak that gives the least squared error.
@@ -115,9 +121,9 @@ ByMean<Position> is Rule, PeakRule {
     self,
     items: [Point<Position>],
     block: Block<Mean>,
-    _direction: Direction,
+    direction: Direction,
   ) -> Bool {
-    has_exact_sums(items, block)
+    has_exact_sums(items, block) and is_balanced(items, block, direction)
   }
 
   fn error(self, summary: Mean) -> SquaredError {
@@ -161,4 +167,65 @@ pub spec fn has_exact_sums<Position: Ordered + Copy>(
   block.start <= block.end <= points.size
     and block.summary.total == points[block.start..block.end].sum(point => point.mean.total)
     and block.summary.weight == points[block.start..block.end].sum(point => point.mean.weight)
+}
+
+// The blocks' means beside a rival fit. The lists have a number for each point, in units of
+// `1 / scale`. That leaves out no rival made of fractions, since they all have a common
+// denominator.
+pub spec data Contest { scale: Int, observed: List<Int>, fitted: List<Int>, rival: List<Int> }
+
+pub spec fn has_least_error<Position: Ordered + Copy>(
+  points: [Point<Position>],
+  blocks: [Block<Mean>],
+  direction: Direction,
+) -> Bool {
+  every contest: Contest {
+    if contest.is_for(points, direction) and every block in blocks { contest.has_mean(block) } {
+      contest.error(points, contest.fitted, points.size)
+        <= contest.error(points, contest.rival, points.size)
+    }
+  }
+}
+
+// It has the points' values, and a rival that follows the direction with one value at each
+// position.
+pub spec fn Contest.is_for<Position: Ordered + Copy>(
+  self,
+  points: [Point<Position>],
+  direction: Direction,
+) -> Bool {
+  @scale > 0
+    and @observed.size == points.size
+    and @fitted.size == points.size
+    and @rival.size == points.size
+    and (every at, point in points {
+      @observed[at] * point.mean.weight == point.mean.total * @scale
+    })
+    and every at in 1..points.size {
+      if points[at - 1].position == points[at].position {
+        @rival[at - 1] == @rival[at]
+      } else {
+        is_toward(@rival[at - 1], @rival[at], direction)
+      }
+    }
+}
+
+pub spec fn Contest.has_mean(self, block: Block<Mean>) -> Bool {
+  block.end <= @fitted.size and every at in block.start..block.end {
+    @fitted[at] * block.summary.weight == block.summary.total * @scale
+  }
+}
+
+// The weighted squared error of a fit, over the first `count` points.
+pub spec fn Contest.error<Position: Ordered + Copy>(
+  self,
+  points: [Point<Position>],
+  values: [Int],
+  count: Int,
+) -> Int {
+  require 0 <= count <= points.size, count <= @observed.size, count <= values.size
+
+  if count == 0 { return 0 }
+  miss = @observed[count - 1] - values[count - 1]
+  @error(points, values, count - 1) + points[count - 1].mean.weight * miss * miss
 }
