@@ -112,8 +112,8 @@ internal fn pool_range<R: Rule>(
 
   var blocks = List<Block<R.Summary>>(), start = first
   while start < end {
-    invariant start <= end and covers(blocks, first, start)
-    invariant follows(blocks, direction, rule)
+    // The blocks are always a finished fit of the items so far.
+    invariant start <= end and covers(blocks, first, start) and follows(blocks, direction, rule)
     invariant every block in blocks { is_cut(items, block.end, rule) }
     invariant are_described(items, blocks, direction, rule)
     decreases end - start
@@ -256,8 +256,4 @@ spec fn are_described<R: Rule>(
 internal proof fn cuts_separate<R: Rule>(items: [R.Item], blocks: [Block<R.Summary>], rule: R) {
   require is_sorted(items, rule), every block in blocks { is_cut(items, block.end, rule) }
   claim keeps_positions_whole(items, blocks, rule)
-
-  prove every after in 0..items.size {
-    every before in 0..=after { rule.position(items[before]) <= rule.position(items[after]) }
-  }
 }

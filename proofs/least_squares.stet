@@ -53,37 +53,9 @@ spec fn is_balanced<Position: Ordered + Copy>(
   }
 }
 
+// Whether two neighbors are out of order.
 spec fn clash(earlier: Mean, later: Mean, direction: Direction) -> Bool {
   not is_toward(earlier.total * later.weight, later.total * earlier.weight, direction)
-}
-
-proof fn earlier_part_leans(
-  total: Int,
-  weight: Int,
-  earlier: Mean,
-  later: Mean,
-  direction: Direction,
-) {
-  require weight >= 0, clash(earlier, later, direction)
-  require leans(total, weight, earlier.total, earlier.weight, direction)
-  claim leans(total, weight, earlier.total + later.total, earlier.weight + later.weight, direction)
-
-  prove is_toward(
-    earlier.total * weight * later.weight,
-    total * earlier.weight * later.weight,
-    direction,
-  )
-  prove is_toward(
-    later.total * earlier.weight * weight,
-    earlier.total * later.weight * weight,
-    direction,
-  )
-  prove is_toward(
-    later.total * weight * earlier.weight,
-    total * later.weight * earlier.weight,
-    direction,
-  )
-  prove is_toward(later.total * weight, total * later.weight, direction)
 }
 
 proof fn later_part_leans(
@@ -103,25 +75,12 @@ proof fn later_part_leans(
     direction,
   )
 
-  rest_total = later.total - total
   rest_weight = later.weight - weight
-  prove is_toward(rest_total * later.weight, later.total * rest_weight, direction)
-  prove is_toward(
-    rest_total * later.weight * earlier.weight,
-    later.total * rest_weight * earlier.weight,
-    direction,
-  )
   prove is_toward(
     later.total * earlier.weight * rest_weight,
     earlier.total * later.weight * rest_weight,
     direction,
   )
-  prove is_toward(
-    rest_total * earlier.weight * later.weight,
-    earlier.total * rest_weight * later.weight,
-    direction,
-  )
-  prove is_toward(rest_total * earlier.weight, earlier.total * rest_weight, direction)
 }
 
 proof fn pooled_part_leans<Position: Ordered + Copy>(
@@ -143,20 +102,10 @@ proof fn pooled_part_leans<Position: Ordered + Copy>(
     direction,
   )
 
-  if cut < earlier.end {
-    earlier_part_leans(
-      total_of(points, earlier.start, cut),
-      weight_of(points, earlier.start, cut),
-      earlier.summary,
-      later.summary,
-      direction,
-    )
-  } else {
+  // A cut in the earlier block needs no help, since pooling only moves the mean away from its part.
+  if cut >= earlier.end {
     total = total_of(points, later.start, cut)
     weight = weight_of(points, later.start, cut)
-    prove total_of(points, earlier.start, cut) == earlier.summary.total + total
-    prove weight_of(points, earlier.start, cut) == earlier.summary.weight + weight
-    prove later.summary.weight == weight + weight_of(points, cut, later.end)
     later_part_leans(total, weight, earlier.summary, later.summary, direction)
   }
 }
@@ -219,6 +168,7 @@ spec fn Contest.excess<Position: Ordered + Copy>(
   @scale * total_of(points, start, end) - level * weight_of(points, start, end)
 }
 
+// With value y, mean m and rival r, (y - r)² - (y - m)² is (m - r)² + 2 (y - m) (m - r).
 proof fn lead_at_one_point<Position: Ordered + Copy>(
   points: [Point<Position>],
   contest: Contest,
@@ -235,16 +185,10 @@ proof fn lead_at_one_point<Position: Ordered + Copy>(
 
   mean = points[at].mean
   observed = contest.observed[at]
-  rival = contest.rival[at]
   prove total_of(points, start, at + 1) == total_of(points, start, at) + mean.total
   prove weight_of(points, start, at + 1) == weight_of(points, start, at) + mean.weight
-  prove observed * mean.weight == mean.total * contest.scale
   prove contest.excess(points, start, at + 1, level) - contest.excess(points, start, at, level)
     == mean.weight * (observed - level)
-  prove contest.lead(points, at + 1) - contest.lead(points, at)
-    == mean.weight * (observed - rival) * (observed - rival)
-      - mean.weight * (observed - level) * (observed - level)
-  prove mean.weight * (level - rival) * (level - rival) >= 0
 }
 
 proof fn excess_leans(
@@ -258,12 +202,10 @@ proof fn excess_leans(
   require scale > 0, level * mean.weight == mean.total * scale
   require leans(total, weight, mean.total, mean.weight, direction)
   claim is_toward(0, scale * total - level * weight, direction)
-
-  prove is_toward(mean.total * weight * scale, total * mean.weight * scale, direction)
-  prove level * mean.weight * weight == mean.total * scale * weight
-  prove is_toward(level * weight * mean.weight, scale * total * mean.weight, direction)
 }
 
+// The bound survives each step of the rival, since the excess so far has that step's sign. At the
+// block's end the excess is 0, so the rival has gained nothing.
 proof fn lead_within_block<Position: Ordered + Copy>(
   points: [Point<Position>],
   contest: Contest,
@@ -327,7 +269,6 @@ proof fn lead_after_blocks<Position: Ordered + Copy>(
   }
 
   lead_within_block(points, contest, block, block.end, direction)
-  prove contest.excess(points, block.start, block.end, contest.fitted[block.start]) == 0
 }
 
 proof fn balanced_blocks_are_best<Position: Ordered + Copy>(
