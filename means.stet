@@ -102,7 +102,9 @@ pub fn fit_peak<Position: Ordered + Copy>(points: [Point<Position>]) -> Peak<Mea
   }
 
   weights.check_total(points, point => point.mean.weight)
-  peaks.pool(points, ByMean<Position> {})
+  peaks.pool(points, ByMean<Position> {}) catch peaks.NanError(_) {
+    panic("an exact error isn't NaN")
+  }
 }
 
 type ByMean<Position: Ordered + Copy> {}

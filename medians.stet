@@ -49,7 +49,10 @@ pub fn fit_peak<Position: Ordered + Copy>(points: [Point<Position>]) -> Peak<Int
   }
 
   weights.check_total(points, point => point.weight)
-  peak = peaks.pool(points, ByMedian<Position> {})
+  peak = peaks.pool(points, ByMedian<Position> {}) catch peaks.NanError(_) {
+    panic("an exact error isn't NaN")
+  }
+
   Peak { fit: only_medians(peak.fit), top: peak.top }
 }
 

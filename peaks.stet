@@ -21,7 +21,14 @@ pub trait PeakRule: Rule {
 // type of your own needn't be able to hold one.
 pub trait Cost: Owned + Copy {
   // Whether the sum of `a` is strictly less than the sum of `b`.
-  adds_up_to_less(a: [Self], b: [Self]) -> Bool
+  adds_up_to_less(a: [Self], b: [Self]) -> Bool fails NanError
+}
+
+// A rule's errors add up to NaN, so there's no telling which peak is best.
+pub data NanError {}
+
+pub NanError is Shown {
+  fn text(self) -> Text { "the blocks' errors add up to NaN" }
 }
 
 pub Int is Cost {
@@ -29,9 +36,9 @@ pub Int is Cost {
 }
 
 pub F64 is Cost {
-  fn adds_up_to_less(a: [F64], b: [F64]) -> Bool {
+  fn adds_up_to_less(a: [F64], b: [F64]) -> Bool fails NanError {
     (left, right) = (a.sum(), b.sum())
-    if left.is_nan() or right.is_nan() { panic("a rule's errors add up to NaN") }
+    if left.is_nan() or right.is_nan() { fail NanError {} }
     left < right
   }
 }
@@ -45,7 +52,8 @@ pub data Peak<Summary: Owned> { fit: Fit<Summary>, top: Size? }
 //
 // That's the best of all peaks if the rule's summary is the value with the least error for its
 // group, and the error is convex, as it is for means, medians and quantiles.
-pub fn pool<R: PeakRule>(items: [R.Item], rule: R) -> Peak<R.Summary> fails R.Failure | Unsorted {
+pub fn pool<R: PeakRule>(items: [R.Item], rule: R) -> Peak<R.Summary>
+    fails R.Failure | NanError | Unsorted {
   claim if succeeds { isotonic.covers(result.fit.blocks, 0, items.size) }
   claim if succeeds and is_strict(result.fit.blocks, rule) { has_one_peak(result, rule) }
   claim if succeeds {
@@ -180,7 +188,7 @@ fn best_between<Error: Cost>(
   falls: Climb<Error>,
 ) -> Size {
   require least <= most
-  claim least <= result <= most
+  claim if succeeds { least <= result <= most }
 
   if least == most { return least }
   middle = (least + most) / 2

@@ -63,3 +63,28 @@ expect Int.adds_up_to_less([Int.max_value(), 1], [Int.max_value(), 2])
 expect not Int.adds_up_to_less([1, 2], [3])
 expect F64.adds_up_to_less([0.5, 0.25], [1.0])
 expect not F64.adds_up_to_less([0.5, 0.5], [1.0])
+
+// Means in floats. The error leaves out the sum of the squares, which all fits share.
+type FloatMean {}
+data Sum { total: F64, count: F64 }
+
+FloatMean is Rule, PeakRule {
+  fn position(self, item: (Int, F64)) -> Int { item.0 }
+  fn summarize(self, item: (Int, F64)) -> Sum { Sum { total: item.1, count: 1.0 } }
+
+  fn combine(self, take earlier: Sum, take later: Sum) -> Sum {
+    Sum { total: earlier.total + later.total, count: earlier.count + later.count }
+  }
+
+  fn is_below(self, a: Sum, b: Sum) -> Bool { a.total / a.count < b.total / b.count }
+  fn error(self, summary: Sum) -> F64 { -summary.total * summary.total / summary.count }
+}
+
+test "a rule can measure its error in floats" {
+  peak = peaks.pool([(1, 0.5), (2, 2.0), (3, 0.25), (4, 0.75)], FloatMean {})
+  expect peak.fit.fitted().map(sum => sum.total / sum.count) == [0.5, 2.0, 0.5, 0.5]
+}
+
+test "an error that's NaN doesn't choose a peak" {
+  expect peaks.pool([(1, 0.5), (2, F64.nan())], FloatMean {}) fails peaks.NanError {}
+}
