@@ -13,3 +13,10 @@
 4. With means, each block has exactly the total and the weight of its items.
 5. With means, no fit in that direction has a smaller squared error. With medians, none has a smaller absolute error.
 6. No other single peak fits better than the one that's chosen.
+
+## Other rules
+- Unsorted items are refused and never sorted, so that a block's indexes are the caller's own. A NaN position beside any other counts as unsorted.
+- No items give no blocks, and that isn't a failure.
+- Of peaks that fit equally well, the one whose falling part starts earliest is chosen.
+- A rule's `combine` always gets two adjacent groups, with the earlier one first.
+- Choosing a peak summarizes each item three times, so the rule has to give the same answers each time.
