@@ -114,7 +114,11 @@ internal fn pool_range<R: Rule>(
   while start < end {
     // The blocks are always a finished fit of the items so far.
     invariant start <= end and covers(blocks, first, start) and follows(blocks, direction, rule)
+
+    // No block ends inside a position.
     invariant every block in blocks { is_cut(items, block.end, rule) }
+
+    // Each has been built only by the rule, from adjacent groups.
     invariant are_described(items, blocks, direction, rule)
     decreases end - start
 

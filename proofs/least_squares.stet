@@ -185,8 +185,6 @@ proof fn lead_at_one_point<Position: Ordered + Copy>(
 
   mean = points[at].mean
   observed = contest.observed[at]
-  prove total_of(points, start, at + 1) == total_of(points, start, at) + mean.total
-  prove weight_of(points, start, at + 1) == weight_of(points, start, at) + mean.weight
   prove contest.excess(points, start, at + 1, level) - contest.excess(points, start, at, level)
     == mean.weight * (observed - level)
 }
