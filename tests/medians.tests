@@ -78,6 +78,11 @@ test "one outlier doesn't take the peak" {
 
 expect medians.fit_peak(points_of([])).top is none
 
+test "of two peaks that are as good, the earlier wins" {
+  peak = medians.fit_peak(points_of([0, 4, 0, 4, 0]))
+  expect peak.fit.fitted() == [0, 4, 0, 0, 0] and peak.top == 1
+}
+
 test "the largest errors are compared exactly" {
   weight = Int.max_value() / 3
   low = Int.min_value()
@@ -92,14 +97,20 @@ test "a peak refuses what a plain fit does" {
 }
 
 fn check_peak(samples: [Sample]) {
-  peak = medians.fit_peak(as_points(samples))
-  errors = model.cuts(samples).map(cut => {
+  points = as_points(samples)
+  peak = medians.fit_peak(points)
+  cuts = model.cuts(samples)
+  errors = cuts.map(cut => {
     model.least_absolute_error(samples[..cut], true)
       + model.least_absolute_error(samples[cut..], false)
   })
 
   expect checked_error(samples, peak.fit) == errors.min()
   expect (peak.top is none) == samples.is_empty()
+
+  earliest = cuts[errors.find_where(error => error == errors.min()) else panic("0 is always a cut")]
+  expect peak.fit.fitted()
+    == fitted(points[..earliest], :rising) + fitted(points[earliest..], :falling)
 
   top = peak.top else return
   heights = peak.fit.blocks.map(block => block.summary)

@@ -64,6 +64,14 @@ expect not Int.adds_up_to_less([1, 2], [3])
 expect F64.adds_up_to_less([0.5, 0.25], [1.0])
 expect not F64.adds_up_to_less([0.5, 0.5], [1.0])
 
+test "one sum that's NaN is enough to fail" {
+  bad = each([1.0, F64.nan()], [F64.infinity(), -F64.infinity()])
+  expect F64.adds_up_to_less(bad, [1.0]) fails peaks.NanError {}
+  expect F64.adds_up_to_less([1.0], bad) fails peaks.NanError {}
+}
+
+expect F64.adds_up_to_less([1.0], [F64.infinity()])
+
 // Means in floats. The error leaves out the sum of the squares, which all fits share.
 type FloatMean {}
 data Sum { total: F64, count: F64 }
