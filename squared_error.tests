@@ -21,6 +21,17 @@ test "a difference that's too small for floats still decides" {
   expect is_less(more, less) and not is_less(less, more)
 }
 
+// Floats near 2^60 are 256 apart. So each saving of 11² is lost, and each of 12² counts as 256.
+test "rounding that builds up over many blocks doesn't decide" {
+  small = each(11, 12)
+  root = each(2, 5, 30, 200)
+  extra = each(-1, 0, 1)
+  many = [(1 << 30, 1)].list() + List.filled(root * root, (small, 1))
+  few = [(1 << 30, 1), (small * root + extra, 1)]
+  expect is_less(many, few) == (extra < 0)
+  expect is_less(few, many) == (extra > 0)
+}
+
 type Total = Int where -6 <= it <= 6
 type Sixth = Int where 1 <= it <= 6
 
