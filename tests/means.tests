@@ -43,7 +43,25 @@ test "the largest values and weights keep their exact total" {
 
 test "a mean is rounded to a float only once" {
   expect Mean { total: 3 * ((1 << 53) + 1), weight: 3 }.to_float() == F64(1 << 53)
+  expect Mean { total: -3 * ((1 << 53) + 1), weight: 3 }.to_float() == -F64(1 << 53)
+  expect Mean { total: 1, weight: (1 << 53) + 1 }.to_float() < 1.0 / F64(1 << 53)
 }
+
+fn gets_nearest_float(mean: Mean) -> Bool {
+  model.is_nearest_float(mean.to_float(), ratio(mean.total, mean.weight))
+}
+
+test "means on each side of a float's precision get the nearest float" {
+  sizes = [3, 52, 53, 54, 62].flat_map(bits => List.filled_by(9, step => (1 << bits) + step - 3))
+  sign = each(1, -1)
+  for total in sizes {
+    for weight in sizes {
+      expect gets_nearest_float(Mean { total: sign * total, weight })
+    }
+  }
+}
+
+test "any mean gets the nearest float" (mean: Mean) { expect gets_nearest_float(mean) }
 
 test "bad weights and unsorted points are refused" {
   expect Point.of(0, 5, weight: 0) fails :not_positive(0)

@@ -92,3 +92,20 @@ pub fn squared_error(value: Ratio, level: Ratio, weight: Int) -> Ratio {
   gap = value.add(Ratio { ..level, numerator: level.numerator.neg() })
   Ratio { numerator: gap.numerator.pow(2).mul_int(weight), denominator: gap.denominator.pow(2) }
 }
+
+// Whether neither of a float's neighbors is closer to `exact` than it is.
+pub fn is_nearest_float(float: F64, exact: Ratio) -> Bool {
+  if float == 0.0 { return exact.numerator.is_zero() }
+  miss = squared_error(exact, float_ratio(float), 1)
+  [float.bits() - 1, float.bits() + 1].all(bits => {
+    miss.compare(squared_error(exact, float_ratio(F64.from_bits(bits)), 1)) <= 0
+  })
+}
+
+// This is exact for any float that's near a mean, since those are all multiples of 2^-128.
+fn float_ratio(float: F64) -> Ratio {
+  Ratio {
+    numerator: Integer.from_float(float * 2.0.powi(128)) else panic("a mean is finite"),
+    denominator: Integer.from_int(1).shl(128),
+  }
+}
