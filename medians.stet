@@ -3,9 +3,11 @@
 
 pub module
 
+part proofs/least_distance
+
 import ./isotonic { Block, Direction, Fit, Rule }
 import ./peaks { Cost, Peak, PeakRule }
-import ./tally { Median, Tally }
+import ./tally { Measure, Median, Tally }
 import ./weights { Weight }
 
 pub type Point<Position: Ordered + Copy> {
@@ -33,6 +35,10 @@ pub fn fit<Position: Ordered + Copy>(points: [Point<Position>], direction: Direc
     is_partition(points, result.blocks) and follows(result.blocks, direction)
   }
 
+  claim if succeeds {
+    every block in result.blocks { has_lower_median(points, block) }
+  }
+
   weights.check_total(points, point => point.weight)
   only_medians(isotonic.pool(points, direction, ByMedian<Position> {}))
 }
@@ -42,6 +48,10 @@ pub fn fit_peak<Position: Ordered + Copy>(points: [Point<Position>]) -> Peak<Int
     fails isotonic.Unsorted | weights.WeightError {
   claim succeeds == are_valid(points)
   claim if succeeds { is_partition(points, result.fit.blocks) }
+  claim if succeeds {
+    every block in result.fit.blocks { has_lower_median(points, block) }
+  }
+
   claim if succeeds {
     if result.top is some(top) {
       top < result.fit.blocks.size
@@ -70,6 +80,7 @@ fn only_medians(groups: Fit<Group>) -> Fit<Int> {
 
 // The median is kept, since it's compared more often than it changes.
 type Group { values: Tally, median: Median }
+  claim @values.has_median(@median)
 
 type ByMedian<Position: Ordered + Copy> {}
 
@@ -91,6 +102,16 @@ ByMedian<Position> is Rule, PeakRule {
   }
 
   fn is_below(self, a: Group, b: Group) -> Bool { a.median.value < b.median.value }
+
+  spec fn describes(
+    self,
+    items: [Point<Position>],
+    block: Block<Group>,
+    _direction: Direction,
+  ) -> Bool {
+    holds_its_points(items, block)
+  }
+
   fn error(self, summary: Group) -> AbsoluteError { AbsoluteError { amount: summary.median.error } }
 }
 
@@ -126,4 +147,17 @@ pub spec fn follows(blocks: [Block<Int>], direction: Direction) -> Bool {
     later = blocks[at].summary
     if direction == :rising { earlier <= later } else { earlier >= later }
   }
+}
+
+// The points at or below the block's summary have at least half of its weight, and those below it
+// have less. So it's one of their values.
+pub spec fn has_lower_median<Position: Ordered + Copy>(
+  points: [Point<Position>],
+  block: Block<Int>,
+) -> Bool {
+  if not (block.start <= block.end <= points.size) { return false }
+  own = points[block.start..block.end]
+  below = own.sum(point => if point.value < block.summary { point.weight } else { 0 })
+  up_to = own.sum(point => if point.value <= block.summary { point.weight } else { 0 })
+  2 * below < own.sum(point => point.weight) <= 2 * up_to
 }

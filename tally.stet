@@ -116,8 +116,7 @@ pub data Median { value: Int, error: i128 }
 
 // Finds the least value that has at least half of the weight at or below it.
 pub fn Tally.median(self) -> Median {
-  claim 2 * @sum(:weight_up_to(result.value - 1)) < @weight <= 2 * @sum(:weight_up_to(result.value))
-  claim result.error == @sum(:distance_from(result.value))
+  claim @has_median(result)
 
   @value_reaching(@weight.ceil_div(2))
 }
@@ -183,4 +182,9 @@ pub spec fn Tally.sum(self, measure: Measure) -> Int {
 
   halves = @halves else return measure.at(@value, @weight)
   halves.low.sum(measure) + halves.high.sum(measure)
+}
+
+pub spec fn Tally.has_median(self, median: Median) -> Bool {
+  2 * @sum(:weight_up_to(median.value - 1)) < @weight <= 2 * @sum(:weight_up_to(median.value))
+    and median.error == @sum(:distance_from(median.value))
 }
