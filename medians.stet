@@ -7,6 +7,7 @@ part proofs/least_distance
 
 import ./isotonic { Block, Direction, Fit, Rule }
 import ./peaks { Cost, Peak, PeakRule }
+import ./rivals { Rival }
 import ./tally { Measure, Median, Tally }
 import ./weights { Weight }
 
@@ -39,8 +40,13 @@ pub fn fit<Position: Ordered + Copy>(points: [Point<Position>], direction: Direc
     every block in result.blocks { has_lower_median(points, block) }
   }
 
+  claim if succeeds { has_least_error(points, result.blocks, direction) }
+
   weights.check_total(points, point => point.weight)
-  only_medians(isotonic.pool(points, direction, ByMedian<Position> {}))
+  groups = isotonic.pool(points, direction, ByMedian<Position> {})
+  pooled = only_medians(groups)
+  proof balanced_blocks_are_best(points, groups.blocks, pooled.blocks, direction)
+  pooled
 }
 
 // Fits points that are sorted by position, around the peak that gives the least absolute error.
@@ -107,9 +113,9 @@ ByMedian<Position> is Rule, PeakRule {
     self,
     items: [Point<Position>],
     block: Block<Group>,
-    _direction: Direction,
+    direction: Direction,
   ) -> Bool {
-    holds_its_points(items, block)
+    holds_its_points(items, block) and is_balanced(items, block, direction)
   }
 
   fn error(self, summary: Group) -> AbsoluteError { AbsoluteError { amount: summary.median.error } }
@@ -160,4 +166,53 @@ pub spec fn has_lower_median<Position: Ordered + Copy>(
   below = own.sum(point => if point.value < block.summary { point.weight } else { 0 })
   up_to = own.sum(point => if point.value <= block.summary { point.weight } else { 0 })
   2 * below < own.sum(point => point.weight) <= 2 * up_to
+}
+
+pub spec fn has_least_error<Position: Ordered + Copy>(
+  points: [Point<Position>],
+  blocks: [Block<Int>],
+  direction: Direction,
+) -> Bool {
+  every rival: Rival {
+    if is_rival(points, rival) and rival.follows(0, points.size, direction) {
+      rival.scale * fit_error(points, blocks) <= rival_error(points, rival, points.size)
+    }
+  }
+}
+
+// It has a value for each point, and only one at each position.
+pub spec fn is_rival<Position: Ordered + Copy>(points: [Point<Position>], rival: Rival) -> Bool {
+  rival.scale > 0 and rival.values.size == points.size and every at in 1..points.size {
+    if points[at - 1].position == points[at].position { rival.values[at - 1] == rival.values[at] }
+  }
+}
+
+// The weighted absolute error of a fit.
+pub spec fn fit_error<Position: Ordered + Copy>(
+  points: [Point<Position>],
+  blocks: [Block<Int>],
+) -> Int {
+  blocks.sum(block => block_error(points, block))
+}
+
+pub spec fn block_error<Position: Ordered + Copy>(
+  points: [Point<Position>],
+  block: Block<Int>,
+) -> Int {
+  if not (block.start <= block.end <= points.size) { return 0 }
+  points[block.start..block.end].sum(point => (point.value - block.summary).abs() * point.weight)
+}
+
+// The weighted absolute error of a rival over the first `count` points, in its own units.
+pub spec fn rival_error<Position: Ordered + Copy>(
+  points: [Point<Position>],
+  rival: Rival,
+  count: Int,
+) -> Int {
+  require 0 <= count <= points.size, count <= rival.values.size
+
+  if count == 0 { return 0 }
+  point = points[count - 1]
+  miss = point.value * rival.scale - rival.values[count - 1]
+  rival_error(points, rival, count - 1) + miss.abs() * point.weight
 }

@@ -1,0 +1,19 @@
+// The other fits that the claims compare this package's with. Only proofs use this.
+
+pub module
+
+import ./isotonic { Direction }
+
+// A value for each item, in units of `1 / scale`. That leaves out no fit made of fractions, since
+// they all have a common denominator.
+pub spec data Rival { scale: Int, values: List<Int> }
+
+pub spec fn Rival.follows(self, start: Int, end: Int, direction: Direction) -> Bool {
+  0 <= start <= end <= @values.size and every at in start + 1..end {
+    if direction == :rising {
+      @values[at - 1] <= @values[at]
+    } else {
+      @values[at - 1] >= @values[at]
+    }
+  }
+}
