@@ -100,12 +100,7 @@ internal fn pool_range<R: Rule>(
   rule: R,
 ) -> List<Block<R.Summary>> {
   proved require first <= end and is_cut(items, end, rule)
-  claim if succeeds { covers(result, first, end) }
-  claim if succeeds { follows(result, direction, rule) }
-  claim if succeeds {
-    every block in result { rule.describes(items, block, direction) }
-  }
-
+  claim if succeeds { is_fit(items, result, first, end, direction, rule) }
   claim if succeeds {
     every block in result { is_cut(items, block.end, rule) }
   }
@@ -113,20 +108,17 @@ internal fn pool_range<R: Rule>(
   var blocks = List<Block<R.Summary>>(), start = first
   while start < end {
     // The blocks are always a finished fit of the items so far.
-    invariant start <= end and covers(blocks, first, start) and follows(blocks, direction, rule)
+    invariant start <= end and is_fit(items, blocks, first, start, direction, rule)
 
     // No block ends inside a position.
     invariant every block in blocks { is_cut(items, block.end, rule) }
-
-    // Each has been built only by the rule, from adjacent groups.
-    invariant are_described(items, blocks, direction, rule)
     decreases end - start
 
     // A position is summarized in full before it's compared. Part of one could look out of order
     // when the whole isn't, and pooling can't be undone.
     block = block_at(items, start, rule)
     start = block.end
-    push_pooled(edit blocks, block, direction, rule)
+    push_pooled(items, edit blocks, block, direction, rule)
   }
 
   blocks
@@ -142,7 +134,7 @@ internal fn block_at<R: Rule>(items: [R.Item], start: Size, rule: R) -> Block<R.
   }
 
   claim if succeeds {
-    rule.describes(items, result, :rising) and rule.describes(items, result, :falling)
+    is_described(items, result, :rising, rule) and is_described(items, result, :falling, rule)
   }
 
   var summary = rule.summarize(items[start]), end = start + 1
@@ -154,40 +146,65 @@ internal fn block_at<R: Rule>(items: [R.Item], start: Size, rule: R) -> Block<R.
   Block { start, end, summary }
 }
 
-// Adds a block at the end, pooled with as many of those before it as are out of order.
+// Adds a block at the end, pooled with as many of those before it as are out of order. Only the
+// proofs read `items`.
 internal fn push_pooled<R: Rule>(
+  items: [R.Item],
   edit blocks: List<Block<R.Summary>>,
   take block: Block<R.Summary>,
   direction: Direction,
   rule: R,
 ) {
+  spec first = if (old blocks).is_empty() { (old block).start } else { (old blocks)[0].start }
+  proved require is_fit(items, blocks, first, block.start, direction, rule)
+  proved require block.start < block.end and is_described(items, block, direction, rule)
+  claim if succeeds { is_fit(items, blocks, first, block.end, direction, rule) }
+
+  // Only the last block is new.
   claim if succeeds {
-    every items: [R.Item] {
-      if are_described(items, old blocks + [block], direction, rule) {
-        are_described(items, blocks, direction, rule)
-      }
-    }
+    1 <= blocks.size <= (old blocks).size + 1
+      and every at in 0..blocks.size - 1 { identical(blocks[at], (old blocks)[at]) }
   }
 
-  spec unpooled = blocks + [block]
+  spec unpooled = blocks
+  spec end = block.end
   var last = block
   while blocks.last() is some(before)
       and is_out_of_order(before.summary, last.summary, direction, rule) {
-    invariant every items: [R.Item] {
-      if are_described(items, unpooled, direction, rule) {
-        are_described(items, blocks + [last], direction, rule)
-      }
-    }
+    invariant blocks.size <= unpooled.size and identical(blocks, unpooled[..blocks.size])
+    invariant last.start == (blocks.last()?.end else first)
+      and last.start < last.end
+      and last.end == end
+    invariant is_described(items, last, direction, rule)
 
-    earlier = blocks.remove(blocks.size - 1)
-    last = Block {
-      start: earlier.start,
-      end: last.end,
-      summary: rule.combine(earlier.summary, last.summary),
-    }
+    last = merge(items, blocks.remove(blocks.size - 1), last, direction, rule)
   }
 
   blocks.push(last)
+}
+
+// Pools two neighbors. This is where each rule is proved to keep what it describes.
+fn merge<R: Rule>(
+  _items: [R.Item],
+  take earlier: Block<R.Summary>,
+  take later: Block<R.Summary>,
+  _direction: Direction,
+  rule: R,
+) -> Block<R.Summary> {
+  proved require earlier.start < earlier.end
+    and earlier.end == later.start
+    and later.start < later.end
+  proved require is_described(_items, earlier, _direction, rule)
+  proved require is_described(_items, later, _direction, rule)
+  proved require is_out_of_order(earlier.summary, later.summary, _direction, rule)
+  claim if succeeds { result.start == earlier.start and result.end == later.end }
+  claim if succeeds { is_described(_items, result, _direction, rule) }
+
+  Block {
+    start: earlier.start,
+    end: later.end,
+    summary: rule.combine(earlier.summary, later.summary),
+  }
 }
 
 fn is_out_of_order<R: Rule>(
@@ -247,14 +264,28 @@ internal spec fn separates<R: Rule>(items: [R.Item], cut: Int, rule: R) -> Bool 
   }
 }
 
-spec fn are_described<R: Rule>(
+internal spec fn is_fit<R: Rule>(
   items: [R.Item],
   blocks: [Block<R.Summary>],
+  start: Int,
+  end: Int,
   direction: Direction,
   rule: R,
 ) -> Bool {
-  (every block in blocks { rule.describes(items, block, direction) })
-    and (every at in 1..blocks.size { blocks[at - 1].end == blocks[at].start })
+  covers(blocks, start, end)
+    and follows(blocks, direction, rule)
+    and every block in blocks { is_described(items, block, direction, rule) }
+}
+
+// Most proofs only pass this fact along, and are quicker for not looking inside it.
+internal spec fn is_described<R: Rule>(
+  items: [R.Item],
+  block: Block<R.Summary>,
+  direction: Direction,
+  rule: R,
+) -> Bool {
+  opaque
+  rule.describes(items, block, direction)
 }
 
 internal proof fn cuts_separate<R: Rule>(items: [R.Item], blocks: [Block<R.Summary>], rule: R) {

@@ -6,7 +6,7 @@
 
 pub module
 
-import ./isotonic { Block, Fit, Rule, Unsorted }
+import ./isotonic { Block, Direction, Fit, Rule, Unsorted }
 
 // A rule that can also say how badly a summary fits its items.
 pub trait PeakRule: Rule {
@@ -109,47 +109,62 @@ fn best_cut<R: PeakRule>(items: [R.Item], rule: R) -> Size {
   claim if succeeds { isotonic.is_cut(items, result, rule) }
 
   cuts = cuts_between_positions(items, rule)
-  count = cuts.size - 1
-  rises = climb(count, rule, step => isotonic.block_at(items, cuts[step], rule).summary)
-  falls = climb(count, Mirrored { rule }, step => {
-    isotonic.block_at(items, cuts[count - 1 - step], rule).summary
-  })
-
-  cuts[best_between(0, count, rises, falls)]
+  rises = climb(items, Walk { rule, cuts, direction: :rising })
+  falls = climb(items, Walk { rule, cuts, direction: :falling })
+  cuts[best_between(0, cuts.size - 1, rises, falls)]
 }
 
 // Returns the index at which each position starts, and then the number of items.
 fn cuts_between_positions<R: Rule>(items: [R.Item], rule: R) -> List<Size> {
-  claim result.size > 0 and every cut in result { isotonic.is_cut(items, cut, rule) }
+  claim are_cuts_up_to(items, result, items.size, rule)
 
   var cuts: List<Size> = [0]
-  for end in 1..=items.size {
-    if end == items.size or rule.position(items[end - 1]) != rule.position(items[end]) {
-      cuts.push(end)
+  for at in 0..items.size {
+    spec last = cuts[cuts.size - 1]
+
+    invariant cuts.size > 0 and last <= at and are_cuts_up_to(items, cuts, last, rule)
+    invariant every inside in last + 1..=at { not isotonic.is_cut(items, inside, rule) }
+
+    if at + 1 == items.size or rule.position(items[at]) != rule.position(items[at + 1]) {
+      cuts.push(at + 1)
     }
   }
 
   cuts
 }
 
+// They're in order, and none is left out.
+spec fn are_cuts_up_to<R: Rule>(items: [R.Item], cuts: [Size], end: Int, rule: R) -> Bool {
+  cuts.size > 0
+    and cuts[0] == 0
+    and cuts[cuts.size - 1] == end
+    and (every cut in cuts { cut <= end and isotonic.is_cut(items, cut, rule) })
+    and every at in 1..cuts.size { is_one_position(items, cuts[at - 1], cuts[at], rule) }
+}
+
+spec fn is_one_position<R: Rule>(items: [R.Item], start: Int, end: Int, rule: R) -> Bool {
+  start < end and every inside in start + 1..end { not isotonic.is_cut(items, inside, rule) }
+}
+
 // The rising fits of a climb's first step, its first two steps, and so on. Each is one block on top
 // of a shorter one's fit, so only that block is kept.
 type Climb<Error: Cost> { last_blocks: List<LastBlock<Error>> }
+  claim every step, block in @last_blocks { block.start <= step }
 
 type LastBlock<Error: Cost> { start: Size, error: Error }
 
-// Pools `count` positions in the order that `summary_at` gives them.
-fn climb<R: PeakRule>(
-  count: Size,
-  rule: R,
-  summary_at: fn(Size) -> R.Summary fails R.Failure,
-) -> Climb<R.Error> {
+// Pools the positions in the order that the walk meets them.
+fn climb<R: PeakRule>(items: [R.Item], walk: Walk<R>) -> Climb<R.Error> {
+  proved require are_cuts_up_to(items, walk.cuts, items.size, walk.rule)
+  claim if succeeds { result.last_blocks.size == walk.cuts.size - 1 }
+
   var blocks = List<Block<R.Summary>>(), last_blocks = List<LastBlock<R.Error>>()
-  for step in 0..count {
-    block = Block { start: step, end: step + 1, summary: summary_at(step) }
-    isotonic.push_pooled(edit blocks, block, :rising, rule)
+  for step in 0..walk.cuts.size - 1 {
+    invariant isotonic.is_fit(items, blocks, 0, step, :rising, walk)
+
+    isotonic.push_pooled(items, edit blocks, walk.block_at(items, step), :rising, walk)
     last = blocks[blocks.size - 1]
-    last_blocks.push(LastBlock { start: last.start, error: rule.error(last.summary) })
+    last_blocks.push(LastBlock { start: last.start, error: walk.rule.error(last.summary) })
   }
 
   Climb { last_blocks }
@@ -204,17 +219,64 @@ fn best_between<Error: Cost>(
   if Error.adds_up_to_less(late_errors, early_errors) { late } else { early }
 }
 
-// Follows a rule from the last item to the first, and still hands it groups in their real order.
-type Mirrored<R: PeakRule> { rule: read R }
+// Follows a rule from one end of the items toward the peak, a position at each step. The falling
+// side is walked backward, so that it rises too. The rule still gets groups in their real order.
+type Walk<R: Rule> { rule: read R, cuts: [Size], direction: Direction }
 
-Mirrored<R> is Rule, PeakRule {
+Walk<R> is Rule {
   fn position(self, item: R.Item) -> R.Position { @rule.position(item) }
   fn summarize(self, item: R.Item) -> R.Summary fails R.Failure { @rule.summarize(item) }
 
   fn combine(self, take earlier: R.Summary, take later: R.Summary) -> R.Summary fails R.Failure {
-    @rule.combine(later, earlier)
+    match @direction {
+      :rising => @rule.combine(earlier, later)
+      :falling => @rule.combine(later, earlier)
+    }
   }
 
   fn is_below(self, a: R.Summary, b: R.Summary) -> Bool { @rule.is_below(a, b) }
-  fn error(self, summary: R.Summary) -> R.Error { @rule.error(summary) }
+
+  spec fn describes(self, items: [R.Item], block: Block<R.Summary>, direction: Direction) -> Bool {
+    direction == :rising
+      and block.start < block.end < @cuts.size
+      and isotonic.is_described(items, @placed(block), @direction, @rule)
+  }
+}
+
+// Returns the block of one step. A walk's blocks count steps, and not items.
+fn Walk.block_at(self, items: [R.Item], step: Size) -> Block<R.Summary> {
+  proved require are_cuts_up_to(items, @cuts, items.size, @rule) and step < @cuts.size - 1
+  claim if succeeds {
+    result.start == step and result.end == step + 1 and @describes(items, result, :rising)
+  }
+
+  at = if @direction == :rising { step } else { @cuts.size - 2 - step }
+  block = isotonic.block_at(items, @cuts[at], @rule)
+  prove is_one_position(items, @cuts[at], @cuts[at + 1], @rule)
+  prove block.end == @cuts[at + 1]
+  Block { start: step, end: step + 1, summary: block.summary }
+}
+
+// The same block, counted in items.
+spec fn Walk.placed(self, block: Block<R.Summary>) -> Block<R.Summary> {
+  require block.start <= block.end < @cuts.size
+
+  Block {
+    start: @start_of(block.start, block.end),
+    end: @end_of(block.start, block.end),
+    summary: block.summary,
+  }
+}
+
+// Where the items of the steps in `first..end` start.
+spec fn Walk.start_of(self, first: Int, end: Int) -> Size {
+  require 0 <= first <= end < @cuts.size
+
+  @cuts[if @direction == :rising { first } else { @cuts.size - 1 - end }]
+}
+
+spec fn Walk.end_of(self, first: Int, end: Int) -> Size {
+  require 0 <= first <= end < @cuts.size
+
+  @cuts[if @direction == :rising { end } else { @cuts.size - 1 - first }]
 }

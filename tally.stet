@@ -43,10 +43,7 @@ pub fn Tally.new(value: Int, weight: Weight) -> Tally {
 pub fn Tally.absorb(edit self, take other: Tally) {
   decreases 2 * max(@spread, other.spread) + 1
   claim terminates
-  claim @weight == old @weight + other.weight and @total == old @total + other.total
-  claim every measure: Measure {
-    @sum(measure) == (old self).sum(measure) + other.sum(measure)
-  }
+  claim @is_merger_of(old self, other)
 
   // The level above needs these to keep its halves apart.
   claim @value == old @value or @value == other.value
@@ -187,4 +184,10 @@ pub spec fn Tally.sum(self, measure: Measure) -> Int {
 pub spec fn Tally.has_median(self, median: Median) -> Bool {
   2 * @sum(:weight_up_to(median.value - 1)) < @weight <= 2 * @sum(:weight_up_to(median.value))
     and median.error == @sum(:distance_from(median.value))
+}
+
+pub spec fn Tally.is_merger_of(self, a: Tally, b: Tally) -> Bool {
+  @weight == a.weight + b.weight
+    and @total == a.total + b.total
+    and every measure: Measure { @sum(measure) == a.sum(measure) + b.sum(measure) }
 }

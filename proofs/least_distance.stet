@@ -40,6 +40,23 @@ spec fn holds_its_points<Position: Ordered + Copy>(
     }
 }
 
+proof fn pooling_keeps_points<Position: Ordered + Copy>(
+  points: [Point<Position>],
+  earlier: Block<Group>,
+  later: Block<Group>,
+  pooled: Block<Group>,
+) {
+  about holds_its_points(points, earlier),
+    holds_its_points(points, later),
+    holds_its_points(points, pooled)
+
+  require holds_its_points(points, earlier), holds_its_points(points, later)
+  require pooled.start == earlier.start, earlier.end == later.start, later.end == pooled.end
+  require pooled.summary.values.is_merger_of(earlier.summary.values, later.summary.values)
+
+  claim holds_its_points(points, pooled)
+}
+
 proof fn group_has_lower_median<Position: Ordered + Copy>(
   points: [Point<Position>],
   group: Block<Group>,

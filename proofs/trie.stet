@@ -5,7 +5,10 @@
 
 part of tally
 
-spec fn spread_of(a: Int, b: Int) -> Int {
+// A proof's Ints have no limit, and these facts only hold for 64 bits.
+type Value = Int where Int.min_value() <= it <= Int.max_value()
+
+spec fn spread_of(a: Value, b: Value) -> Int {
   opaque
 
   claim 0 <= result <= 64 and (result == 0) == (a == b)
@@ -14,7 +17,7 @@ spec fn spread_of(a: Int, b: Int) -> Int {
 }
 
 // The highest of a value's lowest `spread` bits.
-spec fn bit_of(value: Int, spread: Int) -> u64 {
+spec fn bit_of(value: Value, spread: Int) -> u64 {
   require 1 <= spread <= 64
 
   (key(value) >> (spread - 1)) & 1
@@ -27,14 +30,14 @@ spec fn Halves.part_at(self, spread: Int) -> Bool {
     and @high.spread < spread
 }
 
-proof fn high_bits_agree(a: Int, b: Int, spread: Int) {
+proof fn high_bits_agree(a: Value, b: Value, spread: Int) {
   require 0 <= spread < 64
   claim (spread_of(a, b) <= spread) == (key(a) >> spread == key(b) >> spread) by bits
 }
 
-proof fn spread_is_symmetric(a: Int, b: Int) { claim spread_of(a, b) == spread_of(b, a) }
+proof fn spread_is_symmetric(a: Value, b: Value) { claim spread_of(a, b) == spread_of(b, a) }
 
-proof fn spreads_join(a: Int, b: Int, c: Int) {
+proof fn spreads_join(a: Value, b: Value, c: Value) {
   spec larger = max(spread_of(a, b), spread_of(b, c))
   claim spread_of(a, c) <= larger
   claim spread_of(a, b) == spread_of(b, a)
@@ -47,7 +50,7 @@ proof fn spreads_join(a: Int, b: Int, c: Int) {
   }
 }
 
-proof fn stays_on_its_side(value: Int, near: Int, far: Int) {
+proof fn stays_on_its_side(value: Value, near: Value, far: Value) {
   require spread_of(value, near) < spread_of(value, far)
   claim (near < far) == (value < far) by bits
   claim spread_of(near, far) == spread_of(value, far), spread_of(far, near) == spread_of(far, value)
@@ -58,7 +61,7 @@ proof fn stays_on_its_side(value: Int, near: Int, far: Int) {
   spread_is_symmetric(value, far)
 }
 
-proof fn bit_tells_side(low: Int, high: Int, value: Int, spread: Int) {
+proof fn bit_tells_side(low: Value, high: Value, value: Value, spread: Int) {
   require low < high, spread_of(low, high) == spread, spread_of(low, value) <= spread
   claim if bit_of(value, spread) == 0 {
     spread_of(low, value) < spread
@@ -72,12 +75,12 @@ proof fn bit_tells_side(low: Int, high: Int, value: Int, spread: Int) {
   next_bit_decides(high, value, spread)
 }
 
-proof fn next_bit_decides(a: Int, b: Int, spread: Int) {
+proof fn next_bit_decides(a: Value, b: Value, spread: Int) {
   require 1 <= spread <= 64, spread_of(a, b) <= spread
   claim (spread_of(a, b) < spread) == (bit_of(a, spread) == bit_of(b, spread)) by bits
 }
 
-proof fn near_values_part_alike(low: Int, high: Int, near_low: Int, near_high: Int) {
+proof fn near_values_part_alike(low: Value, high: Value, near_low: Value, near_high: Value) {
   spec spread = spread_of(low, high)
 
   require low < high, spread_of(low, near_low) < spread, spread_of(high, near_high) < spread
@@ -89,7 +92,7 @@ proof fn near_values_part_alike(low: Int, high: Int, near_low: Int, near_high: I
   stays_on_its_side(high, near_high, near_low)
 }
 
-proof fn halves_line_up(low: Int, high: Int, other_low: Int, other_high: Int) {
+proof fn halves_line_up(low: Value, high: Value, other_low: Value, other_high: Value) {
   spec spread = spread_of(low, high)
 
   require low < high, other_low < other_high
@@ -103,13 +106,13 @@ proof fn halves_line_up(low: Int, high: Int, other_low: Int, other_high: Int) {
   lower_has_the_zero(other_low, other_high)
 }
 
-proof fn lower_has_the_zero(low: Int, high: Int) {
+proof fn lower_has_the_zero(low: Value, high: Value) {
   require low < high
   claim bit_of(low, spread_of(low, high)) == 0 and bit_of(high, spread_of(low, high)) == 1 by bits
 }
 
 // A level that's outside a tally's spread has all of the tally's values on one side of it.
-proof fn all_on_one_side(tally: Tally, level: Int) {
+proof fn all_on_one_side(tally: Tally, level: Value) {
   require spread_of(tally.value, level) > tally.spread
   decreases tally.spread
 
