@@ -26,6 +26,10 @@ pub trait Rule {
   // Whether `a` is strictly less than `b`.
   is_below(self, a: Self.Summary, b: Self.Summary) -> Bool
 
+  // This is optional. It says whether the rule is safe to use on these items, as when their sums
+  // have to fit. Pooling panics if it isn't, so that proofs about the rule can assume it.
+  accepts(self, _items: [Self.Item]) -> Bool uses nothing { true }
+
   // This is optional, and only for proofs. It states something that `summarize` makes true of a
   // block and `combine` keeps true, and pooling then claims it of each block that it returns.
   spec describes(
@@ -54,6 +58,7 @@ pub Unsorted is Shown {
 // that, and compares at most twice for each item.
 pub fn pool<R: Rule>(items: [R.Item], direction: Direction, rule: R) -> Fit<R.Summary>
     fails R.Failure | Unsorted {
+  require rule.accepts(items)
   claim if succeeds { covers(result.blocks, 0, items.size) }
   claim if succeeds { follows(result.blocks, direction, rule) }
   claim if succeeds { keeps_positions_whole(items, result.blocks, rule) }
@@ -99,7 +104,7 @@ internal fn pool_range<R: Rule>(
   direction: Direction,
   rule: R,
 ) -> List<Block<R.Summary>> {
-  proved require first <= end and is_cut(items, end, rule)
+  proved require rule.accepts(items) and first <= end and is_cut(items, end, rule)
   claim if succeeds { is_fit(items, result, first, end, direction, rule) }
   claim if succeeds {
     every block in result { is_cut(items, block.end, rule) }
@@ -127,6 +132,7 @@ internal fn pool_range<R: Rule>(
 // Returns one block of the items from `start` on that share its position.
 internal fn block_at<R: Rule>(items: [R.Item], start: Size, rule: R) -> Block<R.Summary> {
   require start < items.size
+  proved require rule.accepts(items)
   claim if succeeds { result.start == start and start < result.end <= items.size }
   claim if succeeds { is_cut(items, result.end, rule) }
   claim if succeeds {
@@ -139,6 +145,11 @@ internal fn block_at<R: Rule>(items: [R.Item], start: Size, rule: R) -> Block<R.
 
   var summary = rule.summarize(items[start]), end = start + 1
   while end < items.size and rule.position(items[end - 1]) == rule.position(items[end]) {
+    invariant start < end <= items.size
+    invariant every at in start + 1..end { not is_cut(items, at, rule) }
+    invariant rule.describes(items, Block { start, end, summary }, :rising)
+    invariant rule.describes(items, Block { start, end, summary }, :falling)
+
     summary = rule.combine(summary, rule.summarize(items[end]))
     end += 1
   }
@@ -156,7 +167,7 @@ internal fn push_pooled<R: Rule>(
   rule: R,
 ) {
   spec first = if (old blocks).is_empty() { (old block).start } else { (old blocks)[0].start }
-  proved require is_fit(items, blocks, first, block.start, direction, rule)
+  proved require rule.accepts(items) and is_fit(items, blocks, first, block.start, direction, rule)
   proved require block.start < block.end and is_described(items, block, direction, rule)
   claim if succeeds { is_fit(items, blocks, first, block.end, direction, rule) }
 
@@ -191,6 +202,7 @@ fn merge<R: Rule>(
   _direction: Direction,
   rule: R,
 ) -> Block<R.Summary> {
+  proved require rule.accepts(_items)
   proved require earlier.start < earlier.end
     and earlier.end == later.start
     and later.start < later.end
@@ -200,6 +212,7 @@ fn merge<R: Rule>(
   claim if succeeds { result.start == earlier.start and result.end == later.end }
   claim if succeeds { is_described(_items, result, _direction, rule) }
 
+  prove rule.describes(_items, earlier, _direction) and rule.describes(_items, later, _direction)
   Block {
     start: earlier.start,
     end: later.end,

@@ -46,6 +46,7 @@ pub type Point<Position: Ordered + Copy> {
   pub readonly position: Position,
   pub readonly mean: Mean,
 }
+  claim Int.min_value() * @mean.weight <= @mean.total <= Int.max_value() * @mean.weight
 
 // A value that counts `weight` times.
 pub fn Point.of(take position: Position, value: Int, weight: Int = 1) -> Point<Position>
@@ -73,6 +74,8 @@ pub fn Point.of_total(take position: Position, total: Int, weight: Int) -> Point
 // Fits points that are sorted by position.
 pub fn fit<Position: Ordered + Copy>(points: [Point<Position>], direction: Direction) -> Fit<Mean>
     fails isotonic.Unsorted | weights.WeightError {
+  claim never panics
+  claim terminates
   claim succeeds == are_valid(points)
   claim if succeeds {
     is_partition(points, result.blocks) and follows(result.blocks, direction)
@@ -118,6 +121,10 @@ ByMean<Position> is Rule, PeakRule {
   }
 
   fn is_below(self, a: Mean, b: Mean) -> Bool { a.is_below(b) }
+
+  fn accepts(self, items: [Point<Position>]) -> Bool {
+    items.sum(point => i128(point.mean.weight)) <= Int.max_value()
+  }
 
   spec fn describes(
     self,

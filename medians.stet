@@ -31,6 +31,8 @@ pub fn Point.of(take position: Position, value: Int, weight: Int = 1) -> Point<P
 // values that has at least half of its weight at or below it.
 pub fn fit<Position: Ordered + Copy>(points: [Point<Position>], direction: Direction) -> Fit<Int>
     fails isotonic.Unsorted | weights.WeightError {
+  claim never panics except ["deep recursion"]
+  claim terminates
   claim succeeds == are_valid(points)
   claim if succeeds {
     is_partition(points, result.blocks) and follows(result.blocks, direction)
@@ -108,6 +110,10 @@ ByMedian<Position> is Rule, PeakRule {
   }
 
   fn is_below(self, a: Group, b: Group) -> Bool { a.median.value < b.median.value }
+
+  fn accepts(self, items: [Point<Position>]) -> Bool {
+    items.sum(point => i128(point.weight)) <= Int.max_value()
+  }
 
   spec fn describes(
     self,

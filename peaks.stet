@@ -54,6 +54,7 @@ pub data Peak<Summary: Owned> { fit: Fit<Summary>, top: Size? }
 // group, and the error is convex, as it is for means, medians and quantiles.
 pub fn pool<R: PeakRule>(items: [R.Item], rule: R) -> Peak<R.Summary>
     fails R.Failure | NanError | Unsorted {
+  require rule.accepts(items)
   claim if succeeds { isotonic.covers(result.fit.blocks, 0, items.size) }
   claim if succeeds and is_strict(result.fit.blocks, rule) { has_one_peak(result, rule) }
   claim if succeeds {
@@ -106,6 +107,7 @@ fn find_top<R: Rule>(rise: [Block<R.Summary>], fall: [Block<R.Summary>], rule: R
 
 // Returns the index of the first item of the falling part.
 fn best_cut<R: PeakRule>(items: [R.Item], rule: R) -> Size {
+  proved require rule.accepts(items)
   claim if succeeds { isotonic.is_cut(items, result, rule) }
 
   cuts = cuts_between_positions(items, rule)
@@ -155,7 +157,7 @@ type LastBlock<Error: Cost> { start: Size, error: Error }
 
 // Pools the positions in the order that the walk meets them.
 fn climb<R: PeakRule>(items: [R.Item], walk: Walk<R>) -> Climb<R.Error> {
-  proved require are_cuts_up_to(items, walk.cuts, items.size, walk.rule)
+  proved require walk.is_for(items)
   claim if succeeds { result.last_blocks.size == walk.cuts.size - 1 }
 
   var blocks = List<Block<R.Summary>>(), last_blocks = List<LastBlock<R.Error>>()
@@ -235,6 +237,7 @@ Walk<R> is Rule {
   }
 
   fn is_below(self, a: R.Summary, b: R.Summary) -> Bool { @rule.is_below(a, b) }
+  fn accepts(self, items: [R.Item]) -> Bool { @rule.accepts(items) }
 
   spec fn describes(self, items: [R.Item], block: Block<R.Summary>, direction: Direction) -> Bool {
     direction == :rising
@@ -245,7 +248,7 @@ Walk<R> is Rule {
 
 // Returns the block of one step. A walk's blocks count steps, and not items.
 fn Walk.block_at(self, items: [R.Item], step: Size) -> Block<R.Summary> {
-  proved require are_cuts_up_to(items, @cuts, items.size, @rule) and step < @cuts.size - 1
+  proved require @is_for(items) and step < @cuts.size - 1
   claim if succeeds {
     result.start == step and result.end == step + 1 and @describes(items, result, :rising)
   }
@@ -255,6 +258,10 @@ fn Walk.block_at(self, items: [R.Item], step: Size) -> Block<R.Summary> {
   prove is_one_position(items, @cuts[at], @cuts[at + 1], @rule)
   prove block.end == @cuts[at + 1]
   Block { start: step, end: step + 1, summary: block.summary }
+}
+
+spec fn Walk.is_for(self, items: [R.Item]) -> Bool {
+  @rule.accepts(items) and are_cuts_up_to(items, @cuts, items.size, @rule)
 }
 
 // The same block, counted in items.

@@ -39,8 +39,9 @@ pub fn Tally.new(value: Int, weight: Weight) -> Tally {
   Tally { value, spread: 0, weight, total: i128(value) * weight, halves: none }
 }
 
-// Adds another tally's values. The two weights together have to fit in an Int.
+// Adds another tally's values.
 pub fn Tally.absorb(edit self, take other: Tally) {
+  require @weight + other.weight <= Int.max_value()
   decreases 2 * max(@spread, other.spread) + 1
   claim terminates
   claim @is_merger_of(old self, other)
@@ -81,6 +82,7 @@ fn Halves.in_order(take a: Tally, take b: Tally) -> Halves {
 fn Halves.absorb(edit self, take other: Tally, spread: Int) {
   proved require @part_at(spread)
   proved require other.spread <= spread and spread_of(@low.value, other.value) <= spread
+  proved require @low.weight + @high.weight + other.weight <= Int.max_value()
   decreases 2 * spread
   claim @part_at(spread) and spread_of(old @low.value, @low.value) < spread
   claim @low.weight + @high.weight == old @low.weight + old @high.weight + other.weight
@@ -123,6 +125,7 @@ fn Tally.value_reaching(self, weight: Int) -> Median {
   proved require 1 <= weight <= @weight
   claim @sum(:weight_up_to(result.value - 1)) < weight <= @sum(:weight_up_to(result.value))
   claim result.error == @sum(:distance_from(result.value))
+  claim result.error <= (Int.max_value() - Int.min_value()) * @weight
   claim spread_of(@value, result.value) <= @spread
 
   halves = @halves else return Median { value: @value, error: 0 }

@@ -23,6 +23,39 @@ spec fn weight_of<Position: Ordered + Copy>(
   points[start..end].sum(point => point.mean.weight)
 }
 
+proof fn total_is_within_ints<Position: Ordered + Copy>(
+  points: [Point<Position>],
+  start: Int,
+  end: Int,
+) {
+  require 0 <= start <= end <= points.size
+  decreases end
+
+  spec weight = weight_of(points, start, end)
+  claim Int.min_value() * weight <= total_of(points, start, end) <= Int.max_value() * weight
+
+  if start < end {
+    total_is_within_ints(points, start, end - 1)
+    mean = points[end - 1].mean
+    prove Int.min_value() * mean.weight <= mean.total <= Int.max_value() * mean.weight
+  }
+}
+
+// So a block's total fits in an i128 if its weight fits in an Int.
+proof fn mean_is_within_an_int<Position: Ordered + Copy>(
+  points: [Point<Position>],
+  block: Block<Mean>,
+) {
+  about has_exact_sums(points, block)
+
+  require has_exact_sums(points, block)
+
+  spec mean = block.summary
+  claim Int.min_value() * mean.weight <= mean.total <= Int.max_value() * mean.weight
+
+  total_is_within_ints(points, block.start, block.end)
+}
+
 // Whether a leading part with this total and weight leans the way that a balanced block's does.
 spec fn leans(
   total: Int,
