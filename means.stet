@@ -92,6 +92,8 @@ pub fn fit<Position: Ordered + Copy>(points: [Point<Position>], direction: Direc
 // Fits points that are sorted by position, around the peak that gives the least squared error.
 pub fn fit_peak<Position: Ordered + Copy>(points: [Point<Position>]) -> Peak<Mean>
     fails isotonic.Unsorted | weights.WeightError {
+  claim never panics except ["deep recursion"]
+  claim terminates
   claim succeeds == are_valid(points)
   claim if succeeds { is_partition(points, result.fit.blocks) }
   claim if succeeds {

@@ -54,6 +54,8 @@ pub fn fit<Position: Ordered + Copy>(points: [Point<Position>], direction: Direc
 // Fits points that are sorted by position, around the peak that gives the least absolute error.
 pub fn fit_peak<Position: Ordered + Copy>(points: [Point<Position>]) -> Peak<Int>
     fails isotonic.Unsorted | weights.WeightError {
+  claim never panics except ["deep recursion"]
+  claim terminates
   claim succeeds == are_valid(points)
   claim if succeeds { is_partition(points, result.fit.blocks) }
   claim if succeeds {
@@ -127,13 +129,25 @@ ByMedian<Position> is Rule, PeakRule {
   fn error(self, summary: Group) -> AbsoluteError { AbsoluteError { amount: summary.median.error } }
 }
 
-// No fit by medians is further from the values than 0 is, so its whole error fits in an i128.
 type AbsoluteError { amount: i128 }
 
 AbsoluteError is Cost {
   fn adds_up_to_less(a: [AbsoluteError], b: [AbsoluteError]) -> Bool {
-    a.sum(error => error.amount) < b.sum(error => error.amount)
+    claim succeeds and result == (a.sum(error => error.amount) < b.sum(error => error.amount))
+
+    wide_sum(a) < wide_sum(b)
   }
+
+  spec fn can_be_nan() -> Bool { false }
+}
+
+// Returns a sum's high bits and its low 64, so that no list of errors can overflow it.
+fn wide_sum(errors: [AbsoluteError]) -> (i128, u64) {
+  claim (result.0 << 64) + result.1 == errors.sum(error => error.amount)
+
+  high = errors.sum(error => error.amount >> 64)
+  low = errors.sum(error => i128(u64.wrap(error.amount)))
+  (high + (low >> 64), u64.wrap(low))
 }
 
 pub spec fn are_valid<Position: Ordered + Copy>(points: [Point<Position>]) -> Bool {

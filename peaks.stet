@@ -22,6 +22,10 @@ pub trait PeakRule: Rule {
 pub trait Cost: Owned + Copy {
   // Whether the sum of `a` is strictly less than the sum of `b`.
   adds_up_to_less(a: [Self], b: [Self]) -> Bool fails NanError
+    claim if fails { Self.can_be_nan() }
+
+  // This is optional, and only for proofs. A type that says no has to prove that it never fails.
+  spec can_be_nan() -> Bool { true }
 }
 
 // A rule's errors add up to NaN, so there's no telling which peak is best.
@@ -72,6 +76,8 @@ pub fn pool<R: PeakRule>(items: [R.Item], rule: R) -> Peak<R.Summary>
   } else {
     fails Unsorted { .. }
   }
+
+  claim if not R.Error.can_be_nan() { never fails NanError {} }
 
   isotonic.check_sorted(items, rule)
   cut = best_cut(items, rule)
@@ -181,8 +187,12 @@ fn Climb.add_differences(
   edit a_errors: List<Error>,
   edit b_errors: List<Error>,
 ) {
+  require a <= @last_blocks.size, b <= @last_blocks.size
+
   var a_end = a, b_end = b
   while a_end != b_end {
+    decreases a_end + b_end
+
     block = @last_blocks[max(a_end, b_end) - 1]
     if a_end > b_end {
       a_errors.push(block.error)
@@ -205,6 +215,9 @@ fn best_between<Error: Cost>(
   falls: Climb<Error>,
 ) -> Size {
   require least <= most
+  proved require most <= rises.last_blocks.size and rises.last_blocks.size == falls.last_blocks.size
+  decreases most - least
+  claim if fails { Error.can_be_nan() }
   claim if succeeds { least <= result <= most }
 
   if least == most { return least }
@@ -242,7 +255,7 @@ Walk<R> is Rule {
   spec fn describes(self, items: [R.Item], block: Block<R.Summary>, direction: Direction) -> Bool {
     direction == :rising
       and block.start < block.end < @cuts.size
-      and isotonic.is_described(items, @placed(block), @direction, @rule)
+      and @rule.describes(items, @placed(block), @direction)
   }
 }
 

@@ -18,6 +18,8 @@ pub SquaredError is Cost {
     doubt = (a_saving + b_saving) * F64(a.size + b.size + 5) * F64.epsilon()
     if (a_saving - b_saving).abs() > doubt { a_saving > b_saving } else { saves_more(a, b) }
   }
+
+  spec fn can_be_nan() -> Bool { false }
 }
 
 fn approximate_saving(block: SquaredError) -> F64 {
@@ -44,8 +46,8 @@ fn saves_more(a: [SquaredError], b: [SquaredError]) -> Bool {
 }
 
 // For each weight, returns the squares of the totals in `a`, less those in `b`.
-fn net_squares_by_weight(a: [SquaredError], b: [SquaredError]) -> Map<Int, Integer> {
-  var squares = Map<Int, Integer>()
+fn net_squares_by_weight(a: [SquaredError], b: [SquaredError]) -> Map<Weight, Integer> {
+  var squares = Map<Weight, Integer>()
   for block in a {
     edit net = squares.get_or_insert(block.weight, Integer.from_int(0))
     net = net.add(square(block.total))

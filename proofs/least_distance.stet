@@ -40,6 +40,21 @@ spec fn holds_its_points<Position: Ordered + Copy>(
     }
 }
 
+proof fn neighbors_weigh_at_most_all<Position: Ordered + Copy>(
+  points: [Point<Position>],
+  earlier: Block<Group>,
+  later: Block<Group>,
+) {
+  about holds_its_points(points, earlier), holds_its_points(points, later)
+
+  require holds_its_points(points, earlier),
+    holds_its_points(points, later),
+    earlier.end == later.start
+
+  claim earlier.summary.values.weight + later.summary.values.weight
+    <= points.sum(point => i128(point.weight))
+}
+
 proof fn pooling_keeps_points<Position: Ordered + Copy>(
   points: [Point<Position>],
   earlier: Block<Group>,
