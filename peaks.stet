@@ -6,6 +6,8 @@
 
 pub module
 
+part proofs/best_peak
+
 import ./isotonic { Block, Direction, Fit, Rule, Unsorted }
 
 // A rule that can also say how badly a summary fits its items.
@@ -26,6 +28,9 @@ pub trait Cost: Owned + Copy {
 
   // This is optional, and only for proofs. A type that says no has to prove that it never fails.
   spec can_be_nan() -> Bool { true }
+
+  // So is this. It's the error as a whole number, where fitted values are in units of `1 / scale`.
+  spec scaled(self, _scale: Int) -> Int { 0 }
 }
 
 // A rule's errors add up to NaN, so there's no telling which peak is best.
@@ -37,6 +42,7 @@ pub NanError is Shown {
 
 pub Int is Cost {
   fn adds_up_to_less(a: [Int], b: [Int]) -> Bool { a.sum(i128) < b.sum(i128) }
+  spec fn scaled(self, _scale: Int) -> Int { self }
 }
 
 pub F64 is Cost {
@@ -103,6 +109,20 @@ pub spec fn is_strict<R: Rule>(blocks: [Block<R.Summary>], rule: R) -> Bool {
     not rule.is_below(blocks[at - 1].summary, blocks[at].summary)
       or not rule.is_below(blocks[at].summary, blocks[at - 1].summary)
   }
+}
+
+pub spec fn compares_exactly<Error: Cost>(scale: Int) -> Bool {
+  every a: List<Error> {
+    every b: List<Error> {
+      if Error.adds_up_to_less(a, b) returns is_less {
+        is_less == (scaled_sum(a, scale) < scaled_sum(b, scale))
+      }
+    }
+  }
+}
+
+pub spec fn scaled_sum<Error: Cost>(errors: [Error], scale: Int) -> Int {
+  errors.sum(error => error.scaled(scale))
 }
 
 fn find_top<R: Rule>(rise: [Block<R.Summary>], fall: [Block<R.Summary>], rule: R) -> Size? {
@@ -188,9 +208,25 @@ fn Climb.add_differences(
   edit b_errors: List<Error>,
 ) {
   require a <= @last_blocks.size, b <= @last_blocks.size
+  claim every unit: Unit {
+    gap(a_errors, b_errors, unit) - gap(old a_errors, old b_errors, unit)
+      == error_after(@last_blocks, a, unit) - error_after(@last_blocks, b, unit)
+  }
 
+  spec a_before = a_errors
+  spec b_before = b_errors
   var a_end = a, b_end = b
   while a_end != b_end {
+    invariant a_end <= a and b_end <= b
+    invariant every unit: Unit {
+      gap(a_errors, b_errors, unit)
+          + error_after(@last_blocks, a_end, unit)
+          - error_after(@last_blocks, b_end, unit)
+        == gap(a_before, b_before, unit)
+          + error_after(@last_blocks, a, unit)
+          - error_after(@last_blocks, b, unit)
+    }
+
     decreases a_end + b_end
 
     block = @last_blocks[max(a_end, b_end) - 1]
@@ -219,6 +255,13 @@ fn best_between<Error: Cost>(
   decreases most - least
   claim if fails { Error.can_be_nan() }
   claim if succeeds { least <= result <= most }
+  claim if succeeds {
+    every unit: Unit {
+      if compares_exactly<Error>(unit.scale) {
+        is_first_best(result, least, most, rises, falls, unit)
+      }
+    }
+  }
 
   if least == most { return least }
   middle = (least + most) / 2
