@@ -6,9 +6,10 @@
 
 pub module
 
-part proofs/best_peak
+part proofs/best_peak, proofs/least_error
 
 import ./isotonic { Block, Direction, Fit, Rule, Unsorted }
+import ./rivals { Rival }
 
 // A rule that can also say how badly a summary fits its items.
 pub trait PeakRule: Rule {
@@ -17,6 +18,12 @@ pub trait PeakRule: Rule {
   // A fit's error is the sum of this over its blocks. It may leave out any part that adds up to the
   // same for all fits, such as the sum of the items' squares.
   error(self, summary: Self.Summary) -> Self.Error
+
+  // These are optional, and only for proofs. They give the value that a summary stands for, and an
+  // item's error at any value, both in units of `1 / scale`. `is_sound` says what they have to
+  // meet.
+  spec level(self, _summary: Self.Summary, _scale: Int) -> Int { 0 }
+  spec item_error(self, _item: Self.Item, _level: Int, _scale: Int) -> Int { 0 }
 }
 
 // What errors are measured in. Int and F64 will do. Totals are compared and never returned, so a
@@ -111,6 +118,103 @@ pub spec fn is_strict<R: Rule>(blocks: [Block<R.Summary>], rule: R) -> Bool {
   }
 }
 
+// The rule orders summaries by their levels, gives each block its items' error, and only makes
+// blocks on which no rival in the same direction does better.
+pub spec fn is_sound<R: PeakRule>(items: [R.Item], scale: Int, rule: R) -> Bool {
+  opaque
+  orders_by_level(scale, rule) and every block: Block<R.Summary> {
+    every direction: Direction {
+      if block.start < block.end <= items.size and rule.describes(items, block, direction) {
+        has_its_error(items, block, scale, rule)
+          and is_lower_bound(
+            block_error(items, block, scale, rule),
+            items,
+            Side { start: block.start, end: block.end, direction, scale },
+            rule,
+          )
+      }
+    }
+  }
+}
+
+pub spec fn orders_by_level<R: PeakRule>(scale: Int, rule: R) -> Bool {
+  every a: R.Summary {
+    every b: R.Summary {
+      if not rule.is_below(a, b) { rule.level(a, scale) >= rule.level(b, scale) }
+    }
+  }
+}
+
+pub spec fn has_its_error<R: PeakRule>(
+  items: [R.Item],
+  block: Block<R.Summary>,
+  scale: Int,
+  rule: R,
+) -> Bool {
+  rule.error(block.summary).scaled(scale) == block_error(items, block, scale, rule)
+}
+
+// The items in `start..end`, to be fitted in one direction and in units of `1 / scale`.
+pub spec data Side { start: Int, end: Int, direction: Direction, scale: Int }
+
+pub spec fn is_lower_bound<R: PeakRule>(error: Int, items: [R.Item], side: Side, rule: R) -> Bool {
+  every rival: Rival {
+    if competes(items, rival, side, rule) {
+      error <= rival_error(items, rival, side.start, side.end, rule)
+    }
+  }
+}
+
+pub spec fn competes<R: Rule>(items: [R.Item], rival: Rival, side: Side, rule: R) -> Bool {
+  is_rival(items, rival, rule)
+    and rival.scale == side.scale
+    and rival.follows(side.start, side.end, side.direction)
+}
+
+// It has a value for each item, and only one at each position.
+pub spec fn is_rival<R: Rule>(items: [R.Item], rival: Rival, rule: R) -> Bool {
+  rival.values.size == items.size and every at in 1..items.size {
+    if rule.position(items[at - 1]) == rule.position(items[at]) {
+      rival.values[at - 1] == rival.values[at]
+    }
+  }
+}
+
+pub spec fn rival_error<R: PeakRule>(
+  items: [R.Item],
+  rival: Rival,
+  start: Int,
+  end: Int,
+  rule: R,
+) -> Int {
+  require 0 <= start <= end <= items.size, end <= rival.values.size
+
+  if start == end { return 0 }
+  rival_error(items, rival, start, end - 1, rule)
+    + rule.item_error(items[end - 1], rival.values[end - 1], rival.scale)
+}
+
+pub spec fn fit_error<R: PeakRule>(
+  items: [R.Item],
+  blocks: [Block<R.Summary>],
+  scale: Int,
+  rule: R,
+) -> Int {
+  blocks.sum(block => block_error(items, block, scale, rule))
+}
+
+pub spec fn block_error<R: PeakRule>(
+  items: [R.Item],
+  block: Block<R.Summary>,
+  scale: Int,
+  rule: R,
+) -> Int {
+  opaque
+  if not (block.start <= block.end <= items.size) { return 0 }
+  level = rule.level(block.summary, scale)
+  items[block.start..block.end].sum(item => rule.item_error(item, level, scale))
+}
+
 pub spec fn compares_exactly<Error: Cost>(scale: Int) -> Bool {
   every a: List<Error> {
     every b: List<Error> {
@@ -185,14 +289,24 @@ type LastBlock<Error: Cost> { start: Size, error: Error }
 fn climb<R: PeakRule>(items: [R.Item], walk: Walk<R>) -> Climb<R.Error> {
   proved require walk.is_for(items)
   claim if succeeds { result.last_blocks.size == walk.cuts.size - 1 }
+  claim if succeeds { has_least_errors(items, result.last_blocks, walk) }
 
   var blocks = List<Block<R.Summary>>(), last_blocks = List<LastBlock<R.Error>>()
   for step in 0..walk.cuts.size - 1 {
     invariant isotonic.is_fit(items, blocks, 0, step, :rising, walk)
+    invariant last_blocks.size == step
+      and every block in blocks { is_noted(items, block, last_blocks, walk) }
+    invariant has_least_errors(items, last_blocks, walk)
 
+    spec earlier = last_blocks
     isotonic.push_pooled(items, edit blocks, walk.block_at(items, step), :rising, walk)
     last = blocks[blocks.size - 1]
     last_blocks.push(LastBlock { start: last.start, error: walk.rule.error(last.summary) })
+    proof {
+      noted_error_is_right(items, last, last_blocks[step].error, walk)
+      prove every at in 0..blocks.size - 1 { is_noted(items, blocks[at], earlier, walk) }
+      step_has_least_error(items, blocks, earlier, last_blocks, walk)
+    }
   }
 
   Climb { last_blocks }

@@ -17,3 +17,8 @@ pub spec fn Rival.follows(self, start: Int, end: Int, direction: Direction) -> B
     }
   }
 }
+
+// It has one peak: it rises over the items before `cut`, and falls over the rest.
+pub spec fn Rival.turns_at(self, cut: Int) -> Bool {
+  @follows(0, cut, :rising) and @follows(cut, @values.size, :falling)
+}
