@@ -90,6 +90,7 @@ pub fn pool<R: PeakRule>(items: [R.Item], rule: R) -> Peak<R.Summary>
     fails Unsorted { .. }
   }
 
+  claim if succeeds { is_best(items, result, rule) }
   claim if not R.Error.can_be_nan() { never fails NanError {} }
 
   isotonic.check_sorted(items, rule)
@@ -97,7 +98,17 @@ pub fn pool<R: PeakRule>(items: [R.Item], rule: R) -> Peak<R.Summary>
   var blocks = isotonic.pool_range(items, 0, cut, :rising, rule)
   fall = isotonic.pool_range(items, cut, items.size, :falling, rule)
   top = find_top(blocks, fall, rule)
+  spec rising = blocks
+  spec falling = fall
   blocks.append(fall)
+  proof fit_at_best_cut_is_best(
+    items,
+    rising,
+    falling,
+    cut,
+    Peak { fit: Fit { blocks }, top },
+    rule,
+  )
   proof isotonic.cuts_separate(items, blocks, rule)
   Peak { fit: Fit { blocks }, top }
 }
@@ -117,6 +128,39 @@ pub spec fn is_strict<R: Rule>(blocks: [Block<R.Summary>], rule: R) -> Bool {
       or not rule.is_below(blocks[at].summary, blocks[at - 1].summary)
   }
 }
+
+// No rival with one peak has less error, at any scale at which the rule is sound and its errors are
+// compared exactly.
+pub spec fn is_best<R: PeakRule>(items: [R.Item], peak: Peak<R.Summary>, rule: R) -> Bool {
+  opaque
+  every rival: Rival {
+    every cut in 0..=items.size {
+      if is_contender(items, rival, cut, rule) {
+        beats(
+          fit_error(items, peak.fit.blocks, rival.scale, rule),
+          peak.turn(),
+          rival_error(items, rival, 0, items.size, rule),
+          cut,
+        )
+      }
+    }
+  }
+}
+
+pub spec fn is_contender<R: PeakRule>(items: [R.Item], rival: Rival, cut: Int, rule: R) -> Bool {
+  is_rival(items, rival, rule)
+    and rival.turns_at(cut)
+    and is_sound(items, rival.scale, rule)
+    and compares_exactly<R.Error>(rival.scale)
+}
+
+// The smaller error wins, and in a tie, the fit whose falling part starts first.
+pub spec fn beats(error: Int, cut: Int, other_error: Int, other_cut: Int) -> Bool {
+  error < other_error or (error == other_error and cut <= other_cut)
+}
+
+// The index from which the fit only falls.
+pub spec fn Peak.turn(self) -> Int { @fit.blocks.get(@top else 0)?.start else 0 }
 
 // The rule orders summaries by their levels, gives each block its items' error, and only makes
 // blocks on which no rival in the same direction does better.
@@ -216,6 +260,7 @@ pub spec fn block_error<R: PeakRule>(
 }
 
 pub spec fn compares_exactly<Error: Cost>(scale: Int) -> Bool {
+  opaque
   every a: List<Error> {
     every b: List<Error> {
       if Error.adds_up_to_less(a, b) returns is_less {
@@ -239,11 +284,16 @@ fn find_top<R: Rule>(rise: [Block<R.Summary>], fall: [Block<R.Summary>], rule: R
 fn best_cut<R: PeakRule>(items: [R.Item], rule: R) -> Size {
   proved require rule.accepts(items)
   claim if succeeds { isotonic.is_cut(items, result, rule) }
+  claim if succeeds { is_best_cut(items, result, rule) }
 
   cuts = cuts_between_positions(items, rule)
-  rises = climb(items, Walk { rule, cuts, direction: :rising })
-  falls = climb(items, Walk { rule, cuts, direction: :falling })
-  cuts[best_between(0, cuts.size - 1, rises, falls)]
+  forward = Walk { rule, cuts, direction: :rising }
+  backward = Walk { rule, cuts, direction: :falling }
+  rises = climb(items, forward)
+  falls = climb(items, backward)
+  best = best_between(0, cuts.size - 1, rises, falls)
+  proof winner_is_best_cut(items, best, rises, falls, forward, backward)
+  cuts[best]
 }
 
 // Returns the index at which each position starts, and then the number of items.

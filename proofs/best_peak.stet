@@ -262,3 +262,271 @@ proof fn step_has_least_error<R: PeakRule>(
     }
   }
 }
+
+spec data Errors { rise: Int, fall: Int }
+
+spec fn sides(cut: Int, size: Int, scale: Int) -> (Side, Side) {
+  (
+    Side { start: 0, end: cut, direction: :rising, scale },
+    Side { start: cut, end: size, direction: :falling, scale },
+  )
+}
+
+// They're the least errors on each side of `best`, and they beat a rival that turns at `cut`.
+spec fn are_better<R: PeakRule>(
+  items: [R.Item],
+  errors: Errors,
+  best: Int,
+  rival: Rival,
+  cut: Int,
+  rule: R,
+) -> Bool {
+  (rising, falling) = sides(best, items.size, rival.scale)
+  rival.values.size == items.size
+    and is_least_error(errors.rise, items, rising, rule)
+    and is_least_error(errors.fall, items, falling, rule)
+    and beats(errors.rise + errors.fall, best, rival_error(items, rival, 0, items.size, rule), cut)
+}
+
+spec fn cut_beats<R: PeakRule>(
+  items: [R.Item],
+  best: Int,
+  rival: Rival,
+  cut: Int,
+  rule: R,
+) -> Bool {
+  opaque
+  any errors: Errors { are_better(items, errors, best, rival, cut, rule) }
+}
+
+spec fn is_best_cut<R: PeakRule>(items: [R.Item], best: Int, rule: R) -> Bool {
+  opaque
+  every rival: Rival {
+    every cut in 0..=items.size {
+      if is_contender(items, rival, cut, rule) { cut_beats(items, best, rival, cut, rule) }
+    }
+  }
+}
+
+// Finds the last of the first `count` cuts that isn't after `at`.
+spec fn cut_before(cuts: [Size], count: Int, at: Int) -> Int {
+  require 1 <= count <= cuts.size, cuts[0] <= at
+  claim 0 <= result < count
+    and cuts[result] <= at
+    and (result == count - 1 or at < cuts[result + 1])
+
+  if cuts[count - 1] <= at { count - 1 } else { cut_before(cuts, count - 1, at) }
+}
+
+// A rival that turns inside a position is flat there, so it also turns at that position's start.
+proof fn rival_turns_between_positions<R: Rule>(
+  items: [R.Item],
+  rival: Rival,
+  cut: Int,
+  walk: Walk<R>,
+) {
+  require walk.is_for(items), is_rival(items, rival, walk.rule), rival.turns_at(cut)
+
+  spec steps = cut_before(walk.cuts, walk.cuts.size, cut)
+  claim rival.turns_at(walk.cuts[steps])
+
+  if steps + 1 < walk.cuts.size {
+    prove is_one_position(items, walk.cuts[steps], walk.cuts[steps + 1], walk.rule)
+    prove every at in walk.cuts[steps] + 1..=cut { rival.values[at - 1] == rival.values[at] }
+  }
+}
+
+proof fn climb_has_least_error<R: PeakRule>(
+  items: [R.Item],
+  last_blocks: [LastBlock<R.Error>],
+  steps: Int,
+  unit: Unit,
+  walk: Walk<R>,
+) {
+  require walk.is_for(items), has_least_errors(items, last_blocks, walk)
+  require 0 <= steps <= last_blocks.size < walk.cuts.size, is_sound(items, unit.scale, walk.rule)
+  claim is_least_error(
+    error_after(last_blocks, steps, unit),
+    items,
+    walk.side(steps, unit),
+    walk.rule,
+  )
+
+  unfold has_least_errors(items, last_blocks, walk)
+  if steps == 0 {
+    fit_has_least_error(items, [], walk.side(0, unit), walk.rule)
+  }
+}
+
+proof fn climb_beats_rival<R: PeakRule>(
+  items: [R.Item],
+  last_blocks: [LastBlock<R.Error>],
+  steps: Int,
+  rival: Rival,
+  walk: Walk<R>,
+) {
+  spec unit = Unit { scale: rival.scale }
+  spec side = walk.side(steps, unit)
+  spec error = error_after(last_blocks, steps, unit)
+
+  require walk.is_for(items), has_least_errors(items, last_blocks, walk)
+  require 0 <= steps <= last_blocks.size < walk.cuts.size
+  require is_sound(items, rival.scale, walk.rule), competes(items, rival, side, walk.rule)
+
+  claim error <= rival_error(items, rival, side.start, side.end, walk.rule)
+
+  climb_has_least_error(items, last_blocks, steps, unit, walk)
+  unfold is_least_error(error, items, side, walk.rule)
+}
+
+// Whether `best` won the knockout between the climbs from each end.
+spec fn is_winner<R: PeakRule>(
+  items: [R.Item],
+  best: Int,
+  rises: Climb<R.Error>,
+  falls: Climb<R.Error>,
+  forward: Walk<R>,
+  backward: Walk<R>,
+) -> Bool {
+  count = forward.cuts.size - 1
+  forward.is_for(items)
+    and forward.direction == :rising
+    and backward.direction == :falling
+    and identical(backward.rule, forward.rule)
+    and backward.cuts == forward.cuts
+    and rises.last_blocks.size == count
+    and has_least_errors(items, rises.last_blocks, forward)
+    and falls.last_blocks.size == count
+    and has_least_errors(items, falls.last_blocks, backward)
+    and 0 <= best <= count
+    and every unit: Unit {
+      if compares_exactly<R.Error>(unit.scale) { is_first_best(best, 0, count, rises, falls, unit) }
+    }
+}
+
+proof fn winner_beats_rival<R: PeakRule>(
+  items: [R.Item],
+  best: Int,
+  rises: Climb<R.Error>,
+  falls: Climb<R.Error>,
+  forward: Walk<R>,
+  backward: Walk<R>,
+  rival: Rival,
+  cut: Int,
+) {
+  spec rule = forward.rule
+  spec cuts = forward.cuts
+
+  require is_winner(items, best, rises, falls, forward, backward)
+  require is_contender(items, rival, cut, rule)
+
+  claim cut_beats(items, cuts[best], rival, cut, rule)
+
+  count = cuts.size - 1
+  unit = Unit { scale: rival.scale }
+  steps = cut_before(cuts, cuts.size, cut)
+  rival_turns_between_positions(items, rival, cut, forward)
+  climb_beats_rival(items, rises.last_blocks, steps, rival, forward)
+  climb_beats_rival(items, falls.last_blocks, count - steps, rival, backward)
+  rival_error_splits(items, rival, 0, cuts[steps], items.size, rule)
+  prove is_first_best(best, 0, count, rises, falls, unit)
+  if best < steps { cuts_are_in_order(items, forward, best, steps) }
+  prove beats(
+    error_at(best, rises, falls, unit),
+    cuts[best],
+    error_at(steps, rises, falls, unit),
+    cut,
+  )
+
+  climb_has_least_error(items, rises.last_blocks, best, unit, forward)
+  climb_has_least_error(items, falls.last_blocks, count - best, unit, backward)
+  errors = Errors {
+    rise: error_after(rises.last_blocks, best, unit),
+    fall: error_after(falls.last_blocks, count - best, unit),
+  }
+
+  errors_beat_rival(items, errors, cuts[best], rival, cut, rule)
+}
+
+proof fn winner_is_best_cut<R: PeakRule>(
+  items: [R.Item],
+  best: Int,
+  rises: Climb<R.Error>,
+  falls: Climb<R.Error>,
+  forward: Walk<R>,
+  backward: Walk<R>,
+) {
+  require is_winner(items, best, rises, falls, forward, backward)
+  claim is_best_cut(items, forward.cuts[best], forward.rule)
+
+  prove every rival: Rival {
+    every cut in 0..=items.size {
+      if is_contender(items, rival, cut, forward.rule) {
+        cut_beats(items, forward.cuts[best], rival, cut, forward.rule)
+      }
+    }
+  } by {
+    winner_beats_rival(items, best, rises, falls, forward, backward, rival, cut)
+  }
+}
+
+proof fn errors_beat_rival<R: PeakRule>(
+  items: [R.Item],
+  errors: Errors,
+  best: Int,
+  rival: Rival,
+  cut: Int,
+  rule: R,
+) {
+  require are_better(items, errors, best, rival, cut, rule)
+  claim cut_beats(items, best, rival, cut, rule)
+}
+
+proof fn fit_at_best_cut_is_best<R: PeakRule>(
+  items: [R.Item],
+  rise: [Block<R.Summary>],
+  fall: [Block<R.Summary>],
+  best: Int,
+  peak: Peak<R.Summary>,
+  rule: R,
+) {
+  require 0 <= best <= items.size, is_best_cut(items, best, rule)
+  require isotonic.is_fit(items, rise, 0, best, :rising, rule)
+  require isotonic.is_fit(items, fall, best, items.size, :falling, rule)
+  require every block in rise { isotonic.is_cut(items, block.end, rule) }
+  require every block in fall { isotonic.is_cut(items, block.end, rule) }
+  require identical(peak.fit.blocks, rise + fall), peak.turn() <= best
+  claim is_best(items, peak, rule)
+
+  unfold is_best_cut(items, best, rule)
+  prove every rival: Rival {
+    every cut in 0..=items.size {
+      if is_contender(items, rival, cut, rule) {
+        beats(
+          fit_error(items, peak.fit.blocks, rival.scale, rule),
+          peak.turn(),
+          rival_error(items, rival, 0, items.size, rule),
+          cut,
+        )
+      }
+    }
+  } by {
+    (rising, falling) = sides(best, items.size, rival.scale)
+    own = Errors {
+      rise: fit_error(items, rise, rival.scale, rule),
+      fall: fit_error(items, fall, rival.scale, rule),
+    }
+
+    fit_has_least_error(items, rise, rising, rule)
+    fit_has_least_error(items, fall, falling, rule)
+    prove every errors: Errors {
+      if are_better(items, errors, best, rival, cut, rule) { errors == own }
+    } by {
+      least_error_is_unique(errors.rise, own.rise, items, rising, rule)
+      least_error_is_unique(errors.fall, own.fall, items, falling, rule)
+    }
+
+    unfold cut_beats(items, best, rival, cut, rule)
+    prove fit_error(items, peak.fit.blocks, rival.scale, rule) == own.rise + own.fall
+  }
+}

@@ -23,6 +23,14 @@ spec fn is_least_error<R: PeakRule>(error: Int, items: [R.Item], side: Side, rul
   }
 }
 
+proof fn least_error_is_unique<R: PeakRule>(a: Int, b: Int, items: [R.Item], side: Side, rule: R) {
+  require is_least_error(a, items, side, rule), is_least_error(b, items, side, rule)
+  claim a == b
+
+  unfold is_least_error(a, items, side, rule)
+  unfold is_least_error(b, items, side, rule)
+}
+
 internal proof fn rival_error_splits<R: PeakRule>(
   items: [R.Item],
   rival: Rival,
