@@ -3,7 +3,7 @@
 
 pub module
 
-part proofs/least_distance
+part proofs/least_distance, proofs/median_peak
 
 import ./isotonic { Block, Direction, Fit, Rule }
 import ./peaks { Cost, Peak, PeakRule }
@@ -72,12 +72,16 @@ pub fn fit_peak<Position: Ordered + Copy>(points: [Point<Position>]) -> Peak<Int
     }
   }
 
+  claim if succeeds { is_best_peak(points, result) }
+
   weights.check_total(points, point => point.weight)
   peak = peaks.pool(points, ByMedian<Position> {}) catch peaks.NanError(_) {
     panic("an exact error isn't NaN")
   }
 
-  Peak { fit: only_medians(peak.fit), top: peak.top }
+  best = Peak { fit: only_medians(peak.fit), top: peak.top }
+  proof chosen_peak_is_best(points, peak, best)
+  best
 }
 
 fn only_medians(groups: Fit<Group>) -> Fit<Int> {
@@ -127,6 +131,11 @@ ByMedian<Position> is Rule, PeakRule {
   }
 
   fn error(self, summary: Group) -> AbsoluteError { AbsoluteError { amount: summary.median.error } }
+  spec fn level(self, summary: Group, scale: Int) -> Int { summary.median.value * scale }
+
+  spec fn item_error(self, item: Point<Position>, level: Int, scale: Int) -> Int {
+    (item.value * scale - level).abs() * item.weight
+  }
 }
 
 type AbsoluteError { amount: i128 }
@@ -139,6 +148,7 @@ AbsoluteError is Cost {
   }
 
   spec fn can_be_nan() -> Bool { false }
+  spec fn scaled(self, scale: Int) -> Int { scale * @amount }
 }
 
 // Returns a sum's high bits and its low 64, so that no list of errors can overflow it.
@@ -198,6 +208,30 @@ pub spec fn has_least_error<Position: Ordered + Copy>(
       rival.scale * fit_error(points, blocks) <= rival_error(points, rival, points.size)
     }
   }
+}
+
+// No rival with one peak has a smaller error, or has the same error and starts to fall earlier.
+pub spec fn is_best_peak<Position: Ordered + Copy>(
+  points: [Point<Position>],
+  peak: Peak<Int>,
+) -> Bool {
+  every rival: Rival {
+    every cut in 0..=points.size {
+      if is_rival(points, rival) and rival.turns_at(cut) { beats(points, peak, rival, cut) }
+    }
+  }
+}
+
+pub spec fn beats<Position: Ordered + Copy>(
+  points: [Point<Position>],
+  peak: Peak<Int>,
+  rival: Rival,
+  cut: Int,
+) -> Bool {
+  require rival.values.size == points.size
+
+  error = rival.scale * fit_error(points, peak.fit.blocks)
+  peaks.beats(error, peak.turn(), rival_error(points, rival, points.size), cut)
 }
 
 // It has a value for each point, and only one at each position.

@@ -169,16 +169,23 @@ pub spec fn is_sound<R: PeakRule>(items: [R.Item], scale: Int, rule: R) -> Bool 
   orders_by_level(scale, rule) and every block: Block<R.Summary> {
     every direction: Direction {
       if block.start < block.end <= items.size and rule.describes(items, block, direction) {
-        has_its_error(items, block, scale, rule)
-          and is_lower_bound(
-            block_error(items, block, scale, rule),
-            items,
-            Side { start: block.start, end: block.end, direction, scale },
-            rule,
-          )
+        is_sound_block(items, block, direction, scale, rule)
       }
     }
   }
+}
+
+pub spec fn is_sound_block<R: PeakRule>(
+  items: [R.Item],
+  block: Block<R.Summary>,
+  direction: Direction,
+  scale: Int,
+  rule: R,
+) -> Bool {
+  opaque
+  side = Side { start: block.start, end: block.end, direction, scale }
+  has_its_error(items, block, scale, rule)
+    and is_lower_bound(block_error(items, block, scale, rule), items, side, rule)
 }
 
 pub spec fn orders_by_level<R: PeakRule>(scale: Int, rule: R) -> Bool {

@@ -62,6 +62,7 @@ proof fn sound_block<R: PeakRule>(
   claim is_lower_bound(block_error(items, block, scale, rule), items, side, rule)
 
   unfold is_sound(items, scale, rule)
+  unfold is_sound_block(items, block, direction, scale, rule)
   unfold isotonic.is_described(items, block, direction, rule)
 }
 
