@@ -9,7 +9,7 @@ pub module
 part proofs/best_peak, proofs/least_error
 
 import ./isotonic { Block, Direction, Fit, Rule, Unsorted }
-import ./rivals { Rival }
+import ./rivals { Rival, Unit }
 
 // A rule that can also say how badly a summary fits its items.
 pub trait PeakRule: Rule {

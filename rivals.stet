@@ -22,3 +22,6 @@ pub spec fn Rival.follows(self, start: Int, end: Int, direction: Direction) -> B
 pub spec fn Rival.turns_at(self, cut: Int) -> Bool {
   @follows(0, cut, :rising) and @follows(cut, @values.size, :falling)
 }
+
+// Unlike `every scale: Int`, `every unit: Unit` isn't limited to 64 bits.
+pub spec data Unit { scale: Int }

@@ -2,9 +2,6 @@
 
 part of peaks
 
-// Unlike `every scale: Int`, `every unit: Unit` isn't limited to 64 bits.
-spec data Unit { scale: Int }
-
 spec fn gap<Error: Cost>(a: [Error], b: [Error], unit: Unit) -> Int {
   scaled_sum(a, unit.scale) - scaled_sum(b, unit.scale)
 }
