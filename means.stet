@@ -2,11 +2,12 @@
 
 pub module
 
-part proofs/least_squares
+part proofs/least_squares, proofs/mean_peak
 
 import big { Integer }
 import ./isotonic { Block, Direction, Fit, Rule }
 import ./peaks { Peak, PeakRule }
+import ./rivals { Rival, Unit }
 import ./squared_error { SquaredError }
 import ./weights { Weight }
 
@@ -106,10 +107,15 @@ pub fn fit_peak<Position: Ordered + Copy>(points: [Point<Position>]) -> Peak<Mea
     }
   }
 
+  claim if succeeds and squared_error.floats_are_right() { is_best_peak(points, result) }
+
   weights.check_total(points, point => point.mean.weight)
-  peaks.pool(points, ByMean<Position> {}) catch peaks.NanError(_) {
+  peak = peaks.pool(points, ByMean<Position> {}) catch peaks.NanError(_) {
     panic("an exact error isn't NaN")
   }
+
+  proof if squared_error.floats_are_right() { chosen_peak_is_best(points, peak) }
+  peak
 }
 
 type ByMean<Position: Ordered + Copy> {}
@@ -139,6 +145,13 @@ ByMean<Position> is Rule, PeakRule {
 
   fn error(self, summary: Mean) -> SquaredError {
     SquaredError { total: summary.total, weight: summary.weight }
+  }
+
+  spec fn level(self, summary: Mean, scale: Int) -> Int { level_of(summary, scale) }
+
+  // This leaves out the square of the point's own value, as a SquaredError does.
+  spec fn item_error(self, item: Point<Position>, level: Int, scale: Int) -> Int {
+    (item.mean.weight * level - 2 * item.mean.total * scale) * level
   }
 }
 
@@ -198,13 +211,57 @@ pub spec fn has_least_error<Position: Ordered + Copy>(
   }
 }
 
-// It has the points' values, and a rival that follows the direction with one value at each
-// position.
+// No rival with one peak has a smaller error, or has the same error and starts to fall earlier.
+pub spec fn is_best_peak<Position: Ordered + Copy>(
+  points: [Point<Position>],
+  peak: Peak<Mean>,
+) -> Bool {
+  every contest: Contest {
+    every cut in 0..=points.size {
+      if contest.is_for_peak(points, peak, cut) { contest.is_won(points, peak, cut) }
+    }
+  }
+}
+
 pub spec fn Contest.is_for<Position: Ordered + Copy>(
   self,
   points: [Point<Position>],
   direction: Direction,
 ) -> Bool {
+  @has_points(points) and @as_rival().follows(0, points.size, direction)
+}
+
+pub spec fn Contest.is_for_peak<Position: Ordered + Copy>(
+  self,
+  points: [Point<Position>],
+  peak: Peak<Mean>,
+  cut: Int,
+) -> Bool {
+  @has_points(points)
+    and @as_rival().turns_at(cut)
+    and every block in peak.fit.blocks { @has_mean(block) }
+}
+
+pub spec fn Contest.is_won<Position: Ordered + Copy>(
+  self,
+  points: [Point<Position>],
+  peak: Peak<Mean>,
+  cut: Int,
+) -> Bool {
+  require @has_points(points)
+
+  peaks.beats(
+    @error(points, @fitted, points.size),
+    peak.turn(),
+    @error(points, @rival, points.size),
+    cut,
+  )
+}
+
+pub spec fn Contest.as_rival(self) -> Rival { Rival { scale: @scale, values: @rival } }
+
+// It has the points' values, and a rival with one value at each position.
+pub spec fn Contest.has_points<Position: Ordered + Copy>(self, points: [Point<Position>]) -> Bool {
   @scale > 0
     and @observed.size == points.size
     and @fitted.size == points.size
@@ -213,11 +270,7 @@ pub spec fn Contest.is_for<Position: Ordered + Copy>(
       @observed[at] * point.mean.weight == point.mean.total * @scale
     })
     and every at in 1..points.size {
-      if points[at - 1].position == points[at].position {
-        @rival[at - 1] == @rival[at]
-      } else {
-        is_toward(@rival[at - 1], @rival[at], direction)
-      }
+      if points[at - 1].position == points[at].position { @rival[at - 1] == @rival[at] }
     }
 }
 

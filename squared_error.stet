@@ -157,6 +157,7 @@ fn add_up(parts: [Fraction]) -> Fraction {
 // numbers this large, so this is only tested, and the claims that need it have it as their
 // condition.
 pub spec fn floats_are_right() -> Bool {
+  opaque
   every a: List<SquaredError> {
     every b: List<SquaredError> {
       if clearly_saves_more(a, b) is some(verdict) { is_verdict(verdict, a, b) }

@@ -207,9 +207,8 @@ proof fn lead_at_one_point<Position: Ordered + Copy>(
   contest: Contest,
   start: Int,
   at: Int,
-  direction: Direction,
 ) {
-  require contest.is_for(points, direction), 0 <= start <= at < points.size
+  require contest.has_points(points), 0 <= start <= at < points.size
 
   spec level = contest.fitted[at]
   claim contest.lead(points, at + 1) - contest.lead(points, at)
@@ -244,7 +243,8 @@ proof fn lead_within_block<Position: Ordered + Copy>(
   end: Int,
   direction: Direction,
 ) {
-  require contest.is_for(points, direction), contest.has_mean(block)
+  require contest.has_points(points), contest.has_mean(block)
+  require contest.as_rival().follows(block.start, block.end, direction)
   require is_balanced(points, block, direction), block.start < end <= block.end
   decreases end
 
@@ -255,7 +255,7 @@ proof fn lead_within_block<Position: Ordered + Copy>(
   at = end - 1
   prove contest.fitted[at] * block.summary.weight == level * block.summary.weight
   prove contest.fitted[at] == level
-  lead_at_one_point(points, contest, block.start, at, direction)
+  lead_at_one_point(points, contest, block.start, at)
   excess = contest.excess(points, block.start, at, level)
   if at == block.start {
     prove excess == 0

@@ -126,3 +126,69 @@ proof fn sign_decides(whole: Integer, parts: [Fraction], rest: Fraction) {
       == (whole.value() * unit.scale + sum_of(parts, unit.scale)) * rest.denominator.value()
   }
 }
+
+proof fn errors_scale(blocks: [SquaredError], scale: Int) {
+  claim peaks.scaled_sum(blocks, scale) == -scale * savings(blocks, scale)
+
+  sum_scaled(blocks, -scale, block => saving(block, scale), block => block.scaled(scale))
+}
+
+internal proof fn errors_compare_exactly(unit: Unit) {
+  require floats_are_right(), is_common(unit.scale)
+  claim peaks.compares_exactly<SquaredError>(unit.scale)
+
+  prove unit.scale > 0
+  prove every blocks: List<SquaredError> {
+    peaks.scaled_sum(blocks, unit.scale) == -unit.scale * savings(blocks, unit.scale)
+  } by {
+    errors_scale(blocks, unit.scale)
+  }
+
+  unfold peaks.compares_exactly<SquaredError>(unit.scale)
+}
+
+spec fn factorial(n: Int) -> Int {
+  opaque
+
+  claim result > 0
+
+  if n <= 0 { 1 } else { n * factorial(n - 1) }
+}
+
+proof fn multiple_divides(number: Int, factor: Int, divisor: Int) {
+  require number > 0, factor > 0, divisor > 0, number % divisor == 0
+  claim (factor * number) % divisor == 0
+
+  prove factor * number == factor * (number / divisor) * divisor
+}
+
+proof fn factorial_divides(n: Int, divisor: Int) {
+  require 1 <= divisor <= n
+  decreases n
+  claim factorial(n) % divisor == 0
+
+  unfold factorial(n)
+  if divisor < n {
+    factorial_divides(n - 1, divisor)
+    multiple_divides(factorial(n - 1), n, divisor)
+  }
+}
+
+// Any scale times this is common to all weights. It's far too large to work out.
+internal spec fn common_factor() -> Int {
+  opaque
+
+  claim result > 0
+
+  factorial(Int.max_value())
+}
+
+internal proof fn scale_can_be_common(scale: Int) {
+  require scale > 0
+  claim is_common(scale * common_factor())
+
+  prove every weight: Weight { (scale * common_factor()) % weight == 0 } by {
+    factorial_divides(Int.max_value(), weight)
+    multiple_divides(common_factor(), scale, weight)
+  }
+}
