@@ -76,6 +76,7 @@ pub fn pool<R: Rule>(items: [R.Item], direction: Direction, rule: R) -> Fit<R.Su
 
 // Returns a fitted value for each item, which is the summary of its block.
 pub fn Fit.fitted<Summary: Owned + Copy>(self) -> List<Summary> {
+  claim never panics
   claim if covers(@blocks, 0, @blocks.last()?.end else 0) {
     result.size == (@blocks.last()?.end else 0) and every block in @blocks {
       every at in block.start..block.end { identical(result[at], block.summary) }

@@ -52,6 +52,7 @@ pub type Point<Position: Ordered + Copy> {
 // A value that counts `weight` times.
 pub fn Point.of(take position: Position, value: Int, weight: Int = 1) -> Point<Position>
     fails weights.WeightError {
+  claim never panics
   claim succeeds == (weight >= 1)
   claim if succeeds {
     result.mean.total == value * weight and result.mean.weight == weight
@@ -65,6 +66,7 @@ pub fn Point.of(take position: Position, value: Int, weight: Int = 1) -> Point<P
 // The value `total / weight`, counted `weight` times, such as 3 failures among 40 units.
 pub fn Point.of_total(take position: Position, total: Int, weight: Int) -> Point<Position>
     fails weights.WeightError {
+  claim never panics
   claim succeeds == (weight >= 1)
   claim if succeeds { result.mean.total == total and result.mean.weight == weight }
   claim if succeeds { identical(result.position, position) }

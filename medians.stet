@@ -20,6 +20,7 @@ pub type Point<Position: Ordered + Copy> {
 // A value that counts `weight` times.
 pub fn Point.of(take position: Position, value: Int, weight: Int = 1) -> Point<Position>
     fails weights.WeightError {
+  claim never panics
   claim succeeds == (weight >= 1)
   claim if succeeds { result.value == value and result.weight == weight }
   claim if succeeds { identical(result.position, position) }

@@ -338,7 +338,7 @@ spec fn is_one_position<R: Rule>(items: [R.Item], start: Int, end: Int, rule: R)
 // The rising fits of a climb's first step, its first two steps, and so on. Each is one block on top
 // of a shorter one's fit, so only that block is kept.
 type Climb<Error: Cost> { last_blocks: List<LastBlock<Error>> }
-  claim every step, block in @last_blocks { block.start <= step }
+  where every step in 0..last_blocks.size { last_blocks[step].start <= step }
 
 type LastBlock<Error: Cost> { start: Size, error: Error }
 
@@ -422,7 +422,7 @@ fn best_between<Error: Cost>(
   falls: Climb<Error>,
 ) -> Size {
   require least <= most
-  proved require most <= rises.last_blocks.size and rises.last_blocks.size == falls.last_blocks.size
+  require most <= rises.last_blocks.size and rises.last_blocks.size == falls.last_blocks.size
   decreases most - least
   claim if fails { Error.can_be_nan() }
   claim if succeeds { least <= result <= most }
