@@ -1,3 +1,6 @@
+import sim
+import tasks
+
 data Reading { at: F64, value: Int }
 
 // Keeps a group's values in the order that they were combined, and compares groups by their sums.
@@ -61,6 +64,22 @@ ByCheckedSum is Rule {
 }
 
 expect pool([Int.max_value(), 1], :rising, ByCheckedSum {}) fails Overflow {}
+
+type BySmallSum {}
+
+BySmallSum is Rule {
+  fn position(self, _item: Int) -> Int { 0 }
+  fn summarize(self, item: Int) -> Int { item }
+  fn combine(self, take earlier: Int, take later: Int) -> Int { earlier + later }
+  fn is_below(self, a: Int, b: Int) -> Bool { a < b }
+  fn accepts(self, items: [Int]) -> Bool { items.all(item => item is 0..=9) }
+}
+
+test "a rule only pools items that it accepts" {
+  expect pool([1, 9], :rising, BySmallSum {}).fitted() == [10, 10]
+  sim.allow_panics(1)
+  expect tasks.isolated(() => pool([1, 10], :rising, BySmallSum {})) fails tasks.StopReport { .. }
+}
 
 test "the blocks cover the items, keep ties together and are in order" (
   steps: List<(Bool, i8)>,
