@@ -388,6 +388,7 @@ fn Climb.add_differences(
   spec b_before = b_errors
   var a_end = a, b_end = b
   while a_end != b_end {
+    // This spares the index its guard.
     invariant a_end <= a and b_end <= b
     invariant every unit: Unit {
       gap(a_errors, b_errors, unit)
@@ -482,8 +483,6 @@ fn Walk.block_at(self, items: [R.Item], step: Size) -> Block<R.Summary> {
 
   at = if @direction == :rising { step } else { @cuts.size - 2 - step }
   block = isotonic.block_at(items, @cuts[at], @rule)
-  prove is_one_position(items, @cuts[at], @cuts[at + 1], @rule)
-  prove block.end == @cuts[at + 1]
   Block { start: step, end: step + 1, summary: block.summary }
 }
 

@@ -120,7 +120,6 @@ fn add_to(edit squares: Map<Weight, Integer>, weight: Weight, amount: Integer) {
   edit net = squares.get_or_insert(weight, Integer.from_int(0))
   net = net.add(amount)
   spec after = net
-  prove squares.entry_list() == map_with_entry(before, weight, after)
   proof entry_adds_its_change(before, weight, after, amount.value())
 }
 

@@ -142,7 +142,6 @@ fn Tally.value_reaching(self, weight: Int) -> Median {
   } else {
     median = high.value_reaching(weight - low.weight)
     proof {
-      spreads_join(low.value, high.value, median.value)
       spreads_join(@value, low.value, median.value)
       stays_on_its_side(high.value, median.value, low.value)
       all_on_one_side(low, median.value)

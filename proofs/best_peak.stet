@@ -1,4 +1,8 @@
-// Why the knockout finds the earliest of the best cuts.
+// Why a sound rule gets the best peak, and the earliest in a tie.
+//
+// After each step, a climb's blocks are a fit of one side, so the errors that it has noted add up
+// to that side's least. The knockout finds the first cut at which the two sides' sum is least. And
+// a rival with one peak is a rival on each side of some cut.
 
 part of peaks
 
@@ -142,8 +146,6 @@ proof fn noted_error_is_right<R: PeakRule>(
     if is_sound(items, unit.scale, walk.rule) {
       has_its_error(items, walk.placed(block), unit.scale, walk.rule)
     }
-  } by {
-    sound_block(items, walk.placed(block), walk.direction, unit.scale, walk.rule)
   }
 }
 
@@ -243,7 +245,6 @@ proof fn step_has_least_error<R: PeakRule>(
   require every block in blocks { is_noted(items, block, later, walk) }
   claim has_least_errors(items, later, walk)
 
-  unfold has_least_errors(items, earlier, walk)
   prove every unit: Unit {
     every steps in 1..=later.size {
       if is_sound(items, unit.scale, walk.rule) {
@@ -326,11 +327,6 @@ proof fn rival_turns_between_positions<R: Rule>(
 
   spec steps = cut_before(walk.cuts, walk.cuts.size, cut)
   claim rival.turns_at(walk.cuts[steps])
-
-  if steps + 1 < walk.cuts.size {
-    prove is_one_position(items, walk.cuts[steps], walk.cuts[steps + 1], walk.rule)
-    prove every at in walk.cuts[steps] + 1..=cut { rival.values[at - 1] == rival.values[at] }
-  }
 }
 
 proof fn climb_has_least_error<R: PeakRule>(
@@ -349,7 +345,6 @@ proof fn climb_has_least_error<R: PeakRule>(
     walk.rule,
   )
 
-  unfold has_least_errors(items, last_blocks, walk)
   if steps == 0 {
     fit_has_least_error(items, [], walk.side(0, unit), walk.rule)
   }
@@ -371,9 +366,6 @@ proof fn climb_beats_rival<R: PeakRule>(
   require is_sound(items, rival.scale, walk.rule), competes(items, rival, side, walk.rule)
 
   claim error <= rival_error(items, rival, side.start, side.end, walk.rule)
-
-  climb_has_least_error(items, last_blocks, steps, unit, walk)
-  unfold is_least_error(error, items, side, walk.rule)
 }
 
 // Whether `best` won the knockout between the climbs from each end.
@@ -509,21 +501,9 @@ proof fn fit_at_best_cut_is_best<R: PeakRule>(
     }
   } by {
     (rising, falling) = sides(best, items.size, rival.scale)
-    own = Errors {
-      rise: fit_error(items, rise, rival.scale, rule),
-      fall: fit_error(items, fall, rival.scale, rule),
-    }
 
+    // The sides were pooled afresh, but a side has only one least error, so theirs are the climbs'.
     fit_has_least_error(items, rise, rising, rule)
     fit_has_least_error(items, fall, falling, rule)
-    prove every errors: Errors {
-      if are_better(items, errors, best, rival, cut, rule) { errors == own }
-    } by {
-      least_error_is_unique(errors.rise, own.rise, items, rising, rule)
-      least_error_is_unique(errors.fall, own.fall, items, falling, rule)
-    }
-
-    unfold cut_beats(items, best, rival, cut, rule)
-    prove fit_error(items, peak.fit.blocks, rival.scale, rule) == own.rise + own.fall
   }
 }

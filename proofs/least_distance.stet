@@ -226,6 +226,8 @@ proof fn pooled_block_leans<Position: Ordered + Copy>(
 
   (start, seam, end) = (pooled.start, later.start, pooled.end)
   median = pooled.summary.median.value
+
+  // Pooling moves each block's median toward the other's, so its outer part leans even more.
   pooled_median_is_between(points, earlier, later, pooled, direction)
   surplus_at_median(points, earlier)
   surplus_at_median(points, later)
@@ -236,10 +238,7 @@ proof fn pooled_block_leans<Position: Ordered + Copy>(
     surplus_splits(points, cut, seam, end, median)
   }
 
-  if cut > seam {
-    prove leans(points, later, cut, direction)
-    surplus_splits(points, start, seam, cut, median)
-  }
+  if cut > seam { surplus_splits(points, start, seam, cut, median) }
 }
 
 proof fn pooling_keeps_balance<Position: Ordered + Copy>(
@@ -308,11 +307,7 @@ proof fn lead_at_one_point<Position: Ordered + Copy>(
 
   value = points[at].value
   weight = points[at].weight
-  gain = (value * rival.scale - rival.values[at]).abs() - rival.scale * (value - level).abs()
-  prove lead(points, rival, start, at + 1, level) - lead(points, rival, start, at, level)
-    == gain * weight
   prove surplus(points, at, at + 1, level) == if value <= level { weight } else { -weight }
-  prove surplus(points, at, at + 1, level - 1) == if value < level { weight } else { -weight }
 }
 
 // The bound survives each step of the rival, since the block's parts lean against that step.
@@ -337,9 +332,6 @@ proof fn lead_within_block<Position: Ordered + Copy>(
   bound_at_one_point(points, rival, block, at, direction)
   if at == block.start {
     surplus_at_median(points, block)
-    surplus_splits(points, at, at, at, median)
-    prove lead(points, rival, at, at, median) == 0
-    prove bound(points, rival, block, at, at, direction) <= 0
   } else {
     lead_within_block(points, rival, block, at, direction)
     bound_survives_step(points, rival, block, at, direction)
@@ -401,8 +393,6 @@ proof fn bound_survives_step<Position: Ordered + Copy>(
   require is_balanced(points, block, direction), block.start < cut < block.end
   claim bound(points, rival, block, cut, cut, direction)
     <= bound(points, rival, block, cut, cut - 1, direction)
-
-  if points[cut - 1].position != points[cut].position { prove leans(points, block, cut, direction) }
 }
 
 proof fn balanced_block_is_best<Position: Ordered + Copy>(
@@ -418,12 +408,8 @@ proof fn balanced_block_is_best<Position: Ordered + Copy>(
   claim rival.scale * block.summary.median.error
     <= rival_error(points, rival, block.end) - rival_error(points, rival, block.start)
 
-  median = block.summary.median.value
   lead_within_block(points, rival, block, block.end, direction)
-  surplus_at_median(points, block)
-  surplus_splits(points, block.end, block.end, block.end, median)
   prove bound(points, rival, block, block.end, block.end - 1, direction) >= 0
-  prove block.summary.median.error == sum_of(points, block.start, block.end, :distance_from(median))
 }
 
 spec fn are_medians_of(groups: [Block<Group>], blocks: [Block<Int>]) -> Bool {
@@ -473,8 +459,6 @@ proof fn lead_after_blocks<Position: Ordered + Copy>(
 
   balanced_block_is_best(points, rival, groups[last], direction)
   group_has_its_error(points, groups[last], blocks[last])
-  prove fit_error(points, blocks[..last + 1])
-    == fit_error(points, blocks[..last]) + groups[last].summary.median.error
 }
 
 proof fn balanced_blocks_are_best<Position: Ordered + Copy>(

@@ -23,14 +23,6 @@ spec fn is_least_error<R: PeakRule>(error: Int, items: [R.Item], side: Side, rul
   }
 }
 
-proof fn least_error_is_unique<R: PeakRule>(a: Int, b: Int, items: [R.Item], side: Side, rule: R) {
-  require is_least_error(a, items, side, rule), is_least_error(b, items, side, rule)
-  claim a == b
-
-  unfold is_least_error(a, items, side, rule)
-  unfold is_least_error(b, items, side, rule)
-}
-
 internal proof fn rival_error_splits<R: PeakRule>(
   items: [R.Item],
   rival: Rival,
@@ -60,10 +52,6 @@ proof fn sound_block<R: PeakRule>(
   spec side = Side { start: block.start, end: block.end, direction, scale }
   claim has_its_error(items, block, scale, rule)
   claim is_lower_bound(block_error(items, block, scale, rule), items, side, rule)
-
-  unfold is_sound(items, scale, rule)
-  unfold is_sound_block(items, block, direction, scale, rule)
-  unfold isotonic.is_described(items, block, direction, rule)
 }
 
 proof fn sound_order<R: PeakRule>(
@@ -119,23 +107,6 @@ internal spec fn has_level<R: PeakRule>(rival: Rival, block: Block<R.Summary>, r
   }
 }
 
-proof fn flat_rival_error<R: PeakRule>(
-  items: [R.Item],
-  rival: Rival,
-  start: Int,
-  end: Int,
-  level: Int,
-  rule: R,
-) {
-  require 0 <= start <= end <= items.size, end <= rival.values.size
-  require every at in start..end { rival.values[at] == level }
-  decreases end
-  claim rival_error(items, rival, start, end, rule)
-    == items[start..end].sum(item => rule.item_error(item, level, rival.scale))
-
-  if start < end { flat_rival_error(items, rival, start, end - 1, level, rule) }
-}
-
 internal proof fn same_level_same_error<R: PeakRule>(
   items: [R.Item],
   rival: Rival,
@@ -145,15 +116,6 @@ internal proof fn same_level_same_error<R: PeakRule>(
   require block.start <= block.end <= items.size, has_level(rival, block, rule)
   claim rival_error(items, rival, block.start, block.end, rule)
     == block_error(items, block, rival.scale, rule)
-
-  flat_rival_error(
-    items,
-    rival,
-    block.start,
-    block.end,
-    rule.level(block.summary, rival.scale),
-    rule,
-  )
 }
 
 internal proof fn same_levels_same_error<R: PeakRule>(
@@ -300,5 +262,4 @@ proof fn fit_has_least_error<R: PeakRule>(
     side.end,
     rule,
   )
-  unfold is_least_error(error, items, side, rule)
 }

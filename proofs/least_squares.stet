@@ -34,11 +34,7 @@ proof fn total_is_within_ints<Position: Ordered + Copy>(
   spec weight = weight_of(points, start, end)
   claim Int.min_value() * weight <= total_of(points, start, end) <= Int.max_value() * weight
 
-  if start < end {
-    total_is_within_ints(points, start, end - 1)
-    mean = points[end - 1].mean
-    prove Int.min_value() * mean.weight <= mean.total <= Int.max_value() * mean.weight
-  }
+  if start < end { total_is_within_ints(points, start, end - 1) }
 }
 
 // So a block's total fits in an i128 if its weight fits in an Int.
@@ -253,13 +249,10 @@ proof fn lead_within_block<Position: Ordered + Copy>(
     >= 2 * contest.excess(points, block.start, end, level) * (level - contest.rival[end - 1])
 
   at = end - 1
-  prove contest.fitted[at] * block.summary.weight == level * block.summary.weight
   prove contest.fitted[at] == level
   lead_at_one_point(points, contest, block.start, at)
   excess = contest.excess(points, block.start, at, level)
-  if at == block.start {
-    prove excess == 0
-  } else {
+  if at > block.start {
     lead_within_block(points, contest, block, at, direction)
     if points[at - 1].position != points[at].position {
       excess_leans(

@@ -17,9 +17,6 @@ spec fn level_of(mean: Mean, scale: Int) -> Int {
 proof fn levels_are_in_order(a: Mean, b: Mean, scale: Int) {
   require squared_error.is_common(scale), a.total * b.weight >= b.total * a.weight
   claim level_of(a, scale) >= level_of(b, scale)
-
-  prove (level_of(a, scale) - level_of(b, scale)) * a.weight * b.weight
-    == (a.total * b.weight - b.total * a.weight) * scale
 }
 
 // The part of the error that's the same for all fits, over the first `count` points.
@@ -65,10 +62,7 @@ proof fn errors_agree<Position: Ordered + Copy>(
   if start <= at {
     errors_agree(points, contest, values, factor, start, at)
     observed = contest.observed[at]
-    miss = observed - values[at]
     prove observed * points[at].mean.weight == points[at].mean.total * contest.scale
-    prove rule.item_error(points[at], rival.values[at], rival.scale)
-      == factor * factor * points[at].mean.weight * (miss * miss - observed * observed)
   }
 }
 
@@ -95,10 +89,6 @@ proof fn block_has_its_error<Position: Ordered + Copy>(
 
   level = level_of(block.summary, scale)
   error_at_one_level(points[block.start..block.end], level, scale)
-  unfold peaks.block_error(points, block, scale, ByMean<Position> {})
-  prove peaks.block_error(points, block, scale, ByMean<Position> {})
-    == -block.summary.total * scale * level
-  unfold level_of(block.summary, scale)
 }
 
 proof fn block_beats_rival<Position: Ordered + Copy>(
@@ -125,13 +115,10 @@ proof fn block_beats_rival<Position: Ordered + Copy>(
     rival: rival.values,
   }
 
-  prove contest.has_points(points) and contest.has_mean(block)
   lead_within_block(points, contest, block, block.end, direction)
-  prove contest.lead(points, block.end) >= contest.lead(points, block.start)
   errors_agree(points, contest, contest.fitted, 1, block.start, block.end)
   errors_agree(points, contest, contest.rival, 1, block.start, block.end)
   peaks.same_level_same_error(points, contest.enlarged(contest.fitted, 1), block, rule)
-  prove contest.enlarged(contest.rival, 1) == rival
 }
 
 proof fn block_is_sound<Position: Ordered + Copy>(
@@ -196,8 +183,6 @@ proof fn enlarged_fit_has_level(contest: Contest, block: Block<Mean>, factor: In
 
   spec level = level_of(block.summary, contest.scale * factor)
   claim contest.fitted[at] * factor == level
-
-  prove contest.fitted[at] * factor * block.summary.weight == level * block.summary.weight
 }
 
 proof fn enlarged_rival_contends<Position: Ordered + Copy>(

@@ -16,8 +16,6 @@ proof fn errors_compare_exactly(scale: Int) {
   } by {
     errors_scale(errors, scale)
   }
-
-  unfold peaks.compares_exactly<AbsoluteError>(scale)
 }
 
 proof fn rival_errors_agree<Position: Ordered + Copy>(
@@ -44,10 +42,7 @@ proof fn distances_scale<Position: Ordered + Copy>(
   claim points.sum(point => ByMedian<Position> {}.item_error(point, level * scale, scale))
     == scale * sum_of(points, 0, points.size, :distance_from(level))
 
-  if points.last() is some(last) {
-    distances_scale(points[..points.size - 1], level, scale)
-    prove (last.value * scale - level * scale).abs() == scale * (last.value - level).abs()
-  }
+  if points.size > 0 { distances_scale(points[..points.size - 1], level, scale) }
 }
 
 proof fn block_errors_agree<Position: Ordered + Copy>(
@@ -61,8 +56,6 @@ proof fn block_errors_agree<Position: Ordered + Copy>(
 
   median = block.summary.median
   distances_scale(points[block.start..block.end], median.value, scale)
-  prove median.error == sum_of(points, block.start, block.end, :distance_from(median.value))
-  unfold peaks.block_error(points, block, scale, ByMedian<Position> {})
 }
 
 proof fn block_is_sound<Position: Ordered + Copy>(
@@ -97,7 +90,6 @@ proof fn rule_is_sound<Position: Ordered + Copy>(points: [Point<Position>], scal
 
   claim peaks.is_sound(points, scale, rule)
 
-  prove peaks.orders_by_level(scale, rule)
   prove every block: Block<Group> {
     every direction: Direction {
       if block.start < block.end <= points.size and rule.describes(points, block, direction) {
@@ -107,8 +99,6 @@ proof fn rule_is_sound<Position: Ordered + Copy>(points: [Point<Position>], scal
   } by {
     block_is_sound(points, block, direction, scale)
   }
-
-  unfold peaks.is_sound(points, scale, rule)
 }
 
 proof fn fit_errors_agree<Position: Ordered + Copy>(
@@ -129,8 +119,6 @@ proof fn fit_errors_agree<Position: Ordered + Copy>(
     fit_errors_agree(points, groups[..last], blocks[..last], scale)
     block_errors_agree(points, groups[last], scale)
     group_has_its_error(points, groups[last], blocks[last])
-    prove fit_error(points, blocks)
-      == fit_error(points, blocks[..last]) + groups[last].summary.median.error
   }
 }
 
@@ -150,7 +138,6 @@ proof fn chosen_peak_beats<Position: Ordered + Copy>(
   rule_is_sound(points, rival.scale)
   errors_compare_exactly(rival.scale)
   prove peaks.is_contender(points, rival, cut, ByMedian<Position> {})
-  unfold peaks.is_best(points, groups, ByMedian<Position> {})
   fit_errors_agree(points, groups.fit.blocks, peak.fit.blocks, rival.scale)
   rival_errors_agree(points, rival, 0, points.size)
 }

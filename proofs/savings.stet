@@ -1,4 +1,6 @@
 // Why `saves_more` is exact: at each stage, its numbers add up to the difference of the savings.
+// Those are measured at a scale that every weight divides, and the last lemmas show that there is
+// one.
 
 part of squared_error
 
@@ -84,9 +86,6 @@ proof fn parts_are_under_one(parts: [Fraction]) {
     if is_common(unit.scale) {
       unit.scale > 0 and 0 <= sum_of(parts, unit.scale) <= parts.size * unit.scale
     }
-  } by {
-    prove every part in parts { 0 <= part.scaled(unit.scale) <= unit.scale }
-    sum_bounds(parts, part => part.scaled(unit.scale), 0, unit.scale)
   }
 }
 
@@ -129,22 +128,17 @@ proof fn sign_decides(whole: Integer, parts: [Fraction], rest: Fraction) {
 
 proof fn errors_scale(blocks: [SquaredError], scale: Int) {
   claim peaks.scaled_sum(blocks, scale) == -scale * savings(blocks, scale)
-
-  sum_scaled(blocks, -scale, block => saving(block, scale), block => block.scaled(scale))
 }
 
 internal proof fn errors_compare_exactly(unit: Unit) {
   require floats_are_right(), is_common(unit.scale)
   claim peaks.compares_exactly<SquaredError>(unit.scale)
 
-  prove unit.scale > 0
   prove every blocks: List<SquaredError> {
     peaks.scaled_sum(blocks, unit.scale) == -unit.scale * savings(blocks, unit.scale)
   } by {
     errors_scale(blocks, unit.scale)
   }
-
-  unfold peaks.compares_exactly<SquaredError>(unit.scale)
 }
 
 spec fn factorial(n: Int) -> Int {
@@ -155,23 +149,12 @@ spec fn factorial(n: Int) -> Int {
   if n <= 0 { 1 } else { n * factorial(n - 1) }
 }
 
-proof fn multiple_divides(number: Int, factor: Int, divisor: Int) {
-  require number > 0, factor > 0, divisor > 0, number % divisor == 0
-  claim (factor * number) % divisor == 0
-
-  prove factor * number == factor * (number / divisor) * divisor
-}
-
 proof fn factorial_divides(n: Int, divisor: Int) {
   require 1 <= divisor <= n
   decreases n
   claim factorial(n) % divisor == 0
 
-  unfold factorial(n)
-  if divisor < n {
-    factorial_divides(n - 1, divisor)
-    multiple_divides(factorial(n - 1), n, divisor)
-  }
+  if divisor < n { factorial_divides(n - 1, divisor) }
 }
 
 // Any scale times this is common to all weights. It's far too large to work out.
@@ -189,6 +172,5 @@ internal proof fn scale_can_be_common(scale: Int) {
 
   prove every weight: Weight { (scale * common_factor()) % weight == 0 } by {
     factorial_divides(Int.max_value(), weight)
-    multiple_divides(common_factor(), scale, weight)
   }
 }

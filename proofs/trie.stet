@@ -35,14 +35,11 @@ proof fn high_bits_agree(a: Value, b: Value, spread: Int) {
   claim (spread_of(a, b) <= spread) == (key(a) >> spread == key(b) >> spread) by bits
 }
 
-proof fn spread_is_symmetric(a: Value, b: Value) { claim spread_of(a, b) == spread_of(b, a) }
-
 proof fn spreads_join(a: Value, b: Value, c: Value) {
   spec larger = max(spread_of(a, b), spread_of(b, c))
   claim spread_of(a, c) <= larger
   claim spread_of(a, b) == spread_of(b, a)
 
-  spread_is_symmetric(a, b)
   if larger < 64 {
     high_bits_agree(a, b, larger)
     high_bits_agree(b, c, larger)
@@ -57,8 +54,6 @@ proof fn stays_on_its_side(value: Value, near: Value, far: Value) {
 
   spreads_join(value, near, far)
   spreads_join(near, value, far)
-  spread_is_symmetric(near, far)
-  spread_is_symmetric(value, far)
 }
 
 proof fn bit_tells_side(low: Value, high: Value, value: Value, spread: Int) {
@@ -87,7 +82,6 @@ proof fn near_values_part_alike(low: Value, high: Value, near_low: Value, near_h
 
   claim near_low < near_high and spread_of(near_low, near_high) == spread
 
-  spread_is_symmetric(low, high)
   stays_on_its_side(low, near_low, high)
   stays_on_its_side(high, near_high, near_low)
 }
