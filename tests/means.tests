@@ -1,5 +1,6 @@
 import isotonic { Block, Direction, Unsorted }
 import isotonic/means { Mean, Point }
+import isotonic/weights { WeightError }
 import ./model { LargeDraw, Ratio, Sample, SmallDraw, ratio }
 
 fn points_of(values: [Int]) -> List<Point<Int>> {
@@ -62,6 +63,13 @@ test "means on each side of a float's precision get the nearest float" {
 }
 
 test "any mean gets the nearest float" (mean: Mean) { expect gets_nearest_float(mean) }
+
+test "means and refusals print what they hold" {
+  expect "{Mean { total: -4, weight: 70 }}" == "-4/70"
+  expect "{Unsorted { index: 3 }}" == "the items aren't sorted by position, at index 3"
+  expect "{WeightError.not_positive(-2)}" == "a weight has to be at least 1, and not -2"
+  expect "{WeightError.total_too_large}" == "the weights add up to more than an Int holds"
+}
 
 test "bad weights and unsorted points are refused" {
   expect Point.of(0, 5, weight: 0) fails :not_positive(0)
