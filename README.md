@@ -38,7 +38,7 @@ fn main() {
 - A weight under 1, or weights that add up to more than an Int holds, fail with a `WeightError`.
 
 ## Your own rule
-A `Rule` says where an item is, and how to summarize, combine and compare groups. `summarize` and `combine` may fail, and their failure is passed on. To choose a peak, it's also a `PeakRule`, which gives a block's error as an Int, an F64 or a `Cost` of your own. Errors that add up to NaN fail with `NanError`.
+A `Rule` says where an item is, and how to summarize, combine and compare groups. `summarize` and `combine` may fail, and their failure is passed on. To choose a peak, it's also a `PeakRule`, which gives a block's error as an Int, an F64 or a `Cost` of your own. Errors that add up to NaN fail with `NanError`. If a rule is only safe on some items, it can say which in `accepts`. That's checked on every call, which panics if it's false.
 
 ```stet
 import stats/isotonic { Rule }
@@ -79,17 +79,23 @@ For `means`, `medians`, and a rule whose answers come from arbitrary tables (pro
 - Items at the same position share a block.
 - The blocks follow the direction, or rise as far as `top` and then fall. For a peak by your own rule, that needs an `is_below` that never puts two summaries each below the other.
 
-And also:
-- With means, each block has exactly the total and the weight of its points.
-- No fit in the same direction, with one value at each position, has a smaller weighted squared error than `means.fit`'s. That's over all fits whose values are fractions.
-- Fits by means and medians are refused only for unsorted points or too much weight.
-- `fitted()` gives each item its block's summary.
+For `means` and `medians`, where another fit may have any fractions as its values, but only one at each position:
+- With means, each block has exactly the total and the weight of its points. With medians, its summary is their lower weighted median.
+- No fit in the same direction has a smaller weighted squared error than `means.fit`'s, or a smaller weighted absolute error than `medians.fit`'s.
+- No fit with one peak has a smaller absolute error than `medians.fit_peak`'s, and none that's as good starts its falling part earlier.
+- The same goes for `means.fit_peak` and squared error, **provided that its shortcut in floats is right**, which is only tested (see below).
+- `fit` and `fit_peak` always end, and are refused only for unsorted points or too much weight. They never panic, if they have enough memory and stack.
 
-The proofs are checked for Int positions, and `fitted()` for Int summaries. They're about calls that return. Some indexes and sums are checked at run time, and would panic and not give a wrong answer.
+It's also proved that `fitted()` gives each item its block's summary.
+
+The proofs are checked for Int positions, and `fitted()` for Int summaries. To prove one for your own types, put the claim on your function that calls the package. With a rule of your own, they're about the calls that return.
+
+`stet add` still counts guards and calls of `panic`, since it doesn't read these proofs. Those checks stay in the program, but no fit by means or medians can fail one.
 
 ## What's only tested
-These are compared with slow, plain versions on generated inputs, including the largest values and weights:
-- A block's median is its lower weighted median, and no fit in that direction has a smaller absolute error.
-- The chosen peak has the least error of any. For means and medians that comparison is exact, however close it is.
+- **The shortcut in floats.** `means.fit_peak` compares two errors in floats, and goes on to exact fractions if they're close. The exact code is proved. That the floats never decide wrongly is tested against it, including near ties over 40,000 blocks.
+- **`Mean.to_float`** returns the nearest float and doesn't panic. That's tested against exact fractions.
+- **A peak by your own rule** has the least error, and fails if either sum of errors is NaN. That's tested on sample rules. To prove that yours gets the best peak, show that it meets `peaks.is_sound` and `peaks.compares_exactly`, as proofs/median_peak.stet does.
+- **Stack and speed.** The recursions halve their input or go down a number's 64 bits, but no bound on their depth or time is proved. test/large.stet runs 100,000 points in awkward shapes.
 
-`Mean.to_float` is tested by examples.
+Fits by means and medians are also compared with slow, plain versions on generated inputs, including the largest values and weights.
