@@ -236,8 +236,6 @@ fn Climb.add_differences(
   spec b_before = b_errors
   var a_end = a, b_end = b
   while a_end != b_end {
-    // This spares the index its guard.
-    invariant a_end <= a and b_end <= b
     invariant every unit: Unit {
       gap(a_errors, b_errors, unit)
           + error_after(@last_blocks, a_end, unit)
