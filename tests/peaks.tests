@@ -96,3 +96,14 @@ test "a rule can measure its error in floats" {
 test "an error that's NaN doesn't choose a peak" {
   expect peaks.pool([(1, 0.5), (2, F64.nan())], FloatMean {}) fails peaks.NanError {}
 }
+
+test "of two peaks with the same float errors, the earlier wins" {
+  // The two fits are mirror images, so their errors are the same floats in the opposite order.
+  peak = peaks.pool([(1, 0.7), (2, 0.4), (3, 0.0), (4, 0.4), (5, 0.7)], FloatMean {})
+  expect peak.top == 0
+}
+
+test "a large float error doesn't hide a small one" {
+  large = each(1e17, F64.max_value())
+  expect F64.adds_up_to_less([large, large, 1.0], [large, large, 2.0])
+}
