@@ -109,3 +109,29 @@ fn float_ratio(float: F64) -> Ratio {
     denominator: Integer.from_int(1).shl(128),
   }
 }
+
+// The float `digits * 2^exponent`. Its sizes are those at which sums round, underflow and overflow.
+pub data FloatDraw { digits: SmallValue, size: FloatSize }
+
+table FloatSize | exponent: Int {
+  ordinary      | 0
+  coarse        | 53
+  least         | -1074
+  greatest      | 1021
+}
+
+pub fn FloatDraw.float(self) -> F64 {
+  // 2^1074 is too large for a float, so this scales in two steps.
+  half = @size.exponent / 2
+  F64(@digits) * 2.0.powi(half) * 2.0.powi(@size.exponent - half)
+}
+
+// The sum of the floats, in units of the least one.
+pub fn exact_sum(draws: [FloatDraw]) -> Integer {
+  var sum = Integer.from_int(0)
+  for draw in draws {
+    sum = sum.add(Integer.from_int(draw.digits).shl(draw.size.exponent + 1074))
+  }
+
+  sum
+}

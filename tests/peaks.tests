@@ -1,6 +1,6 @@
-import isotonic { Rule, Unsorted }
+import isotonic { Block, Rule, Unsorted }
 import isotonic/peaks { Cost, PeakRule }
-import ./model { Sample, SmallDraw }
+import ./model { FloatDraw, Sample, SmallDraw }
 
 // The lowest fit that's never under a sample. Its error is the area under it, and its summary also
 // says which positions it covers, so that groups combined in the wrong order are noticed.
@@ -106,4 +106,54 @@ test "of two peaks with the same float errors, the earlier wins" {
 test "a large float error doesn't hide a small one" {
   large = each(1e17, F64.max_value())
   expect F64.adds_up_to_less([large, large, 1.0], [large, large, 2.0])
+}
+
+test "floats are compared by their exact sums" (a: [FloatDraw], b: [FloatDraw], both: [FloatDraw]) {
+  left = (both + a).map(draw => draw.float())
+  right = (b + both).map(draw => draw.float())
+  is_less = model.exact_sum(a).compare(model.exact_sum(b)) < 0
+  expect F64.adds_up_to_less(left, right) == is_less
+}
+
+// A ceiling whose blocks have whatever errors it's given, so that any cut can be the best.
+type Priced { prices: List<F64> }
+
+Priced is Rule, PeakRule {
+  fn position(self, item: Sample) -> Int { item.position }
+  fn summarize(self, item: Sample) -> Span { Ceiling {}.summarize(item) }
+
+  fn combine(self, take earlier: Span, take later: Span) -> Span {
+    Ceiling {}.combine(earlier, later)
+  }
+
+  fn is_below(self, a: Span, b: Span) -> Bool { Ceiling {}.is_below(a, b) }
+  fn error(self, summary: Span) -> F64 { summary.price(@prices) }
+}
+
+fn Span.price<Price: Copy>(self, prices: [Price]) -> Price {
+  prices[(@first + @last) % prices.size]
+}
+
+// Fits both sides of every cut afresh.
+fn fits_at_all_cuts(samples: [Sample]) -> List<List<Span>> {
+  model.cuts(samples).map(cut => {
+    spans(isotonic.pool(samples[..cut], :rising, Ceiling {}).blocks)
+      + spans(isotonic.pool(samples[cut..], :falling, Ceiling {}).blocks)
+  })
+}
+
+fn spans(blocks: [Block<Span>]) -> List<Span> { blocks.map(block => block.summary) }
+
+test "float errors choose the earliest cut with the least exact total" (
+  draws: [SmallDraw],
+  prices: [FloatDraw; 7],
+) {
+  samples = model.small_samples(draws.first_items(24))
+  fits = fits_at_all_cuts(samples)
+  totals = fits.map(fit => model.exact_sum(fit.map(span => span.price(prices))))
+  best = totals.find_where(total => totals.all(other => total.compare(other) <= 0))
+    else panic("0 is always a cut")
+
+  peak = peaks.pool(samples, Priced { prices: prices.map(price => price.float()) })
+  expect spans(peak.fit.blocks) == fits[best]
 }
