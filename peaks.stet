@@ -8,6 +8,7 @@ pub module
 
 part peak_terms, proofs/best_peak, proofs/least_error
 
+import math
 import ./isotonic { Block, Direction, Fit, Rule, Unsorted }
 import ./rivals { Rival, Unit }
 
@@ -54,10 +55,21 @@ pub Int is Cost {
 
 pub F64 is Cost {
   fn adds_up_to_less(a: [F64], b: [F64]) -> Bool fails NanError {
-    (left, right) = (a.sum(), b.sum())
+    (left, right) = (non_finite_sum(a), non_finite_sum(b))
     if left.is_nan() or right.is_nan() { fail NanError {} }
-    left < right
+    if not (left.is_finite() and right.is_finite()) { return left < right }
+
+    // Rounded sums depend on the order of their terms, so they would break ties at random.
+    var difference = math.ExactSum.new()
+    for error in a { difference.add(error) }
+    for error in b { difference.add(-error) }
+    difference.value() < 0.0
   }
+}
+
+// Adds up just the infinities and NaNs, since finite errors mustn't overflow into one.
+fn non_finite_sum(errors: [F64]) -> F64 {
+  errors.sum(error => if error.is_finite() { 0.0 } else { error })
 }
 
 // The blocks rise as far as `fit.blocks[top]`, and fall from there. `top` is none if there are no

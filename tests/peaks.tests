@@ -72,6 +72,14 @@ test "one sum that's NaN is enough to fail" {
 
 expect F64.adds_up_to_less([1.0], [F64.infinity()])
 
+test "only an infinite error makes a sum infinite" {
+  infinity = F64.infinity()
+  largest = F64.max_value()
+  expect F64.adds_up_to_less([largest, largest], [infinity])
+  expect F64.adds_up_to_less([largest, largest, -infinity], [-largest, -largest])
+  expect not F64.adds_up_to_less([infinity, 1.0], [infinity, 2.0])
+}
+
 // Means in floats. The error leaves out the sum of the squares, which all fits share.
 type FloatMean {}
 data Sum { total: F64, count: F64 }
