@@ -165,3 +165,8 @@ test "float errors choose the earliest cut with the least exact total" (
   peak = peaks.pool(samples, Priced { prices: prices.map(price => price.float()) })
   expect spans(peak.fit.blocks) == fits[best]
 }
+
+test "errors of both infinities don't choose a peak, however far apart they are" {
+  prices = [F64.infinity(), 0.0, 0.0, 0.0, -F64.infinity()].list()
+  expect peaks.pool(samples_of([5, 5, 5]), Priced { prices }) fails peaks.NanError {}
+}
