@@ -170,3 +170,27 @@ test "errors of both infinities don't choose a peak, however far apart they are"
   prices = [F64.infinity(), 0.0, 0.0, 0.0, -F64.infinity()].list()
   expect peaks.pool(samples_of([5, 5, 5]), Priced { prices }) fails peaks.NanError {}
 }
+
+// Checks that a peak's total is a number that no cut beats, and that only a NaN total is refused.
+fn check_best_or_nan(samples: [Sample], rule: Priced) {
+  totals = fits_at_all_cuts(samples).map(fit => fit.sum(span => rule.error(span)))
+  peak = peaks.pool(samples, rule) catch peaks.NanError(_) {
+    expect totals.any(total => total.is_nan())
+    return
+  }
+
+  total = peak.fit.blocks.sum(block => rule.error(block.summary))
+  expect not total.is_nan() and not totals.any(other => other < total)
+}
+
+test "any mix of infinite and NaN errors gives the best peak or fails" {
+  kinds = [0.0, 1.0, F64.infinity(), -F64.infinity(), F64.nan()]
+  rule = Priced { prices: List.filled_by(3, _ => kinds[each(0..5)]) }
+
+  // These are all the rows of up to five values that are 0 or 1.
+  for size in 0..=5 {
+    for bits in 0..(1 << size) {
+      check_best_or_nan(samples_of(List.filled_by(size, at => (bits >> at) & 1)), rule)
+    }
+  }
+}
