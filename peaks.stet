@@ -30,7 +30,7 @@ pub trait PeakRule: Rule {
 // What errors are measured in. Int and F64 will do. Totals are compared and never returned, so a
 // type of your own needn't be able to hold one.
 pub trait Cost: Owned + Copy {
-  // Whether the sum of `a` is strictly less than the sum of `b`.
+  // Whether the sum of `a` is strictly less than the sum of `b`. Either may be empty.
   adds_up_to_less(a: [Self], b: [Self]) -> Bool fails NanError
     claim if fails { Self.can_be_nan() }
 
@@ -113,6 +113,7 @@ pub fn pool<R: PeakRule>(items: [R.Item], rule: R) -> Peak<R.Summary>
   spec rising = blocks
   spec falling = fall
   blocks.append(fall)
+  check_total_error(blocks, rule)
   proof fit_at_best_cut_is_best(
     items,
     rising,
@@ -139,6 +140,12 @@ pub spec fn is_strict<R: Rule>(blocks: [Block<R.Summary>], rule: R) -> Bool {
     not rule.is_below(blocks[at - 1].summary, blocks[at].summary)
       or not rule.is_below(blocks[at].summary, blocks[at - 1].summary)
   }
+}
+
+// Fails if the blocks' errors add up to NaN. The search can miss that, since it leaves out the
+// blocks that two cuts share.
+fn check_total_error<R: PeakRule>(blocks: [Block<R.Summary>], rule: R) {
+  _ = R.Error.adds_up_to_less(blocks.map(block => rule.error(block.summary)), [])
 }
 
 fn find_top<R: Rule>(rise: [Block<R.Summary>], fall: [Block<R.Summary>], rule: R) -> Size? {
