@@ -40,6 +40,8 @@ fn main() {
 ## Your own rule
 A `Rule` says where an item is, and how to summarize, combine and compare groups. `summarize` and `combine` may fail, and their failure is passed on. To choose a peak, it's also a `PeakRule`, which gives a block's error as an Int, an F64 or a `Cost` of your own. Errors that add up to NaN fail with `NanError`. If a rule is only safe on some items, it can say which in `accepts`. That's checked on every call, which panics if it's false.
 
+You get the best peak if each summary is the value with the least error for its group, and the error is convex, as it is for means, medians, quantiles and the rule below. **With any other rule, such as a smoothed rate, a better peak may be missed without warning.** F64 errors are added up exactly, but rounding inside your own `error` can still change the peak, so subtract any large offset from your values first.
+
 ```stet
 import stats/isotonic { Rule }
 import stats/isotonic/peaks { PeakRule }
@@ -95,7 +97,9 @@ The proofs are checked for Int positions, and `fitted()` for Int summaries. To p
 ## What's only tested
 - **The shortcut in floats.** `means.fit_peak` compares two errors in floats, and goes on to exact fractions if they're close. The exact code is proved. That the floats never decide wrongly is tested against it, including near ties over 40,000 blocks.
 - **`Mean.to_float`** returns the nearest float and doesn't panic. That's tested against exact fractions.
-- **A peak by your own rule** has the least error, and fails if either sum of errors is NaN. That's tested on sample rules. To prove that yours gets the best peak, show that it meets `peaks.is_sound` and `peaks.compares_exactly`, as proofs/median_peak.stet does.
+- **Pooling by your own rule** gives each block the summary of its own items.
+- **Equal neighbors stay apart, and a refusal gives the right reason** and index.
+- **A peak by your own rule** has the least error, on the condition under "Your own rule", and its errors never add up to NaN. That's tested on sample rules, with F64 errors of every size. To prove that yours gets the best peak, show that it meets `peaks.is_sound` and `peaks.compares_exactly`, as proofs/median_peak.stet does. That can't be shown for F64 errors.
 - **Stack and speed.** The recursions halve their input or go down a number's 64 bits, but no bound on their depth or time is proved. test/large.stet runs 100,000 points in awkward shapes.
 
 Fits by means and medians are also compared with slow, plain versions on generated inputs, including the largest values and weights.
