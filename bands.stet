@@ -5,6 +5,34 @@ pub module
 
 import ./weights { Weight }
 
+// What a table has to meet. Meeting a limit exactly is allowed, and the defaults rule nothing out.
+pub data Limits { min_weight: Int = 1, max_bands: Int? = none }
+
+pub type LimitError = min_weight_not_positive(Int) | max_bands_not_positive(Int)
+
+pub LimitError is Shown {
+  fn text(self) -> Text {
+    match self {
+      :min_weight_not_positive(limit) => "the least weight has to be at least 1, and not {limit}"
+      :max_bands_not_positive(limit) => "the limit on bands has to be at least 1, and not {limit}"
+    }
+  }
+}
+
+internal fn Limits.check(self) {
+  if @min_weight < 1 { fail LimitError.min_weight_not_positive(@min_weight) }
+  if @max_bands is some(limit) and limit < 1 { fail LimitError.max_bands_not_positive(limit) }
+}
+
+// All of the points together weigh too little for even one band.
+pub data TooLight { weight: Int, min_weight: Int }
+
+pub TooLight is Shown {
+  fn text(self) -> Text {
+    "the points weigh {@weight} in all, but a band has to weigh at least {@min_weight}"
+  }
+}
+
 // The items in `start..end`, which are one or more whole blocks of a fit.
 pub data Band<Position: Ordered + Copy, Summary: Owned + Copy> {
   start: Size,

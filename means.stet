@@ -5,6 +5,8 @@ pub module
 part proofs/least_squares, proofs/mean_peak
 
 import big { Integer }
+import ./bands { Limits, Table }
+import ./grouping { Score, Scorer }
 import ./isotonic { Block, Direction, Fit, Rule }
 import ./peaks { Peak, PeakRule }
 import ./rivals { Rival, Unit }
@@ -118,6 +120,38 @@ pub fn fit_peak<Position: Ordered + Copy>(points: [Point<Position>]) -> Peak<Mea
 
   proof if squared_error.floats_are_right() { chosen_peak_is_best(points, peak) }
   peak
+}
+
+// Groups the blocks of `fit` into the bands with the least squared error that the limits allow.
+// Ties go to the fewest bands, and then to the bands that end earliest.
+pub fn tabulate<Position: Ordered + Copy>(
+  points: [Point<Position>],
+  direction: Direction,
+  limits: Limits = Limits {},
+) -> Table<Position, Mean>
+    fails bands.LimitError | isotonic.Unsorted | weights.WeightError | bands.TooLight {
+  limits.check()
+  blocks = fit(points, direction).blocks
+  grouping.tabulate(points.map(point => point.position), blocks, limits, MeanScorer {})
+}
+
+type MeanScorer {}
+
+MeanScorer is Scorer {
+  fn score_prefixes(self, blocks: [Block<Mean>]) -> List<Score<Mean, SquaredError>> {
+    var scores = List<Score<Mean, SquaredError>>(), total: i128 = 0, weight = 0
+    for block in blocks {
+      total += block.summary.total
+      weight += block.summary.weight
+      scores.push(Score {
+        weight,
+        summary: Mean { total, weight },
+        error: SquaredError { total, weight },
+      })
+    }
+
+    scores
+  }
 }
 
 type ByMean<Position: Ordered + Copy> {}

@@ -3,6 +3,7 @@
 part proofs/savings
 
 import big { Integer }
+import ./grouping { ExactError }
 import ./peaks { Cost }
 import ./rivals { Unit }
 import ./weights { Weight }
@@ -20,6 +21,20 @@ pub SquaredError is Cost {
 
   spec fn can_be_nan() -> Bool { false }
   spec fn scaled(self, scale: Int) -> Int { -scale * saving(self, scale) }
+}
+
+// Pooling two different means adds more than 2^-189 to the error, so few sums that aren't tied are
+// too close to call with this many bits after the point. It only affects speed.
+const fraction_bits = 256
+
+pub SquaredError is ExactError {
+  fn rounded(self) -> Integer {
+    division = square(@total).neg().shl(fraction_bits).div_rem_floor(Integer.from_int(@weight))
+      else panic("a weight isn't 0")
+    division.quotient
+  }
+
+  fn is_sum_less(a: [SquaredError], b: [SquaredError]) -> Bool { saves_more(a, b) }
 }
 
 // Compares in floats, and returns none if that's too close to call.

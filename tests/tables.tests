@@ -1,0 +1,129 @@
+import isotonic { Unsorted }
+import isotonic/bands { Band, LimitError, Limits, Place, Table, TooLight }
+import isotonic/means { Mean }
+
+// Ages, failures and units.
+fn study() -> List<means.Point<Int>> {
+  [(1, 0, 50), (2, 0, 40), (3, 3, 40), (4, 1, 30), (6, 6, 25), (8, 3, 10), (9, 2, 2)].map(
+    ((age, failures, units)) => means.Point.of_total(age, failures, units)
+  )
+}
+
+fn mean_points(values: [Int]) -> List<means.Point<Int>> {
+  List.filled_by(values.size, at => means.Point.of(at + 1, values[at]))
+}
+
+fn shown<Summary: Owned + Copy + Shown>(chart: Table<Int, Summary>) -> Text {
+  chart.bands.map(band => "{band.first_position}-{band.last_position} at {band.summary}").join(", ")
+}
+
+fn rising(points: [means.Point<Int>], limits: Limits) -> Text {
+  shown(means.tabulate(points, :rising, limits))
+}
+
+test "with no limits, only equal neighbors share a band" {
+  expect means.fit(study(), :rising).blocks.size == 6
+  expect shown(means.tabulate(study(), :rising))
+    == "1-2 at 0/90, 3-4 at 4/70, 6-6 at 6/25, 8-8 at 3/10, 9-9 at 2/2"
+}
+
+test "a least weight pools the thin ages, and any age can be looked up" {
+  rates = means.tabulate(study(), :rising, Limits { min_weight: 30 })
+  expect shown(rates) == "1-2 at 0/90, 3-4 at 4/70, 6-9 at 11/37"
+  expect rates.bands[2] == Band {
+    start: 4,
+    end: 7,
+    first_position: 6,
+    last_position: 9,
+    weight: 37,
+    summary: Mean { total: 11, weight: 37 },
+  }
+
+  answers: List<(Int, Int, Place)> = [
+    (0, 0, :below),
+    (1, 0, :within),
+    (3, 1, :within),
+    (5, 1, :within),
+    (6, 2, :within),
+    (9, 2, :within),
+    (10, 2, :above),
+  ]
+
+  for (age, index, place) in answers {
+    expect rates.look_up(age) is some(found)
+      and found.band == rates.bands[index]
+      and found.place == place
+  }
+}
+
+test "a limit on bands is met, with or without a least weight" {
+  expect rising(study(), Limits { max_bands: 2 }) == "1-4 at 4/160, 6-9 at 11/37"
+  expect rising(study(), Limits { min_weight: 71, max_bands: 2 }) == "1-2 at 0/90, 3-9 at 15/107"
+  expect rising(study(), Limits { max_bands: each(5, 6, Int.max_value()) })
+    == rising(study(), Limits {})
+}
+
+test "the best two bands needn't be made from the best three" {
+  points = mean_points([0, 4, 6, 10])
+  expect rising(points, Limits { max_bands: 3 }) == "1-1 at 0/1, 2-3 at 10/2, 4-4 at 10/1"
+  expect rising(points, Limits { max_bands: 2 }) == "1-2 at 4/2, 3-4 at 16/2"
+}
+
+test "a block is never split" {
+  expect rising(mean_points([0, 6, 4, 10]), Limits { min_weight: 2 }) == "1-4 at 20/4"
+}
+
+test "of two tables that are as good, the one whose first band ends earlier wins" {
+  expect shown(means.tabulate(mean_points([3, 2, 1]), :falling, Limits { max_bands: 2 }))
+    == "1-1 at 3/1, 2-3 at 3/2"
+}
+
+test "a table that's better by less than floats can show wins" {
+  n = 1 << 61
+  two = Limits { max_bands: 2 }
+  expect means.tabulate(mean_points([0, n, 2 * n + 1]), :rising, two).bands[0].end == 2
+  expect means.tabulate(mean_points([0, n, 2 * n - each(0, 1)]), :rising, two).bands[0].end == 1
+}
+
+test "points that weigh less than the least weight are refused, unless there are none" {
+  expect rising(study(), Limits { min_weight: 197 }) == "1-9 at 15/197"
+  expect rising(study(), Limits { min_weight: 198 }) fails TooLight { weight: 197, min_weight: 198 }
+
+  empty = means.tabulate(mean_points([]), :rising, Limits { min_weight: 198 })
+  expect empty.bands.is_empty() and empty.look_up(1) is none
+}
+
+test "a limit under 1 is refused, even with no points" {
+  expect rising([], Limits { min_weight: 0 }) fails :min_weight_not_positive(0)
+  expect rising([], Limits { max_bands: 0 }) fails :max_bands_not_positive(0)
+  expect rising([], Limits { min_weight: -3, max_bands: 0 }) fails :min_weight_not_positive(-3)
+}
+
+test "a table's refusals print their numbers" {
+  expect "{TooLight { weight: 197, min_weight: 198 }}"
+    == "the points weigh 197 in all, but a band has to weigh at least 198"
+  expect "{LimitError.min_weight_not_positive(0)}"
+    == "the least weight has to be at least 1, and not 0"
+  expect "{LimitError.max_bands_not_positive(-1)}"
+    == "the limit on bands has to be at least 1, and not -1"
+}
+
+test "bad limits are refused before bad points, and those before light ones" {
+  unsorted = [means.Point.of(1, 1), means.Point.of(0, 2)]
+  expect rising(unsorted, Limits { min_weight: 9, max_bands: 0 }) fails :max_bands_not_positive(0)
+  expect rising(unsorted, Limits { min_weight: 9 }) fails Unsorted { index: 1 }
+
+  heavy = [means.Point.of(0, 1, Int.max_value()), means.Point.of(1, 2)]
+  expect rising(heavy, Limits { min_weight: 0 }) fails :min_weight_not_positive(0)
+  expect rising(heavy, Limits {}) fails :total_too_large
+}
+
+fn grades<Name: Ordered + Copy>(names: [Name]) -> Table<Name, Mean> {
+  means.tabulate(List.filled_by(names.size, at => means.Point.of(names[at], at)), :rising)
+}
+
+test "a table outlives its points, whether its positions are owned or borrowed" {
+  expect grades<Text>(["b", "d", "f"]).look_up("e")?.index == 1
+  expect grades<Str>(["b", "d", "f"]).look_up("e")?.index == 1
+  expect grades([(1, 0.5), (1, 2.5), (2, 0.0)]).look_up((1, 9.0))?.index == 1
+}
