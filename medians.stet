@@ -5,8 +5,12 @@ pub module
 
 part proofs/least_distance, proofs/median_peak
 
+import big { Integer }
+import ./bands { Limits, Table }
+import ./grouping { ExactError, Score, Scorer }
 import ./isotonic { Block, Direction, Fit, Rule }
 import ./peaks { Cost, Peak, PeakRule }
+import ./ranking { Cursor, Entry, Ranking }
 import ./rivals { Rival }
 import ./tally { Measure, Median, Tally }
 import ./weights { Weight }
@@ -85,6 +89,51 @@ pub fn fit_peak<Position: Ordered + Copy>(points: [Point<Position>]) -> Peak<Int
   best
 }
 
+// Groups the blocks of `fit` into the bands with the least absolute error that the limits allow.
+// Ties go to the fewest bands, and then to the bands that end earliest.
+pub fn tabulate<Position: Ordered + Copy>(
+  points: [Point<Position>],
+  direction: Direction,
+  limits: Limits = Limits {},
+) -> Table<Position, Int>
+    fails bands.LimitError | isotonic.Unsorted | weights.WeightError | bands.TooLight {
+  limits.check()
+  group_blocks(points, fit(points, direction).blocks, limits)
+}
+
+fn group_blocks<Position: Ordered + Copy>(
+  points: [Point<Position>],
+  blocks: [Block<Int>],
+  limits: Limits,
+) -> Table<Position, Int> {
+  entries = List.filled_by(points.size, index => {
+    Entry { value: points[index].value, index, weight: points[index].weight }
+  })
+
+  scorer = MedianScorer { ranking: Ranking.new(entries) }
+  grouping.tabulate(points.map(point => point.position), blocks, limits, scorer)
+}
+
+type MedianScorer { ranking: Ranking }
+
+MedianScorer is Scorer {
+  // The blocks have at most one peak, and so do these medians. So this takes linear time.
+  fn score_prefixes(self, blocks: [Block<Int>]) -> List<Score<Int, AbsoluteError>> {
+    var scores = List<Score<Int, AbsoluteError>>()
+    var cursor = Cursor { start: blocks[0].start, end: blocks[0].start }
+    for block in blocks {
+      summary = @ranking.median_up_to(edit cursor, block.end)
+      scores.push(Score {
+        weight: cursor.weight,
+        summary,
+        error: AbsoluteError { amount: cursor.error },
+      })
+    }
+
+    scores
+  }
+}
+
 fn only_medians(groups: Fit<Group>) -> Fit<Int> {
   blocks = groups.blocks.map(block => {
     Block { start: block.start, end: block.end, summary: block.summary.median.value }
@@ -150,6 +199,12 @@ AbsoluteError is Cost {
 
   spec fn can_be_nan() -> Bool { false }
   spec fn scaled(self, scale: Int) -> Int { scale * @amount }
+}
+
+AbsoluteError is ExactError {
+  // The unit is so small that only ties are too close to call.
+  fn rounded(self) -> Integer { Integer.from_i128(@amount).shl(64) }
+  fn is_sum_less(a: [AbsoluteError], b: [AbsoluteError]) -> Bool { wide_sum(a) < wide_sum(b) }
 }
 
 // Returns a sum's high bits and its low 64, so that no list of errors can overflow it.

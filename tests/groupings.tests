@@ -2,6 +2,7 @@
 import isotonic { Block, Direction }
 import isotonic/bands { Band, Limits, Table }
 import isotonic/means { Mean }
+import isotonic/medians
 import ./model { LargeDraw, Ratio, Sample, SmallDraw, ratio }
 
 // Every way to group the blocks, as the index at which each band ends.
@@ -61,6 +62,11 @@ fn score_by_mean(samples: [Sample]) -> (Mean, Ratio) {
   (Mean { total, weight }, error)
 }
 
+fn score_by_median(samples: [Sample]) -> (Int, Ratio) {
+  median = model.lower_median(samples)
+  (median, ratio(model.absolute_error(samples, median)))
+}
+
 // Samples in any order pool into few blocks, so most of these put their values in some shape.
 type Order = as_drawn | up | down | hill | rough_climb
 
@@ -93,6 +99,7 @@ fn check_tables(drawn: [Sample], setup: Setup) {
   }
 
   check_means(samples, limits)
+  check_medians(samples, limits)
 }
 
 fn check_means(samples: [Sample], limits: Limits) {
@@ -101,6 +108,15 @@ fn check_means(samples: [Sample], limits: Limits) {
   for direction in Direction.all {
     expect means.tabulate(points, direction, limits)
       == best_table(samples, means.fit(points, direction).blocks, limits, score_by_mean)
+  }
+}
+
+fn check_medians(samples: [Sample], limits: Limits) {
+  points =
+    samples.map(Sample { position, value, weight } => medians.Point.of(position, value, weight))
+  for direction in Direction.all {
+    expect medians.tabulate(points, direction, limits)
+      == best_table(samples, medians.fit(points, direction).blocks, limits, score_by_median)
   }
 }
 

@@ -1,6 +1,7 @@
 import isotonic { Unsorted }
 import isotonic/bands { Band, LimitError, Limits, Place, Table, TooLight }
 import isotonic/means { Mean }
+import isotonic/medians
 
 // Ages, failures and units.
 fn study() -> List<means.Point<Int>> {
@@ -126,4 +127,42 @@ test "a table outlives its points, whether its positions are owned or borrowed" 
   expect grades<Text>(["b", "d", "f"]).look_up("e")?.index == 1
   expect grades<Str>(["b", "d", "f"]).look_up("e")?.index == 1
   expect grades([(1, 0.5), (1, 2.5), (2, 0.0)]).look_up((1, 9.0))?.index == 1
+}
+
+fn median_points(values: [Int]) -> List<medians.Point<Int>> {
+  List.filled_by(values.size, at => medians.Point.of(at + 1, values[at]))
+}
+
+test "a band by medians has its points' median and weight" {
+  levels =
+    medians.tabulate(median_points([1, 2, 3, 10, 11, 500]), :rising, Limits { min_weight: 3 })
+  expect shown(levels) == "1-3 at 2, 4-6 at 11"
+  expect levels.bands.all(band => band.weight == 3)
+}
+
+test "blocks with different medians share a band if that adds no error" {
+  expect medians.fit(median_points([2, 1, 2]), :rising).blocks.size == 2
+  expect medians.tabulate(median_points([2, 1, 2]), :rising).bands
+    == [Band { start: 0, end: 3, first_position: 1, last_position: 3, weight: 3, summary: 2 }]
+}
+
+test "the largest absolute errors are compared exactly" {
+  weight = Int.max_value() / 3
+  middle = each(-1, 0)
+  points = [("a", Int.min_value()), ("b", middle), ("c", Int.max_value())].map(
+    ((name, value)) => medians.Point.of(name, value, weight)
+  )
+
+  expect medians.tabulate(points, :rising, Limits { max_bands: 2 }).bands[0].end == 1 - middle
+}
+
+test "medians refuse what means do, in the same order" {
+  unsorted = [medians.Point.of(1, 1), medians.Point.of(0, 2)]
+  nine = Limits { min_weight: 9 }
+  expect medians.tabulate(unsorted, :rising, Limits { max_bands: 0 }) fails :max_bands_not_positive(
+    0
+  )
+  expect medians.tabulate(unsorted, :rising, nine) fails Unsorted { index: 1 }
+  expect medians.tabulate(unsorted[1..], :rising, nine) fails TooLight { weight: 1, min_weight: 9 }
+  expect medians.tabulate(unsorted[2..], :rising, nine).bands.is_empty()
 }
