@@ -48,6 +48,13 @@ pub data Table<Position: Ordered + Copy, Summary: Owned + Copy> {
   bands: List<Band<Position, Summary>>,
 }
 
+// The bands rise as far as `table.bands[top]`, and fall from there. `top` is none if there are no
+// bands.
+pub data PeakTable<Position: Ordered + Copy, Summary: Owned + Copy> {
+  table: Table<Position, Summary>,
+  top: Size?,
+}
+
 // Where a position is beside a whole table's observed range, whose ends count as within.
 pub type Place = below | within | above
 

@@ -4,7 +4,7 @@
 // the rest with one band fewer. So this works back from the last block, and tries every first band.
 
 import big { Integer }
-import ./bands { Band, Limits, Table, TooLight }
+import ./bands { Band, Limits, PeakTable, Table, TooLight }
 import ./isotonic { Block }
 import ./weights { Weight }
 
@@ -12,6 +12,9 @@ import ./weights { Weight }
 pub trait Scorer {
   type Summary: Owned + Copy
   type Error: ExactError
+
+  // Whether `a` is strictly less than `b`.
+  is_below(a: Self.Summary, b: Self.Summary) -> Bool
 
   // Scores the band of the first block, of the first two, and so on.
   score_prefixes(self, blocks: [Block<Self.Summary>]) -> List<Score<Self.Summary, Self.Error>>
@@ -68,6 +71,19 @@ pub fn tabulate<Position: Ordered + Copy, S: Scorer>(
   }
 
   Table { bands: chosen }
+}
+
+// The highest band needn't hold the fit's highest block, which may be pooled with low ones.
+pub fn with_top<Position: Ordered + Copy, S: Scorer>(
+  take table: Table<Position, S.Summary>,
+) -> PeakTable<Position, S.Summary> {
+  if table.bands.is_empty() { return PeakTable { table, top: none } }
+  var top = 0
+  for at in 1..table.bands.size {
+    if S.is_below(table.bands[top].summary, table.bands[at].summary) { top = at }
+  }
+
+  PeakTable { table, top }
 }
 
 // A grouping of the blocks from `first` on: a band of those in `first..end`, and then the plan

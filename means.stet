@@ -5,7 +5,7 @@ pub module
 part proofs/least_squares, proofs/mean_peak
 
 import big { Integer }
-import ./bands { Limits, Table }
+import ./bands { Limits, PeakTable, Table }
 import ./grouping { Score, Scorer }
 import ./isotonic { Block, Direction, Fit, Rule }
 import ./peaks { Peak, PeakRule }
@@ -131,13 +131,33 @@ pub fn tabulate<Position: Ordered + Copy>(
 ) -> Table<Position, Mean>
     fails bands.LimitError | isotonic.Unsorted | weights.WeightError | bands.TooLight {
   limits.check()
-  blocks = fit(points, direction).blocks
+  group_blocks(points, fit(points, direction).blocks, limits)
+}
+
+// Groups the blocks of `fit_peak` in the same way.
+pub fn tabulate_peak<Position: Ordered + Copy>(
+  points: [Point<Position>],
+  limits: Limits = Limits {},
+) -> PeakTable<Position, Mean>
+    fails bands.LimitError | isotonic.Unsorted | weights.WeightError | bands.TooLight {
+  limits.check()
+  table = group_blocks(points, fit_peak(points).fit.blocks, limits)
+  grouping.with_top<Position, MeanScorer>(table)
+}
+
+fn group_blocks<Position: Ordered + Copy>(
+  points: [Point<Position>],
+  blocks: [Block<Mean>],
+  limits: Limits,
+) -> Table<Position, Mean> {
   grouping.tabulate(points.map(point => point.position), blocks, limits, MeanScorer {})
 }
 
 type MeanScorer {}
 
 MeanScorer is Scorer {
+  fn is_below(a: Mean, b: Mean) -> Bool { a.is_below(b) }
+
   fn score_prefixes(self, blocks: [Block<Mean>]) -> List<Score<Mean, SquaredError>> {
     var scores = List<Score<Mean, SquaredError>>(), total: i128 = 0, weight = 0
     for block in blocks {

@@ -6,7 +6,7 @@ pub module
 part proofs/least_distance, proofs/median_peak
 
 import big { Integer }
-import ./bands { Limits, Table }
+import ./bands { Limits, PeakTable, Table }
 import ./grouping { ExactError, Score, Scorer }
 import ./isotonic { Block, Direction, Fit, Rule }
 import ./peaks { Cost, Peak, PeakRule }
@@ -101,6 +101,17 @@ pub fn tabulate<Position: Ordered + Copy>(
   group_blocks(points, fit(points, direction).blocks, limits)
 }
 
+// Groups the blocks of `fit_peak` in the same way.
+pub fn tabulate_peak<Position: Ordered + Copy>(
+  points: [Point<Position>],
+  limits: Limits = Limits {},
+) -> PeakTable<Position, Int>
+    fails bands.LimitError | isotonic.Unsorted | weights.WeightError | bands.TooLight {
+  limits.check()
+  table = group_blocks(points, fit_peak(points).fit.blocks, limits)
+  grouping.with_top<Position, MedianScorer>(table)
+}
+
 fn group_blocks<Position: Ordered + Copy>(
   points: [Point<Position>],
   blocks: [Block<Int>],
@@ -117,6 +128,8 @@ fn group_blocks<Position: Ordered + Copy>(
 type MedianScorer { ranking: Ranking }
 
 MedianScorer is Scorer {
+  fn is_below(a: Int, b: Int) -> Bool { a < b }
+
   // The blocks have at most one peak, and so do these medians. So this takes linear time.
   fn score_prefixes(self, blocks: [Block<Int>]) -> List<Score<Int, AbsoluteError>> {
     var scores = List<Score<Int, AbsoluteError>>()

@@ -109,6 +109,10 @@ fn check_means(samples: [Sample], limits: Limits) {
     expect means.tabulate(points, direction, limits)
       == best_table(samples, means.fit(points, direction).blocks, limits, score_by_mean)
   }
+
+  peak = means.tabulate_peak(points, limits)
+  expect peak.table == best_table(samples, means.fit_peak(points).fit.blocks, limits, score_by_mean)
+  expect peaks_at(peak.table.bands.map(band => ratio(band.summary.total, band.weight)), peak.top)
 }
 
 fn check_medians(samples: [Sample], limits: Limits) {
@@ -117,6 +121,19 @@ fn check_medians(samples: [Sample], limits: Limits) {
   for direction in Direction.all {
     expect medians.tabulate(points, direction, limits)
       == best_table(samples, medians.fit(points, direction).blocks, limits, score_by_median)
+  }
+
+  peak = medians.tabulate_peak(points, limits)
+  expect peak.table
+    == best_table(samples, medians.fit_peak(points).fit.blocks, limits, score_by_median)
+  expect peaks_at(peak.table.bands.map(band => ratio(band.summary)), peak.top)
+}
+
+// Whether the values rise to `top` and then fall, with no equal neighbors.
+fn peaks_at(values: [Ratio], top: Size?) -> Bool {
+  highest = top else return values.is_empty()
+  highest < values.size and every at in 1..values.size {
+    values[at].compare(values[at - 1]) == if at <= highest { 1 } else { -1 }
   }
 }
 

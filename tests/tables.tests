@@ -166,3 +166,28 @@ test "medians refuse what means do, in the same order" {
   expect medians.tabulate(unsorted[1..], :rising, nine) fails TooLight { weight: 1, min_weight: 9 }
   expect medians.tabulate(unsorted[2..], :rising, nine).bands.is_empty()
 }
+
+test "the highest band needn't hold the highest block" {
+  points = [(1, 0, 1), (2, 10, 1), (3, 8, 2), (4, 1, 2)].map(
+    ((position, value, weight)) => means.Point.of(position, value, weight)
+  )
+
+  expect means.fit_peak(points).top == 1
+  peak = means.tabulate_peak(points, Limits { min_weight: 2 })
+  expect shown(peak.table) == "1-2 at 10/2, 3-3 at 16/2, 4-4 at 2/2" and peak.top == 1
+}
+
+test "a table with a peak is refused as any other is" {
+  (nine, no_bands) = (Limits { min_weight: 9 }, Limits { max_bands: 0 })
+  by_mean = [means.Point.of(1, 1), means.Point.of(0, 2)]
+  expect means.tabulate_peak(by_mean, no_bands) fails :max_bands_not_positive(0)
+  expect means.tabulate_peak(by_mean, nine) fails Unsorted { index: 1 }
+  expect means.tabulate_peak(by_mean[1..], nine) fails TooLight { weight: 1, min_weight: 9 }
+  expect means.tabulate_peak(by_mean[2..], nine).top is none
+
+  by_median = [medians.Point.of(1, 1), medians.Point.of(0, 2)]
+  expect medians.tabulate_peak(by_median, no_bands) fails :max_bands_not_positive(0)
+  expect medians.tabulate_peak(by_median, nine) fails Unsorted { index: 1 }
+  expect medians.tabulate_peak(by_median[1..], nine) fails TooLight { weight: 1, min_weight: 9 }
+  expect medians.tabulate_peak(by_median[2..], nine).top is none
+}
