@@ -68,6 +68,13 @@ pub data Lookup<Position: Ordered + Copy, Summary: Owned + Copy> {
 // Finds the last band whose first position is at or before this one, or else the first band.
 // Returns none for a NaN position or an empty table.
 pub fn Table.look_up(self, position: Position) -> Lookup<Position, Summary>? {
+  claim never panics
+  claim if @bands.is_empty() or position != position {
+    result is none
+  } else if @has_no_nan() {
+    result is some(found) and @is_answer(position, found)
+  }
+
   place = try @place_of(position)
   started = @bands.partition_point(band => band.first_position <= position)
   index = if started == 0 { 0 } else { started - 1 }
@@ -85,4 +92,35 @@ fn Table.place_of(self, position: Position) -> Place? {
 
   // The range itself is NaN if the table's only point was.
   if first <= position <= last { :within } else { none }
+}
+
+pub spec fn Table.has_no_nan(self) -> Bool {
+  every band in @bands {
+    band.first_position == band.first_position and band.last_position == band.last_position
+  }
+}
+
+pub spec fn Table.is_in_order(self) -> Bool {
+  every later in 0..@bands.size {
+    every earlier in 0..later {
+      @bands[earlier].first_position <= @bands[later].first_position
+    }
+  }
+}
+
+pub spec fn Table.is_answer(self, position: Position, found: Lookup<Position, Summary>) -> Bool {
+  found.index < @bands.size
+    and identical(found.band, @bands[found.index])
+    and (found.index == 0 or found.band.first_position <= position)
+    and (if @is_in_order() {
+      every later in found.index + 1..@bands.size { @bands[later].first_position > position }
+    })
+    and found.place
+      == if position < @bands[0].first_position {
+        :below
+      } else if position > @bands[@bands.size - 1].last_position {
+        :above
+      } else {
+        :within
+      }
 }
