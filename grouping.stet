@@ -26,9 +26,13 @@ pub data Score<Summary: Owned + Copy, Error: ExactError> {
   error: Error,
 }
 
+// Pooling two different means adds more than 2^-189 to the error, so few sums that aren't tied are
+// too close to call with this many bits after the point. It only affects speed.
+pub const fraction_bits = 256
+
 // Exact sums are slow, so they're only compared when the rounded ones are too close to call.
 pub trait ExactError: Owned + Copy {
-  // The error in some small unit, rounded down.
+  // The error times 2^fraction_bits, rounded down.
   rounded(self) -> Integer
 
   // Whether the sum of `a` is strictly less than the sum of `b`.
@@ -42,35 +46,17 @@ pub fn tabulate<Position: Ordered + Copy, S: Scorer>(
   limits: Limits,
   scorer: S,
 ) -> Table<Position, S.Summary> {
-  from positions
+  from positions  // They're taken so that the table can hold borrowed ones, such as Strs.
 
   if blocks.is_empty() { return Table { bands: [] } }
   weight = scorer.score_prefixes(blocks)[blocks.size - 1].weight
   if weight < limits.min_weight { fail TooLight { weight, min_weight: limits.min_weight } }
 
-  var search = Search<S.Summary, S.Error> { plans: [], best: List.filled(blocks.size, []) }
-  for first in reverse 0..blocks.size {
-    search.plan_from(first, scorer.score_prefixes(blocks[first..]), limits)
-  }
+  task = Task { blocks, limits, scorer }
+  var search = Search<S> { best: List.filled_by(blocks.size, _ => []) }
+  for first in reverse 0..blocks.size { search.best[first] = search.plans_from(task, first) }
 
-  var chosen = List<Band<Position, S.Summary>>()
-  var next = search.best_of(0, limits.max_bands else blocks.size)
-  while next is some(id) {
-    plan = search.plans[id]
-    (start, end) = (blocks[plan.first].start, blocks[plan.end - 1].end)
-    chosen.push(Band {
-      start,
-      end,
-      first_position: positions[start],
-      last_position: positions[end - 1],
-      weight: plan.score.weight,
-      summary: plan.score.summary,
-    })
-
-    next = plan.rest
-  }
-
-  Table { bands: chosen }
+  search.best_table(task, positions)
 }
 
 // The highest band needn't hold the fit's highest block, which may be pooled with low ones.
@@ -86,75 +72,70 @@ pub fn with_top<Position: Ordered + Copy, S: Scorer>(
   PeakTable { table, top }
 }
 
-// A grouping of the blocks from `first` on: a band of those in `first..end`, and then the plan
-// whose index is `rest`.
-type Plan<Summary: Owned + Copy, Error: ExactError> {
-  first: Size,
-  end: Size,
-  score: Score<Summary, Error>,
-  rest: Size?,
+type Task<S: Scorer> { blocks: [Block<S.Summary>], limits: Limits, scorer: read S }
+
+// The plans of up to this many bands have to be searched for. No table has more bands than blocks,
+// so a limit that high needs no more search than none does.
+fn Task.searched_limit(self) -> Int {
+  if @limits.max_bands is some(limit) and limit < @blocks.size { limit } else { 0 }
+}
+
+// For each first block, `best` has the best plans of at most one band, at most two, and so on. The
+// last is the best of any size. There are none if those blocks weigh too little.
+type Search<S: Scorer> { best: List<List<Plan<S>>> }
+
+// Where a plan is in `best`. If `first` is past the last block, there's nothing left to group.
+type PlanId { first: Size, index: Size }
+
+// A grouping of the blocks from one on. Its first band ends where its `rest` starts.
+type Plan<S: Scorer> {
+  first_band: Score<S.Summary, S.Error>,
+  rest: PlanId,
   band_count: Size,
   // The sum of its bands' rounded errors, which is too low by less than `band_count`.
   rounded_error: Integer,
 }
 
-type Search<Summary: Owned + Copy, Error: ExactError> {
-  plans: List<Plan<Summary, Error>>,
-  // For each first block, the indexes of the best plans of at most one band, at most two, and so
-  // on. The last is the best of any size. There are none if those blocks weigh too little.
-  best: List<List<Size>>,
+fn Search.find(self, first: Size, max_bands: Int) -> PlanId? {
+  if @best[first].is_empty() { return none }
+  PlanId { first, index: min(max_bands, @best[first].size) - 1 }
 }
 
-fn Search.best_of(self, first: Size, max_bands: Int) -> Size? {
-  ids = @best[first]
-  if max_bands < ids.size { ids[max_bands - 1] } else { ids.last() }
-}
-
-// Finds the best plans from one block on, once those from each later block are known.
-fn Search.plan_from(edit self, first: Size, scores: [Score<Summary, Error>], limits: Limits) {
-  if scores[scores.size - 1].weight < limits.min_weight { return }
-  choices = FirstBands {
+// Returns the best plans from one block on, once those from each later block are known.
+fn Search.plans_from(self, task: Task<S>, first: Size) -> List<Plan<S>> {
+  scores = task.scorer.score_prefixes(task.blocks[first..])
+  if scores[scores.size - 1].weight < task.limits.min_weight { return [] }
+  choices = FirstBands<S> {
     first,
-    scores,
     rounded_errors: scores.map(score => score.error.rounded()),
-    min_weight: limits.min_weight,
+    scores,
   }
 
   // A limit only needs a search of its own if the best plan of all has more bands.
-  unlimited = @choose(choices, scores.size)
-  if limits.max_bands is some(limit) and limit < @best.size {
-    for max_bands in 1..min(limit + 1, unlimited.band_count) { @keep(@choose(choices, max_bands)) }
+  unlimited = @choose(task, choices, choices.scores.size)
+  var plans = List<Plan<S>>()
+  for max_bands in 1..min(task.searched_limit() + 1, unlimited.band_count) {
+    plans.push(@choose(task, choices, max_bands))
   }
 
-  @keep(unlimited)
-}
-
-fn Search.keep(edit self, take plan: Plan<Summary, Error>) {
-  @best[plan.first].push(@plans.size)
-  @plans.push(plan)
+  plans.push(unlimited)
+  plans
 }
 
 // The bands that start at the block `first`, from the shortest to the longest.
-type FirstBands<Summary: Owned + Copy, Error: ExactError> {
+type FirstBands<S: Scorer> {
   first: Size,
-  scores: [Score<Summary, Error>],
   rounded_errors: List<Integer>,
-  min_weight: Int,
+  scores: List<Score<S.Summary, S.Error>>,
 }
 
 // Returns the best plan that starts with one of these bands. In a tie, the shortest band wins.
-fn Search.choose(
-  self,
-  choices: FirstBands<Summary, Error>,
-  max_bands: Int,
-) -> Plan<Summary, Error> {
-  FirstBands { first, scores, rounded_errors, min_weight } = choices
+fn Search.choose(self, task: Task<S>, choices: FirstBands<S>, max_bands: Int) -> Plan<S> {
+  FirstBands { first, rounded_errors, scores } = choices
   longest = scores.size - 1
-  var best = Plan {
-    first,
-    end: first + scores.size,
-    score: scores[longest],
-    rest: none,
+  var best = Plan<S> {
+    first_band: scores[longest],
+    rest: PlanId { first: task.blocks.size, index: 0 },
     band_count: 1,
     rounded_error: rounded_errors[longest],
   }
@@ -164,16 +145,14 @@ fn Search.choose(
   // Bands that end inside a run of equal blocks tie with each other, and ties are slow to settle.
   // Going from long to short meets the band that beats them all first.
   for at in reverse 0..longest {
-    if scores[at].weight < min_weight { continue }
-    end = first + at + 1
-    rest = @best_of(end, max_bands - 1) else continue
-    plan = Plan {
-      first,
-      end,
-      score: scores[at],
-      rest,
-      band_count: @plans[rest].band_count + 1,
-      rounded_error: rounded_errors[at].add(@plans[rest].rounded_error),
+    if scores[at].weight < task.limits.min_weight { continue }
+    id = @find(first + at + 1, max_bands - 1) else continue
+    rest = @best[id.first][id.index]
+    plan = Plan<S> {
+      first_band: scores[at],
+      rest: id,
+      band_count: rest.band_count + 1,
+      rounded_error: rounded_errors[at].add(rest.rounded_error),
     }
 
     if not @is_better(best, plan) { best = plan }
@@ -183,28 +162,60 @@ fn Search.choose(
 }
 
 // Whether `a` has less error, or the same error and fewer bands.
-fn Search.is_better(self, a: Plan<Summary, Error>, b: Plan<Summary, Error>) -> Bool {
+fn Search.is_better(self, a: Plan<S>, b: Plan<S>) -> Bool {
   if a.band_count < b.band_count { not @has_less_error(b, a) } else { @has_less_error(a, b) }
 }
 
-fn Search.has_less_error(self, a: Plan<Summary, Error>, b: Plan<Summary, Error>) -> Bool {
+fn Search.has_less_error(self, a: Plan<S>, b: Plan<S>) -> Bool {
   lead = b.rounded_error.sub(a.rounded_error)
   is_close = lead.to_int() is some(units) and -b.band_count < units < a.band_count
   if not is_close { return lead.sign() > 0 }
 
-  // A plan's rest has a lower index, so this stops at the first plan that both end with.
-  var a_errors: List<Error> = [a.score.error], b_errors: List<Error> = [b.score.error]
-  var a_rest = a.rest else -1, b_rest = b.rest else -1
+  // The bands that both plans end with are left out.
+  var a_errors: List<S.Error> = [a.first_band.error], a_rest = a.rest
+  var b_errors: List<S.Error> = [b.first_band.error], b_rest = b.rest
   while a_rest != b_rest {
-    plan = @plans[max(a_rest, b_rest)]
-    if a_rest > b_rest {
-      a_errors.push(plan.score.error)
-      a_rest = plan.rest else -1
+    if a_rest.first < b_rest.first {
+      a_rest = @add_first_error(a_rest, edit a_errors)
     } else {
-      b_errors.push(plan.score.error)
-      b_rest = plan.rest else -1
+      b_rest = @add_first_error(b_rest, edit b_errors)
     }
   }
 
-  Error.is_sum_less(a_errors, b_errors)
+  S.Error.is_sum_less(a_errors, b_errors)
+}
+
+// Returns the rest of the plan.
+fn Search.add_first_error(self, id: PlanId, edit errors: List<S.Error>) -> PlanId {
+  plan = @best[id.first][id.index]
+  errors.push(plan.first_band.error)
+  plan.rest
+}
+
+fn Search.best_table<S: Scorer, Position: Ordered + Copy>(
+  self,
+  task: Task<S>,
+  take positions: List<Position>,
+) -> Table<Position, S.Summary> {
+  from positions
+
+  var chosen = List<Band<Position, S.Summary>>()
+  var id = @find(0, task.limits.max_bands else task.blocks.size)
+    else panic("one band of all the blocks meets the limits")
+  while id.first < task.blocks.size {
+    plan = @best[id.first][id.index]
+    (start, end) = (task.blocks[id.first].start, task.blocks[plan.rest.first - 1].end)
+    chosen.push(Band {
+      start,
+      end,
+      first_position: positions[start],
+      last_position: positions[end - 1],
+      weight: plan.first_band.weight,
+      summary: plan.first_band.summary,
+    })
+
+    id = plan.rest
+  }
+
+  Table { bands: chosen }
 }

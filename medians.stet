@@ -215,8 +215,7 @@ AbsoluteError is Cost {
 }
 
 AbsoluteError is ExactError {
-  // The unit is so small that only ties are too close to call.
-  fn rounded(self) -> Integer { Integer.from_i128(@amount).shl(64) }
+  fn rounded(self) -> Integer { Integer.from_i128(@amount).shl(grouping.fraction_bits) }
   fn is_sum_less(a: [AbsoluteError], b: [AbsoluteError]) -> Bool { wide_sum(a) < wide_sum(b) }
 }
 

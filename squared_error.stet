@@ -23,13 +23,12 @@ pub SquaredError is Cost {
   spec fn scaled(self, scale: Int) -> Int { -scale * saving(self, scale) }
 }
 
-// Pooling two different means adds more than 2^-189 to the error, so few sums that aren't tied are
-// too close to call with this many bits after the point. It only affects speed.
-const fraction_bits = 256
-
 pub SquaredError is ExactError {
   fn rounded(self) -> Integer {
-    division = square(@total).neg().shl(fraction_bits).div_rem_floor(Integer.from_int(@weight))
+    division = square(@total)
+        .neg()
+        .shl(grouping.fraction_bits)
+        .div_rem_floor(Integer.from_int(@weight))
       else panic("a weight isn't 0")
     division.quotient
   }
