@@ -18,6 +18,20 @@ pub trait Scorer {
 
   // Scores the band of the first block, of the first two, and so on.
   score_prefixes(self, blocks: [Block<Self.Summary>]) -> List<Score<Self.Summary, Self.Error>>
+    proved require blocks.size > 0 and are_described(blocks, blocks[0].start, self)
+    claim result.size == blocks.size and are_scores(result, blocks, self)
+
+  // The rest is only for proofs. This is the number of points.
+  spec size(self) -> Int
+
+  spec weight_of(self, start: Int, end: Int) -> Int
+
+  // Whether the block has the summary of its own points.
+  spec describes(self, block: Block<Self.Summary>) -> Bool
+
+  // A block's error, as `ExactError.exact` measures it. It may leave out any part that adds up to
+  // the same for all tables.
+  spec error_of(self, block: Block<Self.Summary>) -> Int
 }
 
 pub data Score<Summary: Owned + Copy, Error: ExactError> {
@@ -34,9 +48,15 @@ pub const fraction_bits = 256
 pub trait ExactError: Owned + Copy {
   // The error times 2^fraction_bits, rounded down.
   rounded(self) -> Integer
+    claim is_rounded(result.value(), 1, @exact(), Self.scale())
 
   // Whether the sum of `a` is strictly less than the sum of `b`.
   is_sum_less(a: [Self], b: [Self]) -> Bool
+    claim result == (exact_sum(a) < exact_sum(b))
+
+  // These are only for proofs. Every error is a whole number, in units of `1 / scale()`.
+  spec scale() -> Int
+  spec exact(self) -> Int
 }
 
 // Returns the best table for the blocks of a fit, and limits that have been checked.
@@ -47,6 +67,7 @@ pub fn tabulate<Position: Ordered + Copy, S: Scorer>(
   scorer: S,
 ) -> Table<Position, S.Summary> {
   from positions  // They're taken so that the table can hold borrowed ones, such as Strs.
+  proved require are_described(blocks, 0, scorer)
 
   if blocks.is_empty() { return Table { bands: [] } }
   weight = scorer.score_prefixes(blocks)[blocks.size - 1].weight
@@ -73,6 +94,7 @@ pub fn with_top<Position: Ordered + Copy, S: Scorer>(
 }
 
 type Task<S: Scorer> { blocks: [Block<S.Summary>], limits: Limits, scorer: read S }
+  claim @blocks.size > 0 and are_described(@blocks, 0, @scorer)
 
 // The plans of up to this many bands have to be searched for. No table has more bands than blocks,
 // so a limit that high needs no more search than none does.
@@ -103,6 +125,8 @@ fn Search.find(self, first: Size, max_bands: Int) -> PlanId? {
 
 // Returns the best plans from one block on, once those from each later block are known.
 fn Search.plans_from(self, task: Task<S>, first: Size) -> List<Plan<S>> {
+  require first < task.blocks.size
+
   scores = task.scorer.score_prefixes(task.blocks[first..])
   if scores[scores.size - 1].weight < task.limits.min_weight { return [] }
   choices = FirstBands<S> {
@@ -218,4 +242,46 @@ fn Search.best_table<S: Scorer, Position: Ordered + Copy>(
   }
 
   Table { bands: chosen }
+}
+
+// The blocks share out the points from `start` on, and each has the summary of its own.
+pub spec fn are_described<S: Scorer>(blocks: [Block<S.Summary>], start: Int, scorer: S) -> Bool {
+  isotonic.covers(blocks, start, scorer.size())
+    and every block in blocks { scorer.describes(block) }
+}
+
+pub spec fn are_scores<S: Scorer>(
+  scores: [Score<S.Summary, S.Error>],
+  blocks: [Block<S.Summary>],
+  scorer: S,
+) -> Bool {
+  scores.size <= blocks.size
+    and every at, score in scores { is_score(score, blocks[0].start, blocks[at].end, scorer) }
+}
+
+// It has the weight, the summary and the error of the points in `start..end`.
+pub spec fn is_score<S: Scorer>(
+  score: Score<S.Summary, S.Error>,
+  start: Size,
+  end: Size,
+  scorer: S,
+) -> Bool {
+  opaque
+  score.weight == scorer.weight_of(start, end)
+    and scorer.describes(Block { start, end, summary: score.summary })
+    and every block: Block<S.Summary> {
+      if block.start == start and block.end == end and scorer.describes(block) {
+        scorer.error_of(block) == score.error.exact()
+      }
+    }
+}
+
+// `rounded` is `exact / scale` times 2^fraction_bits, or is below it by less than `slack`.
+pub spec fn is_rounded(rounded: Int, slack: Int, exact: Int, scale: Int) -> Bool {
+  opaque
+  scale > 0 and rounded * scale <= exact * 2.power(fraction_bits) < (rounded + slack) * scale
+}
+
+pub spec fn exact_sum<Error: ExactError>(errors: [Error]) -> Int {
+  errors.sum(error => error.exact())
 }

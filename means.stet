@@ -2,7 +2,7 @@
 
 pub module
 
-part proofs/least_squares, proofs/mean_peak
+part proofs/least_squares, proofs/mean_peak, proofs/mean_table
 
 import big { Integer }
 import ./bands { Limits, PeakTable, Table }
@@ -142,7 +142,7 @@ pub fn tabulate_peak<Position: Ordered + Copy>(
     fails bands.LimitError | isotonic.Unsorted | weights.WeightError | bands.TooLight {
   limits.check()
   table = group_blocks(points, fit_peak(points).fit.blocks, limits)
-  grouping.with_top<Position, MeanScorer>(table)
+  grouping.with_top<Position, MeanScorer<Position>>(table)
 }
 
 fn group_blocks<Position: Ordered + Copy>(
@@ -150,17 +150,28 @@ fn group_blocks<Position: Ordered + Copy>(
   blocks: [Block<Mean>],
   limits: Limits,
 ) -> Table<Position, Mean> {
-  grouping.tabulate(points.map(point => point.position), blocks, limits, MeanScorer {})
+  proved require are_valid(points) and is_partition(points, blocks)
+
+  scorer = MeanScorer<Position> { points: proof_only(points) }
+  grouping.tabulate(points.map(point => point.position), blocks, limits, scorer)
 }
 
-type MeanScorer {}
+type MeanScorer<Position: Ordered + Copy> { points: ProofOnly<List<Point<Position>>> }
+  claim @points.sum(point => point.mean.weight) <= Int.max_value()
 
-MeanScorer is Scorer {
+MeanScorer<Position> is Scorer {
   fn is_below(a: Mean, b: Mean) -> Bool { a.is_below(b) }
 
   fn score_prefixes(self, blocks: [Block<Mean>]) -> List<Score<Mean, SquaredError>> {
     var scores = List<Score<Mean, SquaredError>>(), total: i128 = 0, weight = 0
-    for block in blocks {
+    for at, block in blocks {
+      spec start = blocks[0].start
+      spec end = if at == 0 { start } else { blocks[at - 1].end }
+
+      invariant scores.size == at and grouping.are_scores(scores, blocks, self)
+      invariant total == total_of(@points, start, end) and weight == weight_of(@points, start, end)
+
+      proof next_block_adds_up(self, start, block)
       total += block.summary.total
       weight += block.summary.weight
       scores.push(Score {
@@ -168,9 +179,23 @@ MeanScorer is Scorer {
         summary: Mean { total, weight },
         error: SquaredError { total, weight },
       })
+
+      proof sums_are_score(self, scores[at], start, block.end)
     }
 
     scores
+  }
+
+  spec fn size(self) -> Int { @points.size }
+
+  spec fn weight_of(self, start: Int, end: Int) -> Int {
+    if 0 <= start <= end <= @points.size { weight_of(@points, start, end) } else { 0 }
+  }
+
+  spec fn describes(self, block: Block<Mean>) -> Bool { has_exact_sums(@points, block) }
+
+  spec fn error_of(self, block: Block<Mean>) -> Int {
+    SquaredError { total: block.summary.total, weight: block.summary.weight }.exact()
   }
 }
 

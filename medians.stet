@@ -3,7 +3,7 @@
 
 pub module
 
-part proofs/least_distance, proofs/median_peak
+part proofs/least_distance, proofs/median_peak, proofs/median_table
 
 import big { Integer }
 import ./bands { Limits, PeakTable, Table }
@@ -117,11 +117,16 @@ fn group_blocks<Position: Ordered + Copy>(
   blocks: [Block<Int>],
   limits: Limits,
 ) -> Table<Position, Int> {
+  proved require are_valid(points) and is_partition(points, blocks)
+  proved require every block in blocks { has_lower_median(points, block) }
+
   entries = List.filled_by(points.size, index => {
     Entry { value: points[index].value, index, weight: points[index].weight }
   })
 
+  proof same_sums(points, entries, 0, points.size, 0)
   scorer = MedianScorer { ranking: Ranking.new(entries) }
+  proof scorer_agrees(points, scorer)
   grouping.tabulate(points.map(point => point.position), blocks, limits, scorer)
 }
 
@@ -134,16 +139,36 @@ MedianScorer is Scorer {
   fn score_prefixes(self, blocks: [Block<Int>]) -> List<Score<Int, AbsoluteError>> {
     var scores = List<Score<Int, AbsoluteError>>()
     var cursor = Cursor { start: blocks[0].start, end: blocks[0].start }
-    for block in blocks {
+    for at, block in blocks {
+      invariant scores.size == at and grouping.are_scores(scores, blocks, self)
+      invariant @ranking.agrees_with(cursor) and cursor.start == blocks[0].start
+      invariant cursor.end == if at == 0 { cursor.start } else { blocks[at - 1].end }
+
       summary = @ranking.median_up_to(edit cursor, block.end)
       scores.push(Score {
         weight: cursor.weight,
         summary,
         error: AbsoluteError { amount: cursor.error },
       })
+
+      proof median_is_score(self, scores[at], cursor.start, block.end)
     }
 
     scores
+  }
+
+  spec fn size(self) -> Int { @ranking.entries.size }
+
+  spec fn weight_of(self, start: Int, end: Int) -> Int {
+    ranking.weight_of(@entries_in(start, end))
+  }
+
+  spec fn describes(self, block: Block<Int>) -> Bool {
+    ranking.is_lower_median(block.summary, @entries_in(block.start, block.end))
+  }
+
+  spec fn error_of(self, block: Block<Int>) -> Int {
+    ranking.distance_of(@entries_in(block.start, block.end), block.summary)
   }
 }
 
@@ -217,6 +242,8 @@ AbsoluteError is Cost {
 AbsoluteError is ExactError {
   fn rounded(self) -> Integer { Integer.from_i128(@amount).shl(grouping.fraction_bits) }
   fn is_sum_less(a: [AbsoluteError], b: [AbsoluteError]) -> Bool { wide_sum(a) < wide_sum(b) }
+  spec fn scale() -> Int { 1 }
+  spec fn exact(self) -> Int { @amount }
 }
 
 // Returns a sum's high bits and its low 64, so that no list of errors can overflow it.

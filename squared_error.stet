@@ -30,10 +30,17 @@ pub SquaredError is ExactError {
         .shl(grouping.fraction_bits)
         .div_rem_floor(Integer.from_int(@weight))
       else panic("a weight isn't 0")
+    proof quotient_is_rounded(self, division)
     division.quotient
   }
 
-  fn is_sum_less(a: [SquaredError], b: [SquaredError]) -> Bool { saves_more(a, b) }
+  fn is_sum_less(a: [SquaredError], b: [SquaredError]) -> Bool {
+    proof exact_errors_compare(a, b)
+    saves_more(a, b)
+  }
+
+  spec fn scale() -> Int { common_factor() }
+  spec fn exact(self) -> Int { -saving(self, common_factor()) }
 }
 
 // Compares in floats, and returns none if that's too close to call.

@@ -174,3 +174,31 @@ internal proof fn scale_can_be_common(scale: Int) {
     factorial_divides(Int.max_value(), weight)
   }
 }
+
+proof fn exact_errors_compare(a: [SquaredError], b: [SquaredError]) {
+  claim every verdict: Bool {
+    if is_verdict(verdict, a, b) { verdict == (grouping.exact_sum(a) < grouping.exact_sum(b)) }
+  }
+
+  unit = Unit { scale: common_factor() }
+  scale_can_be_common(1)
+  prove is_common(unit.scale)
+  prove grouping.exact_sum(a) == -savings(a, unit.scale)
+  prove grouping.exact_sum(b) == -savings(b, unit.scale)
+}
+
+proof fn quotient_is_rounded(error: SquaredError, division: big.Division) {
+  spec quotient = division.quotient.value()
+  spec remainder = division.remainder.value()
+  spec one = 2.power(grouping.fraction_bits)
+
+  require quotient * error.weight + remainder == -error.total * error.total * one
+  require 0 <= remainder < error.weight
+
+  claim grouping.is_rounded(quotient, 1, error.exact(), common_factor())
+
+  scale_can_be_common(1)
+  part = share(common_factor(), error.weight)
+  prove quotient * common_factor() + remainder * part == error.exact() * one
+  prove 0 <= remainder * part < common_factor()
+}

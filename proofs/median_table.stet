@@ -1,0 +1,92 @@
+// Why the search's scores are those of the points' own medians.
+
+part of medians
+
+spec fn MedianScorer.entries_in(self, start: Int, end: Int) -> [Entry] {
+  if 0 <= start <= end <= @ranking.entries.size { @ranking.entries[start..end] } else { [] }
+}
+
+spec fn are_entries<Position: Ordered + Copy>(entries: [Entry], points: [Point<Position>]) -> Bool {
+  entries.size == points.size and every at, entry in entries {
+    entry.value == points[at].value and entry.weight == points[at].weight
+  }
+}
+
+proof fn same_sums<Position: Ordered + Copy>(
+  points: [Point<Position>],
+  entries: [Entry],
+  start: Int,
+  end: Int,
+  level: Int,
+) {
+  require are_entries(entries, points), 0 <= start <= end <= points.size
+  decreases end
+
+  spec own = points[start..end]
+  claim ranking.weight_of(entries[start..end]) == own.sum(point => point.weight)
+  claim ranking.weight_up_to(entries[start..end], level - 1)
+    == own.sum(point => if point.value < level { point.weight } else { 0 })
+  claim ranking.weight_up_to(entries[start..end], level)
+    == own.sum(point => if point.value <= level { point.weight } else { 0 })
+  claim ranking.distance_of(entries[start..end], level)
+    == own.sum(point => (point.value - level).abs() * point.weight)
+
+  if start < end { same_sums(points, entries, start, end - 1, level) }
+}
+
+spec fn MedianScorer.agrees_on<Position: Ordered + Copy>(
+  self,
+  points: [Point<Position>],
+  block: Block<Int>,
+) -> Bool {
+  @describes(block) == has_lower_median(points, block)
+    and @error_of(block) == block_error(points, block)
+    and if block.start <= block.end <= points.size {
+      @weight_of(block.start, block.end) == weight_of(points, block.start, block.end)
+    }
+}
+
+proof fn scorer_agrees<Position: Ordered + Copy>(points: [Point<Position>], scorer: MedianScorer) {
+  require are_entries(scorer.ranking.entries, points)
+  claim every block: Block<Int> { scorer.agrees_on(points, block) } by {
+    if block.start <= block.end <= points.size {
+      same_sums(points, scorer.ranking.entries, block.start, block.end, block.summary)
+    }
+  }
+}
+
+proof fn weight_grows_with_level(entries: [Entry], low: Int, high: Int) {
+  claim if low <= high {
+    ranking.weight_up_to(entries, low) <= ranking.weight_up_to(entries, high)
+  }
+}
+
+proof fn median_is_unique(entries: [Entry], a: Int, b: Int) {
+  require ranking.is_lower_median(a, entries), ranking.is_lower_median(b, entries)
+  claim a == b
+
+  weight_grows_with_level(entries, a, b - 1)
+  weight_grows_with_level(entries, b, a - 1)
+}
+
+proof fn median_is_score(
+  scorer: MedianScorer,
+  score: Score<Int, AbsoluteError>,
+  start: Size,
+  end: Size,
+) {
+  spec own = scorer.entries_in(start, end)
+
+  require ranking.is_lower_median(score.summary, own), score.weight == ranking.weight_of(own)
+  require score.error.amount == ranking.distance_of(own, score.summary)
+
+  claim grouping.is_score(score, start, end, scorer)
+
+  prove every block: Block<Int> {
+    if block.start == start and block.end == end and scorer.describes(block) {
+      block.summary == score.summary
+    }
+  } by {
+    median_is_unique(own, block.summary, score.summary)
+  }
+}
