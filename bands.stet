@@ -3,6 +3,7 @@
 
 pub module
 
+import ./isotonic { Block }
 import ./weights { Weight }
 
 // What a table has to meet. Meeting a limit exactly is allowed, and the defaults rule nothing out.
@@ -123,4 +124,21 @@ pub spec fn Table.is_answer(self, position: Position, found: Lookup<Position, Su
       } else {
         :within
       }
+}
+
+pub spec fn Limits.are_valid(self) -> Bool { @min_weight >= 1 and @allow_count(1) }
+
+pub spec fn Limits.allow_count(self, band_count: Int) -> Bool {
+  if @max_bands is some(limit) { band_count <= limit }
+}
+
+pub spec fn Band.block(self) -> Block<Summary> {
+  Block { start: @start, end: @end, summary: @summary }
+}
+
+// The table as a fit, so that claims can say the same things of both.
+pub spec fn Table.blocks(self) -> [Block<Summary>] { @bands.map(band => band.block()) }
+
+pub spec fn is_end_of_block<Summary: Owned>(end: Int, blocks: [Block<Summary>]) -> Bool {
+  any block in blocks { block.end == end }
 }

@@ -3,6 +3,8 @@
 // The best grouping of the blocks from any one on is a first band, and then the best grouping of
 // the rest with one band fewer. So this works back from the last block, and tries every first band.
 
+part proofs/best_plan
+
 import big { Integer }
 import ./bands { Band, Limits, PeakTable, Table, TooLight }
 import ./isotonic { Block }
@@ -67,7 +69,15 @@ pub fn tabulate<Position: Ordered + Copy, S: Scorer>(
   scorer: S,
 ) -> Table<Position, S.Summary> {
   from positions  // They're taken so that the table can hold borrowed ones, such as Strs.
-  proved require are_described(blocks, 0, scorer)
+  proved require are_described(blocks, 0, scorer) and positions.size == scorer.size()
+  proved require limits.are_valid() and weighs_parts_less(scorer)
+  claim never panics except ["deep recursion"]
+  claim terminates
+  claim succeeds == (blocks.is_empty() or scorer.weight_of(0, scorer.size()) >= limits.min_weight)
+  claim if succeeds { is_best(result.blocks(), blocks, limits, scorer) }
+  claim if succeeds {
+    every band in result.bands { is_labeled(band, old positions, scorer) }
+  }
 
   if blocks.is_empty() { return Table { bands: [] } }
   weight = scorer.score_prefixes(blocks)[blocks.size - 1].weight
@@ -75,7 +85,13 @@ pub fn tabulate<Position: Ordered + Copy, S: Scorer>(
 
   task = Task { blocks, limits, scorer }
   var search = Search<S> { best: List.filled_by(blocks.size, _ => []) }
-  for first in reverse 0..blocks.size { search.best[first] = search.plans_from(task, first) }
+  for first in reverse 0..blocks.size {
+    invariant search.is_done_from(task, first)
+
+    spec before = search
+    search.best[first] = search.plans_from(task, first)
+    proof new_row_keeps_the_rest(task, before, search, first)
+  }
 
   search.best_table(task, positions)
 }
@@ -94,7 +110,8 @@ pub fn with_top<Position: Ordered + Copy, S: Scorer>(
 }
 
 type Task<S: Scorer> { blocks: [Block<S.Summary>], limits: Limits, scorer: read S }
-  claim @blocks.size > 0 and are_described(@blocks, 0, @scorer)
+  claim @blocks.size > 0 and are_described(@blocks, 0, @scorer) and @limits.are_valid()
+  claim weighs_parts_less(@scorer)
 
 // The plans of up to this many bands have to be searched for. No table has more bands than blocks,
 // so a limit that high needs no more search than none does.
@@ -116,7 +133,9 @@ type Plan<S: Scorer> {
   band_count: Size,
   // The sum of its bands' rounded errors, which is too low by less than `band_count`.
   rounded_error: Integer,
+  error: ProofOnly<Total>,
 }
+  claim is_rounded(@rounded_error.value(), @band_count, @error.exact, S.Error.scale())
 
 fn Search.find(self, first: Size, max_bands: Int) -> PlanId? {
   if @best[first].is_empty() { return none }
@@ -125,7 +144,8 @@ fn Search.find(self, first: Size, max_bands: Int) -> PlanId? {
 
 // Returns the best plans from one block on, once those from each later block are known.
 fn Search.plans_from(self, task: Task<S>, first: Size) -> List<Plan<S>> {
-  require first < task.blocks.size
+  proved require first < task.blocks.size and @is_done_from(task, first + 1)
+  claim @is_row(task, first, result)
 
   scores = task.scorer.score_prefixes(task.blocks[first..])
   if scores[scores.size - 1].weight < task.limits.min_weight { return [] }
@@ -139,6 +159,9 @@ fn Search.plans_from(self, task: Task<S>, first: Size) -> List<Plan<S>> {
   unlimited = @choose(task, choices, choices.scores.size)
   var plans = List<Plan<S>>()
   for max_bands in 1..min(task.searched_limit() + 1, unlimited.band_count) {
+    invariant plans.size == max_bands - 1
+    invariant every at, plan in plans { @is_best_plan(task, first, plan, at + 1) }
+
     plans.push(@choose(task, choices, max_bands))
   }
 
@@ -155,6 +178,10 @@ type FirstBands<S: Scorer> {
 
 // Returns the best plan that starts with one of these bands. In a tie, the shortest band wins.
 fn Search.choose(self, task: Task<S>, choices: FirstBands<S>, max_bands: Int) -> Plan<S> {
+  proved require choices.are_for(task) and @is_done_from(task, choices.first + 1)
+  proved require task.is_searched(choices.first, max_bands)
+  claim @is_best_plan(task, choices.first, result, max_bands)
+
   FirstBands { first, rounded_errors, scores } = choices
   longest = scores.size - 1
   var best = Plan<S> {
@@ -162,21 +189,38 @@ fn Search.choose(self, task: Task<S>, choices: FirstBands<S>, max_bands: Int) ->
     rest: PlanId { first: task.blocks.size, index: 0 },
     band_count: 1,
     rounded_error: rounded_errors[longest],
+    error: proof_only(Total { exact: scores[longest].error.exact() }),
   }
 
+  proof one_band_bounds_itself(task, first, scores[longest], max_bands)
   if max_bands == 1 { return best }
 
   // Bands that end inside a run of equal blocks tie with each other, and ties are slow to settle.
   // Going from long to short meets the band that beats them all first.
   for at in reverse 0..longest {
+    invariant @is_plan(task, first, best) and best.band_count <= max_bands
+    invariant task.bounds(best.error.exact, first, first + at, max_bands)
+
+    proof first_band_is_tried(
+      task,
+      self,
+      first,
+      first + at,
+      scores[at],
+      max_bands,
+      best.error.exact,
+    )
     if scores[at].weight < task.limits.min_weight { continue }
     id = @find(first + at + 1, max_bands - 1) else continue
     rest = @best[id.first][id.index]
+    spec own_error = scores[at].error.exact()
+    proof roundings_add_up(rounded_errors[at].value(), own_error, rest)
     plan = Plan<S> {
       first_band: scores[at],
       rest: id,
       band_count: rest.band_count + 1,
       rounded_error: rounded_errors[at].add(rest.rounded_error),
+      error: proof_only(Total { exact: own_error + rest.error.exact }),
     }
 
     if not @is_better(best, plan) { best = plan }
@@ -187,10 +231,20 @@ fn Search.choose(self, task: Task<S>, choices: FirstBands<S>, max_bands: Int) ->
 
 // Whether `a` has less error, or the same error and fewer bands.
 fn Search.is_better(self, a: Plan<S>, b: Plan<S>) -> Bool {
+  proved require @can_follow(a) and @can_follow(b)
+  claim result
+    == (a.error.exact < b.error.exact
+      or (a.error.exact == b.error.exact and a.band_count < b.band_count))
+
   if a.band_count < b.band_count { not @has_less_error(b, a) } else { @has_less_error(a, b) }
 }
 
 fn Search.has_less_error(self, a: Plan<S>, b: Plan<S>) -> Bool {
+  proved require @can_follow(a) and @can_follow(b)
+  claim result == (a.error.exact < b.error.exact)
+
+  proof clear_lead_decides(a, b)
+  proof clear_lead_decides(b, a)
   lead = b.rounded_error.sub(a.rounded_error)
   is_close = lead.to_int() is some(units) and -b.band_count < units < a.band_count
   if not is_close { return lead.sign() > 0 }
@@ -199,6 +253,11 @@ fn Search.has_less_error(self, a: Plan<S>, b: Plan<S>) -> Bool {
   var a_errors: List<S.Error> = [a.first_band.error], a_rest = a.rest
   var b_errors: List<S.Error> = [b.first_band.error], b_rest = b.rest
   while a_rest != b_rest {
+    invariant @leads_on(a_rest) and @leads_on(b_rest)
+    invariant exact_sum(a_errors) + @error_at(a_rest) == a.error.exact
+    invariant exact_sum(b_errors) + @error_at(b_rest) == b.error.exact
+    decreases 2 * @best.size - a_rest.first - b_rest.first
+
     if a_rest.first < b_rest.first {
       a_rest = @add_first_error(a_rest, edit a_errors)
     } else {
@@ -222,11 +281,33 @@ fn Search.best_table<S: Scorer, Position: Ordered + Copy>(
   take positions: List<Position>,
 ) -> Table<Position, S.Summary> {
   from positions
+  proved require @is_done_from(task, 0)
+    and task.is_heavy_from(0)
+    and positions.size == task.scorer.size()
+  claim is_best(result.blocks(), task.blocks, task.limits, task.scorer)
+  claim every band in result.bands { is_labeled(band, old positions, task.scorer) }
 
+  spec max_bands = task.limits.max_bands else task.blocks.size
+  proof found_plan_is_best(task, self, 0, max_bands)
   var chosen = List<Band<Position, S.Summary>>()
   var id = @find(0, task.limits.max_bands else task.blocks.size)
     else panic("one band of all the blocks meets the limits")
+  spec whole = @best[0][id.index]
   while id.first < task.blocks.size {
+    spec groups = chosen.map(band => band.block())
+
+    invariant @leads_on(id)
+    invariant isotonic.covers(
+      groups,
+      0,
+      if id.first == 0 { 0 } else { task.blocks[id.first - 1].end },
+    )
+    invariant every band in chosen { is_labeled(band, positions, task.scorer) }
+    invariant every group in groups { is_allowed(group, task.blocks, task.limits, task.scorer) }
+    invariant total_error(groups, task.scorer) + @error_at(id) == whole.error.exact
+    invariant chosen.size + @count_at(id) == whole.band_count
+    decreases task.blocks.size - id.first
+
     plan = @best[id.first][id.index]
     (start, end) = (task.blocks[id.first].start, task.blocks[plan.rest.first - 1].end)
     chosen.push(Band {
@@ -238,9 +319,11 @@ fn Search.best_table<S: Scorer, Position: Ordered + Copy>(
       summary: plan.first_band.summary,
     })
 
+    proof band_adds_its_error(task, groups, chosen, plan.first_band)
     id = plan.rest
   }
 
+  proof bounded_table_is_best(task, chosen.map(band => band.block()))
   Table { bands: chosen }
 }
 
@@ -248,6 +331,16 @@ fn Search.best_table<S: Scorer, Position: Ordered + Copy>(
 pub spec fn are_described<S: Scorer>(blocks: [Block<S.Summary>], start: Int, scorer: S) -> Bool {
   isotonic.covers(blocks, start, scorer.size())
     and every block in blocks { scorer.describes(block) }
+}
+
+// No band weighs more than all of the points from its start on.
+pub spec fn weighs_parts_less<S: Scorer>(scorer: S) -> Bool {
+  opaque
+  every end in 0..=scorer.size() {
+    every start in 0..=end {
+      scorer.weight_of(start, end) <= scorer.weight_of(start, scorer.size())
+    }
+  }
 }
 
 pub spec fn are_scores<S: Scorer>(
@@ -284,4 +377,55 @@ pub spec fn is_rounded(rounded: Int, slack: Int, exact: Int, scale: Int) -> Bool
 
 pub spec fn exact_sum<Error: ExactError>(errors: [Error]) -> Int {
   errors.sum(error => error.exact())
+}
+
+// The group ends where a block does, is heavy enough, and has the summary of its points.
+pub spec fn is_allowed<S: Scorer>(
+  group: Block<S.Summary>,
+  blocks: [Block<S.Summary>],
+  limits: Limits,
+  scorer: S,
+) -> Bool {
+  bands.is_end_of_block(group.end, blocks)
+    and scorer.weight_of(group.start, group.end) >= limits.min_weight
+    and scorer.describes(group)
+}
+
+pub spec fn is_grouping<S: Scorer>(
+  groups: [Block<S.Summary>],
+  blocks: [Block<S.Summary>],
+  limits: Limits,
+  scorer: S,
+) -> Bool {
+  isotonic.covers(groups, 0, scorer.size())
+    and limits.allow_count(groups.size)
+    and every group in groups { is_allowed(group, blocks, limits, scorer) }
+}
+
+pub spec fn total_error<S: Scorer>(groups: [Block<S.Summary>], scorer: S) -> Int {
+  groups.sum(group => scorer.error_of(group))
+}
+
+pub spec fn is_best<S: Scorer>(
+  groups: [Block<S.Summary>],
+  blocks: [Block<S.Summary>],
+  limits: Limits,
+  scorer: S,
+) -> Bool {
+  is_grouping(groups, blocks, limits, scorer) and every rival: List<Block<S.Summary>> {
+    if is_grouping(rival, blocks, limits, scorer) {
+      total_error(groups, scorer) <= total_error(rival, scorer)
+    }
+  }
+}
+
+pub spec fn is_labeled<Position: Ordered + Copy, S: Scorer>(
+  band: Band<Position, S.Summary>,
+  positions: [Position],
+  scorer: S,
+) -> Bool {
+  band.start < band.end <= positions.size
+    and identical(band.first_position, positions[band.start])
+    and identical(band.last_position, positions[band.end - 1])
+    and band.weight == scorer.weight_of(band.start, band.end)
 }

@@ -150,7 +150,7 @@ fn group_blocks<Position: Ordered + Copy>(
   blocks: [Block<Mean>],
   limits: Limits,
 ) -> Table<Position, Mean> {
-  proved require are_valid(points) and is_partition(points, blocks)
+  proved require limits.are_valid() and are_valid(points) and is_partition(points, blocks)
 
   scorer = MeanScorer<Position> { points: proof_only(points) }
   grouping.tabulate(points.map(point => point.position), blocks, limits, scorer)

@@ -117,7 +117,7 @@ fn group_blocks<Position: Ordered + Copy>(
   blocks: [Block<Int>],
   limits: Limits,
 ) -> Table<Position, Int> {
-  proved require are_valid(points) and is_partition(points, blocks)
+  proved require limits.are_valid() and are_valid(points) and is_partition(points, blocks)
   proved require every block in blocks { has_lower_median(points, block) }
 
   entries = List.filled_by(points.size, index => {

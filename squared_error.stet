@@ -40,7 +40,10 @@ pub SquaredError is ExactError {
   }
 
   spec fn scale() -> Int { common_factor() }
-  spec fn exact(self) -> Int { -saving(self, common_factor()) }
+  spec fn exact(self) -> Int {
+    opaque
+    -saving(self, common_factor())
+  }
 }
 
 // Compares in floats, and returns none if that's too close to call.
