@@ -97,6 +97,13 @@ pub fn tabulate<Position: Ordered + Copy>(
   limits: Limits = Limits {},
 ) -> Table<Position, Int>
     fails bands.LimitError | isotonic.Unsorted | weights.WeightError | bands.TooLight {
+  claim never panics except ["deep recursion"]
+  claim terminates
+  claim succeeds == can_tabulate(points, limits)
+  claim if succeeds {
+    is_best_table(points, fit(points, direction).blocks, limits, result)
+  }
+
   limits.check()
   group_blocks(points, fit(points, direction).blocks, limits)
 }
@@ -107,6 +114,13 @@ pub fn tabulate_peak<Position: Ordered + Copy>(
   limits: Limits = Limits {},
 ) -> PeakTable<Position, Int>
     fails bands.LimitError | isotonic.Unsorted | weights.WeightError | bands.TooLight {
+  claim never panics except ["deep recursion"]
+  claim terminates
+  claim succeeds == can_tabulate(points, limits)
+  claim if succeeds {
+    is_best_table(points, fit_peak(points).fit.blocks, limits, result.table)
+  }
+
   limits.check()
   table = group_blocks(points, fit_peak(points).fit.blocks, limits)
   grouping.with_top<Position, MedianScorer>(table)
@@ -119,6 +133,8 @@ fn group_blocks<Position: Ordered + Copy>(
 ) -> Table<Position, Int> {
   proved require limits.are_valid() and are_valid(points) and is_partition(points, blocks)
   proved require every block in blocks { has_lower_median(points, block) }
+  claim succeeds == can_tabulate(points, limits)
+  claim if succeeds { is_best_table(points, blocks, limits, result) }
 
   entries = List.filled_by(points.size, index => {
     Entry { value: points[index].value, index, weight: points[index].weight }
@@ -127,7 +143,10 @@ fn group_blocks<Position: Ordered + Copy>(
   proof same_sums(points, entries, 0, points.size, 0)
   scorer = MedianScorer { ranking: Ranking.new(entries) }
   proof scorer_agrees(points, scorer)
-  grouping.tabulate(points.map(point => point.position), blocks, limits, scorer)
+  table = grouping.tabulate(points.map(point => point.position), blocks, limits, scorer)
+  proof best_score_is_least_error(points, blocks, limits, table.blocks(), scorer)
+  proof bands_are_in_order(points, table)
+  table
 }
 
 type MedianScorer { ranking: Ranking }
@@ -364,4 +383,64 @@ pub spec fn rival_error<Position: Ordered + Copy>(
   point = points[count - 1]
   miss = point.value * rival.scale - rival.values[count - 1]
   rival_error(points, rival, count - 1) + miss.abs() * point.weight
+}
+
+pub spec fn can_tabulate<Position: Ordered + Copy>(
+  points: [Point<Position>],
+  limits: Limits,
+) -> Bool {
+  limits.are_valid()
+    and are_valid(points)
+    and (points.is_empty() or points.sum(point => point.weight) >= limits.min_weight)
+}
+
+// The groups are made of whole blocks, have their own points' medians, and meet the limits.
+pub spec fn is_grouping<Position: Ordered + Copy>(
+  points: [Point<Position>],
+  blocks: [Block<Int>],
+  limits: Limits,
+  groups: [Block<Int>],
+) -> Bool {
+  is_partition(points, groups) and limits.allow_count(groups.size) and every group in groups {
+    bands.is_end_of_block(group.end, blocks)
+      and has_lower_median(points, group)
+      and points[group.start..group.end].sum(point => point.weight) >= limits.min_weight
+  }
+}
+
+pub spec fn is_best_table<Position: Ordered + Copy>(
+  points: [Point<Position>],
+  blocks: [Block<Int>],
+  limits: Limits,
+  table: Table<Position, Int>,
+) -> Bool {
+  is_best_grouping(points, blocks, limits, table.blocks())
+    and is_labeled(points, table)
+    and table.is_in_order()
+}
+
+pub spec fn is_best_grouping<Position: Ordered + Copy>(
+  points: [Point<Position>],
+  blocks: [Block<Int>],
+  limits: Limits,
+  groups: [Block<Int>],
+) -> Bool {
+  is_grouping(points, blocks, limits, groups) and every rival: List<Block<Int>> {
+    if is_grouping(points, blocks, limits, rival) {
+      fit_error(points, groups) <= fit_error(points, rival)
+    }
+  }
+}
+
+// Each band has its own points' first position, last position and weight.
+pub spec fn is_labeled<Position: Ordered + Copy>(
+  points: [Point<Position>],
+  table: Table<Position, Int>,
+) -> Bool {
+  every band in table.bands {
+    band.start < band.end <= points.size
+      and identical(band.first_position, points[band.start].position)
+      and identical(band.last_position, points[band.end - 1].position)
+      and band.weight == points[band.start..band.end].sum(point => point.weight)
+  }
 }

@@ -1,4 +1,5 @@
-// Why the search's scores are those of the points' own means.
+// Why the search's scores are those of the points' own means, and why the least total score is the
+// least squared error.
 
 part of means
 
@@ -29,4 +30,115 @@ proof fn sums_are_score<Position: Ordered + Copy>(
   require score.weight == score.summary.weight
   require score.error.total == score.summary.total, score.error.weight == score.weight
   claim grouping.is_score(score, start, end, scorer)
+}
+
+proof fn error_expands<Position: Ordered + Copy>(
+  points: [Point<Position>],
+  start: Int,
+  end: Int,
+  level: Int,
+) {
+  require 0 <= start <= end <= points.size
+  decreases end
+
+  spec squares = error_around(points, 0, end, 0) - error_around(points, 0, start, 0)
+  spec total = total_of(points, start, end) * squared_error.common_factor()
+  claim error_around(points, start, end, level)
+    == squares + (weight_of(points, start, end) * level - 2 * total) * level
+
+  if start < end {
+    error_expands(points, start, end - 1, level)
+    mean = points[end - 1].mean
+    prove mean.level() * mean.weight == mean.total * squared_error.common_factor()
+  }
+}
+
+proof fn group_has_its_error<Position: Ordered + Copy>(
+  scorer: MeanScorer<Position>,
+  group: Block<Mean>,
+) {
+  spec points = scorer.points
+
+  require has_exact_sums(points, group)
+
+  spec squares = error_around(points, 0, group.end, 0) - error_around(points, 0, group.start, 0)
+  claim error_around(points, group.start, group.end, group.summary.level())
+    == squares + squared_error.common_factor() * scorer.error_of(group)
+
+  error_expands(points, group.start, group.end, group.summary.level())
+  prove scorer.error_of(group) == -group.summary.total * group.summary.level()
+}
+
+// A score leaves out the squares of the points' own values.
+proof fn prefix_has_its_error<Position: Ordered + Copy>(
+  scorer: MeanScorer<Position>,
+  groups: [Block<Mean>],
+  count: Int,
+) {
+  require grouping.are_described(groups, 0, scorer), 0 <= count <= groups.size
+  decreases count
+
+  spec squares =
+    error_around(scorer.points, 0, if count == 0 { 0 } else { groups[count - 1].end }, 0)
+  claim table_error(scorer.points, groups[..count])
+    == squares + squared_error.common_factor() * grouping.total_error(groups[..count], scorer)
+
+  if count > 0 {
+    prefix_has_its_error(scorer, groups, count - 1)
+    group_has_its_error(scorer, groups[count - 1])
+  }
+}
+
+proof fn groupings_agree<Position: Ordered + Copy>(
+  points: [Point<Position>],
+  blocks: [Block<Mean>],
+  limits: Limits,
+  groups: [Block<Mean>],
+  scorer: MeanScorer<Position>,
+) {
+  require identical(scorer.points, points), is_partition(points, blocks)
+  claim is_grouping(points, blocks, limits, groups)
+    == grouping.is_grouping(groups, blocks, limits, scorer)
+  claim if grouping.is_grouping(groups, blocks, limits, scorer) {
+    table_error(points, groups)
+      == error_around(points, 0, points.size, 0)
+        + squared_error.common_factor() * grouping.total_error(groups, scorer)
+  }
+
+  if grouping.is_grouping(groups, blocks, limits, scorer) {
+    prefix_has_its_error(scorer, groups, groups.size)
+  }
+}
+
+proof fn best_score_is_least_error<Position: Ordered + Copy>(
+  points: [Point<Position>],
+  blocks: [Block<Mean>],
+  limits: Limits,
+  groups: [Block<Mean>],
+  scorer: MeanScorer<Position>,
+) {
+  require identical(scorer.points, points),
+    is_partition(points, blocks),
+    grouping.is_best(groups, blocks, limits, scorer)
+  claim is_best_grouping(points, blocks, limits, groups)
+
+  groupings_agree(points, blocks, limits, groups, scorer)
+  prove every rival: List<Block<Mean>> {
+    if is_grouping(points, blocks, limits, rival) {
+      table_error(points, groups) <= table_error(points, rival)
+    }
+  } by {
+    groupings_agree(points, blocks, limits, rival, scorer)
+    prove grouping.total_error(groups, scorer) <= grouping.total_error(rival, scorer)
+  }
+}
+
+proof fn bands_are_in_order<Position: Ordered + Copy>(
+  points: [Point<Position>],
+  table: Table<Position, Mean>,
+) {
+  require are_valid(points),
+    is_labeled(points, table),
+    isotonic.covers(table.blocks(), 0, points.size)
+  claim table.is_in_order()
 }

@@ -1,4 +1,5 @@
-// Why the search's scores are those of the points' own medians.
+// Why the search's scores are those of the points' own medians, and why the least total score is
+// the least absolute error.
 
 part of medians
 
@@ -89,4 +90,55 @@ proof fn median_is_score(
   } by {
     median_is_unique(own, block.summary, score.summary)
   }
+}
+
+proof fn groupings_agree<Position: Ordered + Copy>(
+  points: [Point<Position>],
+  blocks: [Block<Int>],
+  limits: Limits,
+  groups: [Block<Int>],
+  scorer: MedianScorer,
+) {
+  require are_entries(scorer.ranking.entries, points), is_partition(points, blocks)
+  claim is_grouping(points, blocks, limits, groups)
+    == grouping.is_grouping(groups, blocks, limits, scorer)
+  claim if grouping.is_grouping(groups, blocks, limits, scorer) {
+    fit_error(points, groups) == grouping.total_error(groups, scorer)
+  }
+
+  scorer_agrees(points, scorer)
+  prove every group in groups { scorer.agrees_on(points, group) }
+}
+
+proof fn best_score_is_least_error<Position: Ordered + Copy>(
+  points: [Point<Position>],
+  blocks: [Block<Int>],
+  limits: Limits,
+  groups: [Block<Int>],
+  scorer: MedianScorer,
+) {
+  require are_entries(scorer.ranking.entries, points),
+    is_partition(points, blocks),
+    grouping.is_best(groups, blocks, limits, scorer)
+  claim is_best_grouping(points, blocks, limits, groups)
+
+  groupings_agree(points, blocks, limits, groups, scorer)
+  prove every rival: List<Block<Int>> {
+    if is_grouping(points, blocks, limits, rival) {
+      fit_error(points, groups) <= fit_error(points, rival)
+    }
+  } by {
+    groupings_agree(points, blocks, limits, rival, scorer)
+    prove grouping.total_error(groups, scorer) <= grouping.total_error(rival, scorer)
+  }
+}
+
+proof fn bands_are_in_order<Position: Ordered + Copy>(
+  points: [Point<Position>],
+  table: Table<Position, Int>,
+) {
+  require are_valid(points),
+    is_labeled(points, table),
+    isotonic.covers(table.blocks(), 0, points.size)
+  claim table.is_in_order()
 }
