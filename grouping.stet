@@ -3,11 +3,11 @@
 // The best grouping of the blocks from any one on is a first band, and then the best grouping of
 // the rest with one band fewer. So this works back from the last block, and tries every first band.
 
-part proofs/best_plan
+part grouping_terms, proofs/best_plan, proofs/table_shape
 
 import big { Integer }
 import ./bands { Band, Limits, PeakTable, Table, TooLight }
-import ./isotonic { Block }
+import ./isotonic { Block, Direction }
 import ./weights { Weight }
 
 // What the search needs to know about some points.
@@ -17,6 +17,7 @@ pub trait Scorer {
 
   // Whether `a` is strictly less than `b`.
   is_below(a: Self.Summary, b: Self.Summary) -> Bool
+    claim result == (Self.level(a) < Self.level(b))
 
   // Scores the band of the first block, of the first two, and so on.
   score_prefixes(self, blocks: [Block<Self.Summary>]) -> List<Score<Self.Summary, Self.Error>>
@@ -34,6 +35,12 @@ pub trait Scorer {
   // A block's error, as `ExactError.exact` measures it. It may leave out any part that adds up to
   // the same for all tables.
   spec error_of(self, block: Block<Self.Summary>) -> Int
+
+  // The value that a summary stands for, as a whole number.
+  spec level(summary: Self.Summary) -> Int
+
+  // A sum over the first `count` points. `levels_balance` says what it has to meet.
+  spec surplus(self, count: Int, level: Int) -> Int
 }
 
 pub data Score<Summary: Owned + Copy, Error: ExactError> {
@@ -100,9 +107,17 @@ pub fn tabulate<Position: Ordered + Copy, S: Scorer>(
 pub fn with_top<Position: Ordered + Copy, S: Scorer>(
   take table: Table<Position, S.Summary>,
 ) -> PeakTable<Position, S.Summary> {
+  claim identical(result.table, old table)
+  claim if has_no_valley<S>((old table).blocks()) { peaks_at<S>(result.table.blocks(), result.top) }
+
   if table.bands.is_empty() { return PeakTable { table, top: none } }
   var top = 0
   for at in 1..table.bands.size {
+    invariant 0 <= top < at
+    invariant every earlier in 0..at {
+      is_toward<S>(table.blocks()[earlier], table.blocks()[top], :rising)
+    }
+
     if S.is_below(table.bands[top].summary, table.bands[at].summary) { top = at }
   }
 
@@ -133,7 +148,7 @@ type Plan<S: Scorer> {
   band_count: Size,
   // The sum of its bands' rounded errors, which is too low by less than `band_count`.
   rounded_error: Integer,
-  error: ProofOnly<Total>,
+  error: ProofOnly<Unbounded>,
 }
   claim is_rounded(@rounded_error.value(), @band_count, @error.exact, S.Error.scale())
 
@@ -189,7 +204,7 @@ fn Search.choose(self, task: Task<S>, choices: FirstBands<S>, max_bands: Int) ->
     rest: PlanId { first: task.blocks.size, index: 0 },
     band_count: 1,
     rounded_error: rounded_errors[longest],
-    error: proof_only(Total { exact: scores[longest].error.exact() }),
+    error: proof_only(Unbounded { exact: scores[longest].error.exact() }),
   }
 
   proof one_band_bounds_itself(task, first, scores[longest], max_bands)
@@ -220,7 +235,7 @@ fn Search.choose(self, task: Task<S>, choices: FirstBands<S>, max_bands: Int) ->
       rest: id,
       band_count: rest.band_count + 1,
       rounded_error: rounded_errors[at].add(rest.rounded_error),
-      error: proof_only(Total { exact: own_error + rest.error.exact }),
+      error: proof_only(Unbounded { exact: own_error + rest.error.exact }),
     }
 
     if not @is_better(best, plan) { best = plan }
@@ -325,107 +340,4 @@ fn Search.best_table<S: Scorer, Position: Ordered + Copy>(
 
   proof bounded_table_is_best(task, chosen.map(band => band.block()))
   Table { bands: chosen }
-}
-
-// The blocks share out the points from `start` on, and each has the summary of its own.
-pub spec fn are_described<S: Scorer>(blocks: [Block<S.Summary>], start: Int, scorer: S) -> Bool {
-  isotonic.covers(blocks, start, scorer.size())
-    and every block in blocks { scorer.describes(block) }
-}
-
-// No band weighs more than all of the points from its start on.
-pub spec fn weighs_parts_less<S: Scorer>(scorer: S) -> Bool {
-  opaque
-  every end in 0..=scorer.size() {
-    every start in 0..=end {
-      scorer.weight_of(start, end) <= scorer.weight_of(start, scorer.size())
-    }
-  }
-}
-
-pub spec fn are_scores<S: Scorer>(
-  scores: [Score<S.Summary, S.Error>],
-  blocks: [Block<S.Summary>],
-  scorer: S,
-) -> Bool {
-  scores.size <= blocks.size
-    and every at, score in scores { is_score(score, blocks[0].start, blocks[at].end, scorer) }
-}
-
-// It has the weight, the summary and the error of the points in `start..end`.
-pub spec fn is_score<S: Scorer>(
-  score: Score<S.Summary, S.Error>,
-  start: Size,
-  end: Size,
-  scorer: S,
-) -> Bool {
-  opaque
-  score.weight == scorer.weight_of(start, end)
-    and scorer.describes(Block { start, end, summary: score.summary })
-    and every block: Block<S.Summary> {
-      if block.start == start and block.end == end and scorer.describes(block) {
-        scorer.error_of(block) == score.error.exact()
-      }
-    }
-}
-
-// `rounded` is `exact / scale` times 2^fraction_bits, or is below it by less than `slack`.
-pub spec fn is_rounded(rounded: Int, slack: Int, exact: Int, scale: Int) -> Bool {
-  opaque
-  scale > 0 and rounded * scale <= exact * 2.power(fraction_bits) < (rounded + slack) * scale
-}
-
-pub spec fn exact_sum<Error: ExactError>(errors: [Error]) -> Int {
-  errors.sum(error => error.exact())
-}
-
-// The group ends where a block does, is heavy enough, and has the summary of its points.
-pub spec fn is_allowed<S: Scorer>(
-  group: Block<S.Summary>,
-  blocks: [Block<S.Summary>],
-  limits: Limits,
-  scorer: S,
-) -> Bool {
-  bands.is_end_of_block(group.end, blocks)
-    and scorer.weight_of(group.start, group.end) >= limits.min_weight
-    and scorer.describes(group)
-}
-
-pub spec fn is_grouping<S: Scorer>(
-  groups: [Block<S.Summary>],
-  blocks: [Block<S.Summary>],
-  limits: Limits,
-  scorer: S,
-) -> Bool {
-  isotonic.covers(groups, 0, scorer.size())
-    and limits.allow_count(groups.size)
-    and every group in groups { is_allowed(group, blocks, limits, scorer) }
-}
-
-pub spec fn total_error<S: Scorer>(groups: [Block<S.Summary>], scorer: S) -> Int {
-  groups.sum(group => scorer.error_of(group))
-}
-
-pub spec fn is_best<S: Scorer>(
-  groups: [Block<S.Summary>],
-  blocks: [Block<S.Summary>],
-  limits: Limits,
-  scorer: S,
-) -> Bool {
-  is_grouping(groups, blocks, limits, scorer) and every rival: List<Block<S.Summary>> {
-    if is_grouping(rival, blocks, limits, scorer) {
-      total_error(groups, scorer) <= total_error(rival, scorer)
-    }
-  }
-}
-
-pub spec fn is_labeled<Position: Ordered + Copy, S: Scorer>(
-  band: Band<Position, S.Summary>,
-  positions: [Position],
-  scorer: S,
-) -> Bool {
-  band.start < band.end <= positions.size
-    and identical(band.first_position, positions[band.start])
-    and identical(band.last_position, positions[band.end - 1])
-    and band.weight == scorer.weight_of(band.start, band.end)
 }

@@ -137,6 +137,8 @@ pub fn tabulate<Position: Ordered + Copy>(
     is_best_table(points, fit(points, direction).blocks, limits, result)
   }
 
+  claim if succeeds { follows(result.blocks(), direction) }
+
   limits.check()
   group_blocks(points, fit(points, direction).blocks, limits)
 }
@@ -154,8 +156,23 @@ pub fn tabulate_peak<Position: Ordered + Copy>(
     is_best_table(points, fit_peak(points).fit.blocks, limits, result.table)
   }
 
+  claim if succeeds {
+    if result.top is some(top) {
+      top < result.table.bands.size
+        and follows(result.table.blocks()[..top + 1], :rising)
+        and follows(result.table.blocks()[top..], :falling)
+    } else {
+      points.is_empty()
+    }
+  }
+
   limits.check()
-  table = group_blocks(points, fit_peak(points).fit.blocks, limits)
+  peak = fit_peak(points)
+  proof if peak.top is some(top) {
+    grouping.peak_has_no_valley<MeanScorer<Position>>(peak.fit.blocks, top)
+  }
+
+  table = group_blocks(points, peak.fit.blocks, limits)
   grouping.with_top<Position, MeanScorer<Position>>(table)
 }
 
@@ -167,11 +184,19 @@ fn group_blocks<Position: Ordered + Copy>(
   proved require limits.are_valid() and are_valid(points) and is_partition(points, blocks)
   claim succeeds == can_tabulate(points, limits)
   claim if succeeds { is_best_table(points, blocks, limits, result) }
+  claim if succeeds {
+    grouping.keeps_shape<MeanScorer<Position>>(result.blocks(), blocks)
+  }
 
   scorer = MeanScorer<Position> { points: proof_only(points) }
   table = grouping.tabulate(points.map(point => point.position), blocks, limits, scorer)
-  proof best_score_is_least_error(points, blocks, limits, table.blocks(), scorer)
-  proof bands_are_in_order(points, table)
+  proof {
+    best_score_is_least_error(points, blocks, limits, table.blocks(), scorer)
+    bands_are_in_order(points, table)
+    scorer_balances(scorer)
+    grouping.groups_keep_shape(table.blocks(), blocks, scorer)
+  }
+
   table
 }
 
@@ -215,6 +240,15 @@ MeanScorer<Position> is Scorer {
 
   spec fn error_of(self, block: Block<Mean>) -> Int {
     SquaredError { total: block.summary.total, weight: block.summary.weight }.exact()
+  }
+
+  spec fn level(summary: Mean) -> Int { summary.level() }
+
+  spec fn surplus(self, count: Int, level: Int) -> Int {
+    opaque
+    if not (0 <= count <= @points.size) { return 0 }
+    level * weight_of(@points, 0, count)
+      - total_of(@points, 0, count) * squared_error.common_factor()
   }
 }
 

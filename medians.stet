@@ -104,6 +104,8 @@ pub fn tabulate<Position: Ordered + Copy>(
     is_best_table(points, fit(points, direction).blocks, limits, result)
   }
 
+  claim if succeeds { follows(result.blocks(), direction) }
+
   limits.check()
   group_blocks(points, fit(points, direction).blocks, limits)
 }
@@ -121,8 +123,23 @@ pub fn tabulate_peak<Position: Ordered + Copy>(
     is_best_table(points, fit_peak(points).fit.blocks, limits, result.table)
   }
 
+  claim if succeeds {
+    if result.top is some(top) {
+      top < result.table.bands.size
+        and follows(result.table.blocks()[..top + 1], :rising)
+        and follows(result.table.blocks()[top..], :falling)
+    } else {
+      points.is_empty()
+    }
+  }
+
   limits.check()
-  table = group_blocks(points, fit_peak(points).fit.blocks, limits)
+  peak = fit_peak(points)
+  proof if peak.top is some(top) {
+    grouping.peak_has_no_valley<MedianScorer>(peak.fit.blocks, top)
+  }
+
+  table = group_blocks(points, peak.fit.blocks, limits)
   grouping.with_top<Position, MedianScorer>(table)
 }
 
@@ -135,6 +152,7 @@ fn group_blocks<Position: Ordered + Copy>(
   proved require every block in blocks { has_lower_median(points, block) }
   claim succeeds == can_tabulate(points, limits)
   claim if succeeds { is_best_table(points, blocks, limits, result) }
+  claim if succeeds { grouping.keeps_shape<MedianScorer>(result.blocks(), blocks) }
 
   entries = List.filled_by(points.size, index => {
     Entry { value: points[index].value, index, weight: points[index].weight }
@@ -144,8 +162,13 @@ fn group_blocks<Position: Ordered + Copy>(
   scorer = MedianScorer { ranking: Ranking.new(entries) }
   proof scorer_agrees(points, scorer)
   table = grouping.tabulate(points.map(point => point.position), blocks, limits, scorer)
-  proof best_score_is_least_error(points, blocks, limits, table.blocks(), scorer)
-  proof bands_are_in_order(points, table)
+  proof {
+    best_score_is_least_error(points, blocks, limits, table.blocks(), scorer)
+    bands_are_in_order(points, table)
+    scorer_balances(scorer)
+    grouping.groups_keep_shape(table.blocks(), blocks, scorer)
+  }
+
   table
 }
 
@@ -188,6 +211,13 @@ MedianScorer is Scorer {
 
   spec fn error_of(self, block: Block<Int>) -> Int {
     ranking.distance_of(@entries_in(block.start, block.end), block.summary)
+  }
+
+  spec fn level(summary: Int) -> Int { summary }
+
+  spec fn surplus(self, count: Int, level: Int) -> Int {
+    opaque
+    2 * ranking.weight_up_to(@entries_in(0, count), level) - @weight_of(0, count)
   }
 }
 

@@ -3,9 +3,6 @@
 
 part of grouping
 
-// Unlike a field of type Int, this isn't limited to 64 bits.
-spec data Total { exact: Int }
-
 proof fn roundings_add_up<S: Scorer>(rounded: Int, exact: Int, rest: Plan<S>) {
   require is_rounded(rounded, 1, exact, S.Error.scale())
   claim is_rounded(

@@ -142,3 +142,37 @@ proof fn bands_are_in_order<Position: Ordered + Copy>(
     isotonic.covers(table.blocks(), 0, points.size)
   claim table.is_in_order()
 }
+
+proof fn levels_compare_as_means(a: Mean, b: Mean) {
+  about a.level(), b.level()
+
+  claim (a.level() < b.level()) == (a.total * b.weight < b.total * a.weight)
+
+  prove (b.level() - a.level()) * (a.weight * b.weight)
+    == (b.total * a.weight - a.total * b.weight) * squared_error.common_factor()
+}
+
+proof fn block_balances<Position: Ordered + Copy>(
+  scorer: MeanScorer<Position>,
+  block: Block<Mean>,
+  level: Int,
+) {
+  require scorer.describes(block)
+  claim grouping.balances(block, level, scorer)
+
+  next_block_adds_up(scorer, 0, block)
+  prove scorer.surplus(block.end, level) - scorer.surplus(block.start, level)
+    == (level - block.summary.level()) * block.summary.weight
+}
+
+proof fn scorer_balances<Position: Ordered + Copy>(scorer: MeanScorer<Position>) {
+  claim grouping.levels_balance(scorer)
+
+  prove every block: Block<Mean> {
+    every level: grouping.Unbounded {
+      if scorer.describes(block) { grouping.balances(block, level.exact, scorer) }
+    }
+  } by {
+    block_balances(scorer, block, level.exact)
+  }
+}

@@ -142,3 +142,26 @@ proof fn bands_are_in_order<Position: Ordered + Copy>(
     isotonic.covers(table.blocks(), 0, points.size)
   claim table.is_in_order()
 }
+
+proof fn block_balances(scorer: MedianScorer, block: Block<Int>, level: Int) {
+  require scorer.describes(block)
+  claim grouping.balances(block, level, scorer)
+
+  own = scorer.entries_in(block.start, block.end)
+  weight_grows_with_level(own, level, block.summary - 1)
+  weight_grows_with_level(own, block.summary, level)
+  prove scorer.surplus(block.end, level) - scorer.surplus(block.start, level)
+    == 2 * ranking.weight_up_to(own, level) - ranking.weight_of(own)
+}
+
+proof fn scorer_balances(scorer: MedianScorer) {
+  claim grouping.levels_balance(scorer)
+
+  prove every block: Block<Int> {
+    every level: grouping.Unbounded {
+      if scorer.describes(block) { grouping.balances(block, level.exact, scorer) }
+    }
+  } by {
+    block_balances(scorer, block, level.exact)
+  }
+}

@@ -1,0 +1,169 @@
+// Why any grouping of a fit's blocks has the fit's shape. A group has a block that's no higher than
+// itself and one that's no lower, so groups that were out of order would hold blocks that are.
+
+part of grouping
+
+spec fn is_inside<Summary: Owned>(block: Block<Summary>, group: Block<Summary>) -> Bool {
+  group.start <= block.start and block.end <= group.end
+}
+
+// The blocks' surpluses add up, so one of them has the same sign as their total.
+proof fn surplus_is_in_some_block<S: Scorer>(
+  blocks: [Block<S.Summary>],
+  first: Int,
+  last: Int,
+  level: Unbounded,
+  scorer: S,
+) {
+  require are_described(blocks, 0, scorer), levels_balance(scorer), 0 <= first <= last < blocks.size
+  decreases last
+
+  spec is_enough = has_surplus(blocks[first].start, blocks[last].end, level.exact, scorer)
+  claim any at in first..=last { (S.level(blocks[at].summary) <= level.exact) == is_enough }
+
+  prove balances(blocks[last], level.exact, scorer)
+  if first < last {
+    surplus_is_in_some_block(blocks, first, last - 1, level, scorer)
+  }
+}
+
+proof fn ends_are_in_order<Summary: Owned>(blocks: [Block<Summary>], size: Int) {
+  require isotonic.covers(blocks, 0, size)
+  claim every later in 0..blocks.size {
+    every earlier in 0..later { blocks[earlier].end <= blocks[later].start }
+  }
+}
+
+spec fn is_bracketed<S: Scorer>(group: Block<S.Summary>, blocks: [Block<S.Summary>]) -> Bool {
+  level = S.level(group.summary)
+  (any block in blocks { is_inside(block, group) and S.level(block.summary) <= level })
+    and any block in blocks { is_inside(block, group) and S.level(block.summary) >= level }
+}
+
+proof fn group_is_bracketed<S: Scorer>(
+  groups: [Block<S.Summary>],
+  at: Int,
+  blocks: [Block<S.Summary>],
+  scorer: S,
+) {
+  require are_pooled(groups, blocks, scorer), 0 <= at < groups.size
+  claim is_bracketed<S>(groups[at], blocks)
+
+  group = groups[at]
+  ends_are_in_order(blocks, scorer.size())
+  first = if at == 0 {
+    0
+  } else {
+    (blocks.find_where(block => block.end == groups[at - 1].end) else 0) + 1
+  }
+
+  last = blocks.find_where(block => block.end == group.end) else 0
+  prove blocks[last].end == group.end
+  prove if at > 0 { blocks[first - 1].end == group.start }
+  prove first <= last and blocks[first].start == group.start
+
+  level = S.level(group.summary)
+  (own, below) = (Unbounded { exact: level }, Unbounded { exact: level - 1 })
+  prove balances(group, own.exact, scorer) and balances(group, below.exact, scorer)
+  surplus_is_in_some_block(blocks, first, last, own, scorer)
+  surplus_is_in_some_block(blocks, first, last, below, scorer)
+}
+
+proof fn order_carries_on<S: Scorer>(
+  blocks: [Block<S.Summary>],
+  first: Int,
+  end: Int,
+  direction: Direction,
+) {
+  require follows<S>(blocks, first, end, direction)
+  claim every later in first..end {
+    every earlier in first..later { is_toward<S>(blocks[earlier], blocks[later], direction) }
+  }
+}
+
+proof fn groups_keep_direction<S: Scorer>(
+  groups: [Block<S.Summary>],
+  blocks: [Block<S.Summary>],
+  direction: Direction,
+  scorer: S,
+) {
+  require are_pooled(groups, blocks, scorer), follows<S>(blocks, 0, blocks.size, direction)
+  claim follows<S>(groups, 0, groups.size, direction)
+
+  ends_are_in_order(blocks, scorer.size())
+  order_carries_on<S>(blocks, 0, blocks.size, direction)
+  prove every at in 1..groups.size { is_toward<S>(groups[at - 1], groups[at], direction) } by {
+    group_is_bracketed(groups, at - 1, blocks, scorer)
+    group_is_bracketed(groups, at, blocks, scorer)
+  }
+}
+
+internal proof fn peak_has_no_valley<S: Scorer>(blocks: [Block<S.Summary>], top: Int) {
+  require 0 <= top,
+    follows<S>(blocks, 0, top + 1, :rising),
+    follows<S>(blocks, top, blocks.size, :falling)
+  claim has_no_valley<S>(blocks)
+
+  order_carries_on<S>(blocks, 0, top + 1, :rising)
+  order_carries_on<S>(blocks, top, blocks.size, :falling)
+}
+
+proof fn three_groups_are_no_valley<S: Scorer>(
+  groups: [Block<S.Summary>],
+  blocks: [Block<S.Summary>],
+  left: Int,
+  middle: Int,
+  right: Int,
+  scorer: S,
+) {
+  require are_pooled(groups, blocks, scorer),
+    has_no_valley<S>(blocks),
+    0 <= left < middle < right < groups.size
+  claim not is_valley<S>(groups[left], groups[middle], groups[right])
+
+  ends_are_in_order(blocks, scorer.size())
+  ends_are_in_order(groups, scorer.size())
+  group_is_bracketed(groups, left, blocks, scorer)
+  group_is_bracketed(groups, middle, blocks, scorer)
+  group_is_bracketed(groups, right, blocks, scorer)
+}
+
+internal proof fn groups_keep_shape<S: Scorer>(
+  groups: [Block<S.Summary>],
+  blocks: [Block<S.Summary>],
+  scorer: S,
+) {
+  require are_pooled(groups, blocks, scorer)
+  claim keeps_shape<S>(groups, blocks)
+
+  if follows<S>(blocks, 0, blocks.size, :rising) {
+    groups_keep_direction(groups, blocks, :rising, scorer)
+  }
+
+  if follows<S>(blocks, 0, blocks.size, :falling) {
+    groups_keep_direction(groups, blocks, :falling, scorer)
+  }
+
+  if has_no_valley<S>(blocks) {
+    prove every right in 0..groups.size {
+      every middle in 0..right {
+        every left in 0..middle {
+          not is_valley<S>(groups[left], groups[middle], groups[right])
+        }
+      }
+    } by {
+      three_groups_are_no_valley(groups, blocks, left, middle, right, scorer)
+    }
+  }
+}
+
+spec fn are_pooled<S: Scorer>(
+  groups: [Block<S.Summary>],
+  blocks: [Block<S.Summary>],
+  scorer: S,
+) -> Bool {
+  levels_balance(scorer)
+    and are_described(blocks, 0, scorer)
+    and are_described(groups, 0, scorer)
+    and every group in groups { bands.is_end_of_block(group.end, blocks) }
+}
