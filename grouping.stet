@@ -214,6 +214,8 @@ fn Search.choose(self, task: Task<S>, choices: FirstBands<S>, max_bands: Int) ->
   // Going from long to short meets the band that beats them all first.
   for at in reverse 0..longest {
     invariant @is_plan(task, first, best) and best.band_count <= max_bands
+
+    // No grouping with a longer first band has less error.
     invariant task.bounds(best.error.exact, first, first + at, max_bands)
 
     proof first_band_is_tried(

@@ -182,6 +182,7 @@ MedianScorer is Scorer {
     var scores = List<Score<Int, AbsoluteError>>()
     var cursor = Cursor { start: blocks[0].start, end: blocks[0].start }
     for at, block in blocks {
+      // The scores so far are right, and the cursor has the points of just their blocks.
       invariant scores.size == at and grouping.are_scores(scores, blocks, self)
       invariant @ranking.agrees_with(cursor) and cursor.start == blocks[0].start
       invariant cursor.end == if at == 0 { cursor.start } else { blocks[at - 1].end }

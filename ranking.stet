@@ -68,6 +68,7 @@ pub fn Ranking.median_up_to(self, edit cursor: Cursor, end: Size) -> Int {
   }
 
   while cursor.weight_before + cursor.weight_of(@sorted[cursor.rank]) < half {
+    // Moving keeps the cursor's sums right, and never passes the median.
     invariant @agrees_with(cursor) and cursor.start == start and cursor.end == end
     invariant cursor.weight_before < half
     decreases @sorted.size - cursor.rank

@@ -173,8 +173,6 @@ proof fn found_plan_is_best<S: Scorer>(
   } else {
     search.is_best_plan(task, first, plans[min(max_bands, plans.size) - 1], max_bands)
   }
-
-  prove search.is_row(task, first, plans)
 }
 
 proof fn blocks_are_in_order<S: Scorer>(task: Task<S>, earlier: Int, later: Int) {
@@ -207,15 +205,6 @@ proof fn one_band_bounds_itself<S: Scorer>(
   claim task.bounds(score.error.exact(), first, last, max_bands)
 
   no_end_is_inside(task, last)
-  prove every rival: List<Block<S.Summary>> {
-    if task.is_rival(rival, first, last, max_bands) {
-      score.error.exact() == total_error(rival, task.scorer)
-    }
-  } by {
-    prove rival[0].end == task.blocks[last].end
-    prove if rival.size > 1 { rival[1].start == rival[0].end }
-    prove rival.size == 1
-  }
 }
 
 // A rival whose first band ends with the block `last` is that band, and then another rival.
@@ -238,7 +227,6 @@ proof fn rival_splits<S: Scorer>(
   no_end_is_inside(task, last)
   prove rival[0].end == task.blocks[last].end
   prove rival.size > 1
-  prove task.scorer.error_of(rival[0]) == score.error.exact()
   prove task.scorer.weight_of(rival[1].start, rival[1].end)
     <= task.scorer.weight_of(rival[1].start, task.scorer.size())
 }
@@ -296,8 +284,6 @@ proof fn band_adds_its_error<Position: Ordered + Copy, S: Scorer>(
   require is_score(score, last.start, last.end, task.scorer), identical(last.summary, score.summary)
 
   claim total_error(groups, task.scorer) == total_error(earlier, task.scorer) + score.error.exact()
-
-  prove task.scorer.error_of(last) == score.error.exact()
 }
 
 proof fn bounded_table_is_best<S: Scorer>(task: Task<S>, groups: [Block<S.Summary>]) {
@@ -307,10 +293,4 @@ proof fn bounded_table_is_best<S: Scorer>(task: Task<S>, groups: [Block<S.Summar
   require task.bounds(total_error(groups, task.scorer), 0, 0, max_bands)
 
   claim is_best(groups, task.blocks, task.limits, task.scorer)
-
-  prove every rival: List<Block<S.Summary>> {
-    if is_grouping(rival, task.blocks, task.limits, task.scorer) {
-      task.is_rival(rival, 0, 0, max_bands)
-    }
-  }
 }

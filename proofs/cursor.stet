@@ -54,7 +54,6 @@ proof fn step_between_neighbors(ranking: Ranking, start: Int, end: Int, rank: In
   if start < end {
     step_between_neighbors(ranking, start, end - 1, rank)
     entry = ranking.entries[end - 1]
-    prove ranking.sorted.has(entry)
     prove precedes(entry, high) == (precedes(entry, low) or entry == low)
   }
 }
@@ -103,6 +102,4 @@ proof fn cursor_parts_values(ranking: Ranking, cursor: Cursor) {
   claim weight_up_to(own, level - 1) <= cursor.weight_before
   claim 0 <= cursor.weight_before
     and ranking.weight_through(cursor) <= weight_up_to(own, level) <= cursor.weight
-
-  pivot_counts_once(ranking, cursor.start, cursor.end, cursor.rank)
 }

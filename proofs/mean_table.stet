@@ -46,11 +46,7 @@ proof fn error_expands<Position: Ordered + Copy>(
   claim error_around(points, start, end, level)
     == squares + (weight_of(points, start, end) * level - 2 * total) * level
 
-  if start < end {
-    error_expands(points, start, end - 1, level)
-    mean = points[end - 1].mean
-    prove mean.level() * mean.weight == mean.total * squared_error.common_factor()
-  }
+  if start < end { error_expands(points, start, end - 1, level) }
 }
 
 proof fn group_has_its_error<Position: Ordered + Copy>(
@@ -129,7 +125,6 @@ proof fn best_score_is_least_error<Position: Ordered + Copy>(
     }
   } by {
     groupings_agree(points, blocks, limits, rival, scorer)
-    prove grouping.total_error(groups, scorer) <= grouping.total_error(rival, scorer)
   }
 }
 
@@ -160,7 +155,6 @@ proof fn block_balances<Position: Ordered + Copy>(
   require scorer.describes(block)
   claim grouping.balances(block, level, scorer)
 
-  next_block_adds_up(scorer, 0, block)
   prove scorer.surplus(block.end, level) - scorer.surplus(block.start, level)
     == (level - block.summary.level()) * block.summary.weight
 }

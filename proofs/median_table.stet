@@ -62,14 +62,6 @@ proof fn weight_grows_with_level(entries: [Entry], low: Int, high: Int) {
   }
 }
 
-proof fn median_is_unique(entries: [Entry], a: Int, b: Int) {
-  require ranking.is_lower_median(a, entries), ranking.is_lower_median(b, entries)
-  claim a == b
-
-  weight_grows_with_level(entries, a, b - 1)
-  weight_grows_with_level(entries, b, a - 1)
-}
-
 proof fn median_is_score(
   scorer: MedianScorer,
   score: Score<Int, AbsoluteError>,
@@ -87,8 +79,6 @@ proof fn median_is_score(
     if block.start == start and block.end == end and scorer.describes(block) {
       block.summary == score.summary
     }
-  } by {
-    median_is_unique(own, block.summary, score.summary)
   }
 }
 
@@ -129,7 +119,6 @@ proof fn best_score_is_least_error<Position: Ordered + Copy>(
     }
   } by {
     groupings_agree(points, blocks, limits, rival, scorer)
-    prove grouping.total_error(groups, scorer) <= grouping.total_error(rival, scorer)
   }
 }
 
@@ -149,9 +138,6 @@ proof fn block_balances(scorer: MedianScorer, block: Block<Int>, level: Int) {
 
   own = scorer.entries_in(block.start, block.end)
   weight_grows_with_level(own, level, block.summary - 1)
-  weight_grows_with_level(own, block.summary, level)
-  prove scorer.surplus(block.end, level) - scorer.surplus(block.start, level)
-    == 2 * ranking.weight_up_to(own, level) - ranking.weight_of(own)
 }
 
 proof fn scorer_balances(scorer: MedianScorer) {

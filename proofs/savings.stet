@@ -182,9 +182,7 @@ proof fn exact_errors_compare(a: [SquaredError], b: [SquaredError]) {
 
   unit = Unit { scale: common_factor() }
   scale_can_be_common(1)
-  prove is_common(unit.scale)
   prove grouping.exact_sum(a) == -savings(a, unit.scale)
-  prove grouping.exact_sum(b) == -savings(b, unit.scale)
 }
 
 proof fn quotient_is_rounded(error: SquaredError, division: big.Division) {
@@ -200,5 +198,4 @@ proof fn quotient_is_rounded(error: SquaredError, division: big.Division) {
   scale_can_be_common(1)
   part = share(common_factor(), error.weight)
   prove quotient * common_factor() + remainder * part == error.exact() * one
-  prove 0 <= remainder * part < common_factor()
 }

@@ -60,7 +60,6 @@ proof fn group_is_bracketed<S: Scorer>(
   last = blocks.find_where(block => block.end == group.end) else 0
   prove blocks[last].end == group.end
   prove if at > 0 { blocks[first - 1].end == group.start }
-  prove first <= last and blocks[first].start == group.start
 
   level = S.level(group.summary)
   (own, below) = (Unbounded { exact: level }, Unbounded { exact: level - 1 })
@@ -140,6 +139,7 @@ internal proof fn groups_keep_shape<S: Scorer>(
     groups_keep_direction(groups, blocks, :rising, scorer)
   }
 
+  // The same argument goes for a falling fit.
   if follows<S>(blocks, 0, blocks.size, :falling) {
     groups_keep_direction(groups, blocks, :falling, scorer)
   }
