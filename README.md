@@ -1,5 +1,5 @@
 # isotonic
-Pools adjacent items into blocks until the blocks' summaries only rise or only fall, or rise to one peak and then fall. This is isotonic regression, by exact weighted means, weighted medians or a rule of your own.
+Pools adjacent items into blocks until the blocks' summaries only rise or only fall, or rise to one peak and then fall. This is isotonic regression, by exact weighted means, weighted medians or a rule of your own. A fit by means or medians can also be made into a short table of bands.
 
 Add it to a Stet project with `stet add DIR stats/isotonic`, where DIR is this folder. demo/main.stet is a longer example.
 
@@ -36,6 +36,36 @@ fn main() {
 - Positions can be of any ordered type, such as Int, F64 or Text. Sort the items by position first, or the call fails with `Unsorted`.
 - Values, totals and weights are Ints, which keeps the results exact. Give fractions in a smaller unit, such as cents. `Point.of`'s weight is 1 if you leave it out.
 - A weight under 1, or weights that add up to more than an Int holds, fail with a `WeightError`.
+
+## Tables of bands
+`means.tabulate(points, direction, limits)` groups the blocks of a fit into a table that you can publish and look positions up in. `means.tabulate_peak(points, limits)` gives a `table` with one peak, and `top`, the index of its highest band. `medians` has both too.
+
+```stet
+import stats/isotonic/bands { Limits }
+import stats/isotonic/means { Point }
+
+fn main() {
+  // Age, failures and units. In a plain fit, two units would set the last rate at 100%.
+  study = [(1, 0, 50), (2, 0, 40), (3, 3, 40), (4, 1, 30), (6, 6, 25), (8, 3, 10), (9, 2, 2)]
+  points = study.map(((age, failures, units)) => Point.of_total(age, failures, units))
+
+  // Prints "1 to 2: 0/90", "3 to 4: 4/70" and "6 to 9: 11/37".
+  rates = means.tabulate(points, :rising, Limits { min_weight: 30, max_bands: 4 })
+  for band in rates.bands {
+    Console.print("{band.first_position} to {band.last_position}: {band.summary}")
+  }
+
+  if rates.look_up(10) is some(found) {
+    Console.print("{found.band.summary}, {found.place} the range")  // 11/37, above the range
+  }
+}
+```
+
+- A `Band` is one or more whole blocks. It has the items in `start..end`, their `first_position` and `last_position`, their `weight` and their `summary`.
+- `Limits` has a `min_weight` for every band, and `max_bands`. Leave out either one, or the whole argument. Meeting a limit exactly is allowed.
+- You get the grouping with the least weighted error that the limits allow: squared for means, and absolute for medians. Ties go to the fewest bands, and then to the table whose first band ends earliest, then its second, and so on. So neighboring bands never have equal values.
+- `look_up` gives the last `band` whose first position is at or before yours, or else the first band, along with its `index`. Its `place` is `:below`, `:within` or `:above` the whole table's range, whose ends count as within. A NaN position or an empty table gives none.
+- A limit under 1 fails with a `LimitError`. After that, points fail as they would in a fit, and then with `TooLight` if together they weigh less than `min_weight`. No points give an empty table, whose `top` is none.
 
 ## Your own rule
 A `Rule` says where an item is, and how to summarize, combine and compare groups. `summarize` and `combine` may fail, and their failure is passed on. To choose a peak, it's also a `PeakRule`, which gives a block's error as an Int, an F64 or a `Cost` of your own. Errors that add up to NaN fail with `NanError`. If a rule is only safe on some items, it can say which in `accepts`. That's checked on every call, which panics if it's false.
@@ -75,6 +105,16 @@ fn main() {
 ## Speed
 Pooling takes a linear number of your rule's steps, and choosing a peak adds O(n log n). A million noisy points took about 15 ms by means and 0.2 s with a peak, and 0.8 s by medians and 2 s with a peak. The slowest input that we could devise for that size took 5 s.
 
+A table takes its fit's time, and then time that grows with **the square of the number of blocks**, times `max_bands` if you give it. Medians also sort the points, and make a few passes over them for each block. Memory grows with the points, and with the blocks times `max_bands`. Nothing is refused for its size, but ten times the blocks take about a hundred times as long.
+
+| Table | By means | By medians |
+|-|-|-|
+| A million points in 300 blocks, with at most 20 bands or no limit | under 0.1 s | 4 s |
+| 1,000 points in 1,000 blocks, with no limit | 0.2 s | under 0.1 s |
+| The same, with at most 20 bands | 0.7 s | 0.4 s |
+
+A lookup is a binary search of the bands, and a million took about 10 ms.
+
 ## What's proved
 For `means`, `medians`, and a rule whose answers come from arbitrary tables (proved.stet), in one direction or with a peak:
 - The blocks are consecutive, and every item is in exactly one.
@@ -88,18 +128,29 @@ For `means` and `medians`, where another fit may have any fractions as its value
 - The same goes for `means.fit_peak` and squared error, **provided that its shortcut in floats is right**, which is only tested (see below).
 - `fit` and `fit_peak` always end, and are refused only for unsorted points or too much weight. They never panic, if they have enough memory and stack.
 
+For their tables, in one direction or with a peak:
+- The bands are made of whole blocks of the fit. They cover every item once, in order, and never split a position.
+- They follow the direction, or rise as far as `top` and then fall.
+- Each has its points' first and last position, their weight, and their exact total or their lower median.
+- Every band has at least `min_weight`, and there are at most `max_bands`.
+- No other grouping of the fit's blocks within those limits has a smaller error. Choosing among them uses no floats.
+- `tabulate` and `tabulate_peak` always end, and are refused just for the three reasons above. They never panic, if they have enough memory and stack.
+- `look_up` gives the band and the place described above, or none for an empty table, and never panics.
+
 It's also proved that `fitted()` gives each item its block's summary.
 
 The proofs are checked for Int positions, and `fitted()` for Int summaries. To prove one for your own types, put the claim on your function that calls the package. With a rule of your own, they're about the calls that return.
 
-`stet add` still counts guards and calls of `panic`, since it doesn't read these proofs. Those checks stay in the program, but no fit by means or medians can fail one.
+`stet add` still counts guards and calls of `panic`, since it doesn't read these proofs. Those checks stay in the program, but no fit or table by means or medians can fail one.
 
 ## What's only tested
 - **The shortcut in floats.** `means.fit_peak` compares two errors in floats, and goes on to exact fractions if they're close. The exact code is proved. That the floats never decide wrongly is tested against it, including near ties over 40,000 blocks.
 - **`Mean.to_float`** returns the nearest float and doesn't panic. That's tested against exact fractions.
 - **Pooling by your own rule** gives each block the summary of its own items.
-- **Equal neighbors stay apart, and a refusal gives the right reason** and index.
+- **A fit's equal neighbors stay apart, and a refusal gives the right reason** and numbers.
+- **Which table wins a tie,** and so that neighboring bands never have equal values.
+- **Lookups of NaN,** and of positions that aren't Ints.
 - **A peak by your own rule** has the least error, on the condition under "Your own rule", and its errors never add up to NaN. That's tested on sample rules, with F64 errors of every size. To prove that yours gets the best peak, show that it meets `peaks.is_sound` and `peaks.compares_exactly`, as proofs/median_peak.stet does. That can't be shown for F64 errors.
-- **Stack and speed.** The recursions halve their input or go down a number's 64 bits, but no bound on their depth or time is proved. test/large.stet runs 100,000 points in awkward shapes.
+- **Stack and speed.** The recursions halve their input or go down a number's 64 bits, but no bound on their depth or time is proved. test/large.stet runs 100,000 points in awkward shapes, and test/large_tables.stet runs the tables under "Speed".
 
-Fits by means and medians are also compared with slow, plain versions on generated inputs, including the largest values and weights.
+Fits by means and medians are also compared with slow, plain versions on generated inputs, including the largest values and weights. Their tables are compared with the best of all groupings, found by trying each one.

@@ -1,6 +1,7 @@
 // Three uses of the package: rates that should rise, prices that should fall by a rule of our own,
 // and counts that rise to a peak.
 import isotonic { Rule }
+import isotonic/bands { Limits }
 import isotonic/means
 import isotonic/medians
 
@@ -21,6 +22,16 @@ fn show_failure_rates() {
   for index, rate in means.fit(points, :rising).fitted() {
     measured = percent(points[index].mean)
     Console.print("  {cohorts[index].age}: measured {measured}, fitted {percent(rate)} ({rate})")
+  }
+
+  rates = means.tabulate(points, :rising, Limits { min_weight: 30 })
+  Console.print("The same, in bands of at least 30 units")
+  for band in rates.bands {
+    Console.print("  {band.first_position} to {band.last_position}: {percent(band.summary)}")
+  }
+
+  if rates.look_up(8) is some(found) {
+    Console.print("  age 8 is {found.place} the ages seen, and gets {percent(found.band.summary)}")
   }
 }
 
