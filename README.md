@@ -149,7 +149,7 @@ The proofs are checked for Int positions, and `fitted()` for Int summaries. To p
 - **Pooling by your own rule** gives each block the summary of its own items.
 - **A fit's equal neighbors stay apart, and a refusal gives the right reason** and numbers.
 - **Which table wins a tie,** and so that neighboring bands never have equal values.
-- **Lookups of NaN,** and of positions that aren't Ints.
+- **Tables and lookups with positions that aren't Ints,** including NaN. test/importer.sh releases a program that uses them.
 - **A peak by your own rule** has the least error, on the condition under "Your own rule", and its errors never add up to NaN. That's tested on sample rules, with F64 errors of every size. To prove that yours gets the best peak, show that it meets `peaks.is_sound` and `peaks.compares_exactly`, as proofs/median_peak.stet does. That can't be shown for F64 errors.
 - **Stack and speed.** The recursions halve their input or go down a number's 64 bits, but no bound on their depth or time is proved. test/large.stet runs 100,000 points in awkward shapes, and test/large_tables.stet runs the tables under "Speed".
 

@@ -11,7 +11,7 @@ import ./isotonic { Block, Direction }
 import ./weights { Weight }
 
 // What the search needs to know about some points.
-pub trait Scorer {
+internal trait Scorer {
   type Summary: Owned + Copy
   type Error: ExactError
 
@@ -69,7 +69,7 @@ pub trait ExactError: Owned + Copy {
 }
 
 // Returns the best table for the blocks of a fit, and limits that have been checked.
-pub fn tabulate<Position: Ordered + Copy, S: Scorer>(
+internal fn tabulate<Position: Ordered + Copy, S: Scorer>(
   take positions: List<Position>,
   blocks: [Block<S.Summary>],
   limits: Limits,
@@ -104,7 +104,7 @@ pub fn tabulate<Position: Ordered + Copy, S: Scorer>(
 }
 
 // The highest band needn't hold the fit's highest block, which may be pooled with low ones.
-pub fn with_top<Position: Ordered + Copy, S: Scorer>(
+internal fn with_top<Position: Ordered + Copy, S: Scorer>(
   take table: Table<Position, S.Summary>,
 ) -> PeakTable<Position, S.Summary> {
   claim identical(result.table, old table)

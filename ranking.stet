@@ -15,7 +15,7 @@ fn Entry.key(self) -> (Int, Size) { (@value, @index) }
 pub type Ranking { pub readonly entries: List<Entry>, sorted: List<Entry> }
   claim are_valid(@entries) and is_sorting(@sorted, @entries)
 
-pub fn Ranking.new(take entries: List<Entry>) -> Ranking {
+internal fn Ranking.new(take entries: List<Entry>) -> Ranking {
   proved require are_valid(entries)
   claim result.entries == entries
 
@@ -36,7 +36,7 @@ pub data Cursor {
 }
 
 // Extends the cursor's range, and moves it to the range's lower median, which it returns.
-pub fn Ranking.median_up_to(self, edit cursor: Cursor, end: Size) -> Int {
+internal fn Ranking.median_up_to(self, edit cursor: Cursor, end: Size) -> Int {
   proved require @agrees_with(cursor) and cursor.end < end <= @entries.size
   claim never panics
   claim terminates

@@ -1,0 +1,29 @@
+#!/bin/sh
+# Releases a program that makes tables whose positions are lists. Some of the package's proofs don't
+# go through for those, so this fails if a user's release comes to depend on one. It would if a
+# function with a `proved require` were `pub` and not `internal`.
+set -e
+package=$PWD
+folder=$(mktemp -d)
+trap 'rm -rf "$folder"' EXIT
+stet new "$folder/user" tool empty
+cd "$folder/user"
+rm -f src/*.tests
+stet add "$package" stats/isotonic
+
+cat > src/main.stet <<'END'
+import stats/isotonic/means
+import stats/isotonic/medians
+
+fn main() {
+  position: List<F64> = [0.5]
+  by_mean = means.tabulate([means.Point.of(position, 3)], :rising)
+  by_median = medians.tabulate_peak([medians.Point.of(position, 4)]).table
+  if by_mean.look_up(position) is some(mean) and by_median.look_up(position) is some(median) {
+    Console.print("{mean.band.summary} {median.band.summary}")
+  }
+}
+END
+
+stet release
+test "$(out/main)" = "3/1 4"
