@@ -1,7 +1,8 @@
 # Notes
 
 ## Open questions about the spec
-None.
+1. **Should rule 10 give way to simply joining a band whose total is zero or less?** The ticket that added totals above zero asks for that join, but it can miss the least error. Values 0, 10, 11, rising, in at most 2 bands, join into 21/3, where 10/2 and 11/1 meet every limit with less error. For now rule 10 wins, on just the inputs where they clash. A user who mends such a table by hand gets a different one.
+2. **Should the joined table win a tie?** For now it does, since the ticket asks for it and rule 10 allows it. So values 0, 4, 2 with a peak give 4/2 and 2/1, which are equal neighbors, where the usual rule for ties would give one band at 6/3.
 
 ## Rules that must always hold
 1. The blocks are consecutive, and every item is in exactly one.
@@ -13,7 +14,9 @@ None.
 7. A fit of valid points by means or medians returns, and never panics.
 8. A table's bands cover every item once, in order, never split a position, and follow the shape that I asked for. Each has exactly its points' total and weight, or their lower median.
 9. Every band has at least my least weight, and there are never more bands than I allowed.
-10. No other grouping of the fit's blocks within my limits has a smaller error.
+10. No other grouping of the fit's blocks within my limits has a smaller error. Totals above zero count as a limit.
+11. When I ask for totals above zero, no band in my table has a total of zero or less.
+12. When I don't, that limit changes no fit or table.
 
 ## Other rules
 - A fit's neighbors with equal summaries stay apart, so "only rise" means "never fall".
@@ -28,6 +31,9 @@ None.
 - Choosing a peak also pools groups that aren't in the answer, up to all of the items. If the rule fails on one of those, or its error is NaN, the call fails.
 - `Mean.to_float` gives the nearest float, so means that are in order stay in order.
 - A band is one or more whole, consecutive blocks of the fit for its shape, even where splitting a block would give less error.
-- Of tables with the same error, the one with the fewest bands is chosen, and then the one whose first band ends earliest, then its second, and so on.
-- A table is refused for a limit under 1, then for points that a fit refuses, and then for points that weigh less than the least weight. If both limits are under 1, the least weight is the one reported.
+- For totals above zero, the table within the other limits has each band whose total is zero or less joined to its higher neighbor, the lowest first. That's the answer unless another grouping within all of the limits has less error, and then the best of those is.
+- Of tables with the same error, that joined table is chosen if it's one of them. Otherwise the one with the fewest bands is chosen, and then the one whose first band ends earliest, then its second, and so on.
+- If a joined table has two highest bands, its `top` is the earlier one.
+- A table is refused for a limit under 1, then for points that a fit refuses, then for points that weigh less than the least weight, and then, if its totals have to be above zero, for points whose own total isn't. No points still give an empty table. If both limits are under 1, the least weight is the one reported.
+- A table by medians can't be asked for totals above zero.
 - A lookup has no answer for a position that holds a NaN anywhere, as a tuple can. Nor has it one in the table of a lone point at NaN, since nothing is below, within or above that range.
