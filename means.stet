@@ -2,7 +2,7 @@
 
 pub module
 
-part proofs/least_squares, proofs/mean_peak, proofs/mean_table
+part above_zero, proofs/least_squares, proofs/mean_peak, proofs/mean_table
 
 import big { Integer }
 import ./bands { Limits, PeakTable, Table }

@@ -1,6 +1,6 @@
 import isotonic { Unsorted }
 import isotonic/bands { Band, LimitError, Limits, Place, Table, TooLight }
-import isotonic/means { Mean }
+import isotonic/means { Mean, TotalNotPositive }
 import isotonic/medians
 
 // Ages, failures and units.
@@ -190,4 +190,102 @@ test "a table with a peak is refused as any other is" {
   expect medians.tabulate_peak(by_median, nine) fails Unsorted { index: 1 }
   expect medians.tabulate_peak(by_median[1..], nine) fails TooLight { weight: 1, min_weight: 9 }
   expect medians.tabulate_peak(by_median[2..], nine).top is none
+}
+
+fn rising_above_zero(points: [means.Point<Int>], limits: Limits = Limits {}) -> Text {
+  shown(means.tabulate_above_zero(points, :rising, limits))
+}
+
+test "a rate of zero is joined to its neighbor, and lookups find the joined band" {
+  rates = means.tabulate_above_zero(study(), :rising)
+  expect shown(rates) == "1-4 at 4/160, 6-6 at 6/25, 8-8 at 3/10, 9-9 at 2/2"
+
+  joined = Band {
+    start: 0,
+    end: 4,
+    first_position: 1,
+    last_position: 4,
+    weight: 160,
+    summary: Mean { total: 4, weight: 160 },
+  }
+
+  answers: List<(Int, Place)> = [(0, :below), (1, :within), (5, :within)]
+  for (age, place) in answers {
+    expect rates.look_up(age) is some(found)
+      and found.index == 0
+      and found.band == joined
+      and found.place == place
+  }
+}
+
+test "totals above zero go with either of the other limits" {
+  expect rising_above_zero(study(), each(Limits { min_weight: 30 }, Limits { max_bands: 2 }))
+    == "1-4 at 4/160, 6-9 at 11/37"
+}
+
+test "a falling table's last band is joined to the one before it" {
+  points = [(1, 6, 20), (2, 2, 40), (3, 0, 50)].map(
+    ((age, failures, units)) => means.Point.of_total(age, failures, units)
+  )
+
+  expect shown(means.tabulate_above_zero(points, :falling)) == "1-1 at 6/20, 2-3 at 2/90"
+}
+
+test "both ends of a peak are joined, and its top is in the joined table" {
+  hill = means.tabulate_peak_above_zero(mean_points([0, 2, 9, 4, 0]))
+  expect shown(hill.table) == "1-2 at 2/2, 3-3 at 9/1, 4-5 at 4/2" and hill.top == 1
+
+  spike = means.tabulate_peak_above_zero(mean_points([0, 5, 0]))
+  expect shown(spike.table) == "1-3 at 5/3" and spike.top == 0
+}
+
+test "joining goes on until the total is above zero" {
+  expect rising_above_zero(mean_points([-3, 1, 2, 4, 9])) == "1-4 at 4/4, 5-5 at 9/1"
+}
+
+test "a grouping with less error wins over simply joining" {
+  // Joining would leave one of the allowed bands unused.
+  two = Limits { max_bands: 2 }
+  expect rising(mean_points([0, 10, 11]), two) == "1-1 at 0/1, 2-3 at 21/2"
+  expect rising_above_zero(mean_points([0, 10, 11]), two) == "1-2 at 10/2, 3-3 at 11/1"
+
+  // It would take in both of two equal blocks, where one is enough.
+  expect rising(mean_points([0, 2, 2]), Limits {}) == "1-1 at 0/1, 2-3 at 4/2"
+  expect rising_above_zero(mean_points([0, 2, 2])) == "1-2 at 2/2, 3-3 at 2/1"
+}
+
+test "points whose total isn't above zero are refused, unless there are none" {
+  expect rising_above_zero(mean_points([0, 0, 0])) fails TotalNotPositive { total: 0 }
+  expect rising_above_zero(mean_points([-4, 1])) fails TotalNotPositive { total: -3 }
+  expect means.tabulate_peak_above_zero(mean_points([-4, 1])) fails TotalNotPositive { total: -3 }
+  expect "{TotalNotPositive { total: -3 }}"
+    == "the points have a total of -3, but a band's total has to be above zero"
+
+  expect means.tabulate_above_zero(mean_points([]), :rising).bands.is_empty()
+  empty = means.tabulate_peak_above_zero(mean_points([]))
+  expect empty.table.bands.is_empty() and empty.top is none
+}
+
+test "a refusal gives a total that's too low for an Int" {
+  lowest = means.Point.of(1, Int.min_value(), Int.max_value())
+  expect rising_above_zero([lowest]) fails TotalNotPositive { total }
+    and total == i128(Int.min_value()) * Int.max_value()
+}
+
+test "a low total is the last reason to refuse" {
+  (five, no_bands) = (Limits { min_weight: 5 }, Limits { max_bands: 0 })
+  (low, unsorted) = (mean_points([-4, 1]), mean_points([-4, 1]).reversed())
+  expect rising_above_zero(unsorted, no_bands) fails :max_bands_not_positive(0)
+  expect rising_above_zero(unsorted, five) fails Unsorted { index: 1 }
+  expect rising_above_zero(low, five) fails TooLight { weight: 2, min_weight: 5 }
+  expect rising_above_zero(mean_points([0, 0, 0]), five) fails TooLight { weight: 3, min_weight: 5 }
+
+  expect means.tabulate_peak_above_zero(unsorted, no_bands) fails :max_bands_not_positive(0)
+  expect means.tabulate_peak_above_zero(unsorted, five) fails Unsorted { index: 1 }
+  expect means.tabulate_peak_above_zero(low, five) fails TooLight { weight: 2, min_weight: 5 }
+}
+
+test "a total of zero stays unless the user asks" {
+  expect means.tabulate(study(), :rising).bands[0].summary == Mean { total: 0, weight: 90 }
+  expect rising(mean_points([0, 0, 0]), Limits {}) == "1-3 at 0/3"
 }
