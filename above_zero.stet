@@ -12,7 +12,8 @@ pub TotalNotPositive is Shown {
   }
 }
 
-// Like `tabulate`, but every band's total is above zero.
+// Like `tabulate`, but each band whose total is zero or less is joined to its higher neighbor. If
+// another grouping has totals above zero and less error within the limits, this gives the best one.
 pub fn tabulate_above_zero<Position: Ordered + Copy>(
   points: [Point<Position>],
   direction: Direction,
@@ -23,7 +24,7 @@ pub fn tabulate_above_zero<Position: Ordered + Copy>(
   group_above_zero(points, fit(points, direction).blocks, limits)
 }
 
-// Like `tabulate_peak`, but every band's total is above zero.
+// Does the same for `tabulate_peak`.
 pub fn tabulate_peak_above_zero<Position: Ordered + Copy>(
   points: [Point<Position>],
   limits: Limits = Limits {},
@@ -44,7 +45,11 @@ fn group_above_zero<Position: Ordered + Copy>(
   total = points.sum(point => point.mean.total)
   best = group_blocks(points, join_low_ends(blocks, total), limits)
   if total <= 0 and not points.is_empty() { fail TotalNotPositive { total } }
-  best
+
+  // Joining after the search can waste one of the allowed bands, or take in more blocks than it
+  // needs to, so that table is only used if it's as good.
+  joined = join_low_ends(groups_of(group_blocks(points, blocks, limits)), total)
+  if has_less_error(groups_of(best), joined) { best } else { table_of(points, joined) }
 }
 
 // Joins each group whose total is zero or less to its higher neighbor, the lowest first, until none
@@ -66,4 +71,32 @@ fn join_low_ends(groups: [Block<Mean>], whole_total: i128) -> List<Block<Mean>> 
   }
 
   joined
+}
+
+fn has_less_error(a: [Block<Mean>], b: [Block<Mean>]) -> Bool {
+  SquaredError.is_sum_less(errors_of(a), errors_of(b))
+}
+
+fn errors_of(groups: [Block<Mean>]) -> List<SquaredError> {
+  groups.map(group => SquaredError { total: group.summary.total, weight: group.summary.weight })
+}
+
+fn groups_of<Position: Ordered + Copy>(table: Table<Position, Mean>) -> List<Block<Mean>> {
+  table.bands.map(band => Block { start: band.start, end: band.end, summary: band.summary })
+}
+
+fn table_of<Position: Ordered + Copy>(
+  points: [Point<Position>],
+  groups: [Block<Mean>],
+) -> Table<Position, Mean> {
+  Table {
+    bands: groups.map(group => bands.Band {
+      start: group.start,
+      end: group.end,
+      first_position: points[group.start].position,
+      last_position: points[group.end - 1].position,
+      weight: group.summary.weight,
+      summary: group.summary,
+    }),
+  }
 }

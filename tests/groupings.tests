@@ -1,7 +1,7 @@
 // Compares tables with the best of all groupings of a fit's blocks, each scored from its points.
 import isotonic { Block, Direction }
 import isotonic/bands { Band, Limits, Table }
-import isotonic/means { Mean }
+import isotonic/means { Mean, TotalNotPositive }
 import isotonic/medians
 import ./model { LargeDraw, Ratio, Sample, SmallDraw, ratio }
 
@@ -16,37 +16,86 @@ fn groupings(block_ends: [Int]) -> List<List<Int>> {
   all
 }
 
+// The table whose bands end at these indexes, and its error.
+fn scored_table<Summary: Owned + Copy>(
+  samples: [Sample],
+  ends: [Int],
+  score: fn([Sample]) -> (Summary, Ratio),
+) -> (Table<Int, Summary>, Ratio) {
+  var bands = List<Band<Int, Summary>>(), error = ratio(0)
+  for end in ends {
+    start = bands.last()?.end else 0
+    (summary, own_error) = score(samples[start..end])
+    error = error.add(own_error)
+    bands.push(Band {
+      start,
+      end,
+      first_position: samples[start].position,
+      last_position: samples[end - 1].position,
+      weight: weight_of(samples[start..end]),
+      summary,
+    })
+  }
+
+  (Table { bands }, error)
+}
+
 fn best_table<Summary: Owned + Copy>(
   samples: [Sample],
   blocks: [Block<Summary>],
   limits: Limits,
   score: fn([Sample]) -> (Summary, Ratio),
 ) -> Table<Int, Summary> {
+  best_table_where(samples, blocks, limits, score, _ => true).0
+}
+
+fn best_table_where<Summary: Owned + Copy>(
+  samples: [Sample],
+  blocks: [Block<Summary>],
+  limits: Limits,
+  score: fn([Sample]) -> (Summary, Ratio),
+  is_allowed: fn(Summary) -> Bool,
+) -> (Table<Int, Summary>, Ratio) {
   var best: (Table<Int, Summary>, Ratio)? = none
   for ends in groupings(blocks.map(block => Int(block.end)))
       .sorted_by(ends => (ends.size, ends[..])) {
-    var bands = List<Band<Int, Summary>>(), error = ratio(0)
-    for end in ends {
-      start = bands.last()?.end else 0
-      (summary, own_error) = score(samples[start..end])
-      error = error.add(own_error)
-      bands.push(Band {
-        start,
-        end,
-        first_position: samples[start].position,
-        last_position: samples[end - 1].position,
-        weight: weight_of(samples[start..end]),
-        summary,
-      })
-    }
-
-    if limits.max_bands is some(most) and bands.size > most { continue }
-    if bands.any(band => band.weight < limits.min_weight) { continue }
+    (chart, error) = scored_table(samples, ends, score)
+    if limits.max_bands is some(most) and chart.bands.size > most { continue }
+    if chart.bands.any(band => band.weight < limits.min_weight) { continue }
+    if not chart.bands.all(band => is_allowed(band.summary)) { continue }
     if best is some((_, least)) and error.compare(least) >= 0 { continue }
-    best = (Table { bands }, error)
+    best = (chart, error)
   }
 
-  (best else panic("one band of all the samples meets the limits")).0
+  best else panic("one band of all the samples meets the limits")
+}
+
+// Joins the lowest band to its higher neighbor until every total is above zero, unless some other
+// grouping does better.
+fn table_above_zero(samples: [Sample], blocks: [Block<Mean>], limits: Limits) -> Table<Int, Mean> {
+  var ends = best_table(samples, blocks, limits, score_by_mean).bands.map(band => Int(band.end))
+  loop {
+    (joined, error) = scored_table(samples, ends, score_by_mean)
+    if joined.bands.all(band => band.summary.total > 0) {
+      (best, least) =
+        best_table_where(samples, blocks, limits, score_by_mean, mean => mean.total > 0)
+      return if least.compare(error) < 0 { best } else { joined }
+    }
+
+    values = values_of(joined)
+    var lowest = 0
+    for at, value in values {
+      if value.compare(values[lowest]) < 0 { lowest = at }
+    }
+
+    joins_later = lowest == 0
+      or (lowest + 1 < values.size and values[lowest + 1].compare(values[lowest - 1]) > 0)
+    _ = ends.remove(if joins_later { lowest } else { lowest - 1 })
+  }
+}
+
+fn values_of(chart: Table<Int, Mean>) -> List<Ratio> {
+  chart.bands.map(band => ratio(band.summary.total, band.weight))
 }
 
 fn weight_of(samples: [Sample]) -> Int { samples.sum(sample => sample.weight) }
@@ -99,6 +148,7 @@ fn check_tables(drawn: [Sample], setup: Setup) {
   }
 
   check_means(samples, limits)
+  check_above_zero(samples, limits)
   check_medians(samples, limits)
 }
 
@@ -112,7 +162,35 @@ fn check_means(samples: [Sample], limits: Limits) {
 
   peak = means.tabulate_peak(points, limits)
   expect peak.table == best_table(samples, means.fit_peak(points).fit.blocks, limits, score_by_mean)
-  expect peaks_at(peak.table.bands.map(band => ratio(band.summary.total, band.weight)), peak.top)
+  expect peaks_at(values_of(peak.table), peak.top)
+}
+
+fn check_above_zero(samples: [Sample], limits: Limits) {
+  points =
+    samples.map(Sample { position, value, weight } => means.Point.of(position, value, weight))
+  sum = samples.sum(sample => i128(sample.value) * sample.weight)
+  if sum <= 0 and not samples.is_empty() {
+    for direction in Direction.all {
+      expect means.tabulate_above_zero(points, direction, limits) fails TotalNotPositive { total }
+        and total == sum
+    }
+
+    expect means.tabulate_peak_above_zero(points, limits) fails TotalNotPositive { total }
+      and total == sum
+    return
+  }
+
+  for direction in Direction.all {
+    expect means.tabulate_above_zero(points, direction, limits)
+      == table_above_zero(samples, means.fit(points, direction).blocks, limits)
+  }
+
+  peak = means.tabulate_peak_above_zero(points, limits)
+  expect peak.table == table_above_zero(samples, means.fit_peak(points).fit.blocks, limits)
+
+  // The top is the first of the highest bands.
+  values = values_of(peak.table)
+  expect peak.top == values.find_where(value => values.all(other => other.compare(value) <= 0))
 }
 
 fn check_medians(samples: [Sample], limits: Limits) {
@@ -154,5 +232,14 @@ test "ties go to the fewest bands, and then to the earliest ends" (
   check_tables(
     List.filled_by(7, at => Sample { position: at, value: values[at], weight: 1 }),
     setup,
+  )
+}
+
+test "every four small values get the joined table, or else a better one" {
+  set_time_limit(120s)
+  values = List.filled_by(4, _ => each(-1..=4))
+  check_above_zero(
+    List.filled_by(4, at => Sample { position: at, value: values[at], weight: 1 }),
+    each(Limits {}, Limits { max_bands: 2 }, Limits { max_bands: 3 }),
   )
 }

@@ -254,6 +254,11 @@ test "a grouping with less error wins over simply joining" {
   expect rising_above_zero(mean_points([0, 2, 2])) == "1-2 at 2/2, 3-3 at 2/1"
 }
 
+test "the joined table wins a tie, even against one with fewer bands" {
+  peak = means.tabulate_peak_above_zero(mean_points([0, 4, 2]))
+  expect shown(peak.table) == "1-2 at 4/2, 3-3 at 2/1" and peak.top == 0
+}
+
 test "points whose total isn't above zero are refused, unless there are none" {
   expect rising_above_zero(mean_points([0, 0, 0])) fails TotalNotPositive { total: 0 }
   expect rising_above_zero(mean_points([-4, 1])) fails TotalNotPositive { total: -3 }
@@ -283,6 +288,16 @@ test "a low total is the last reason to refuse" {
   expect means.tabulate_peak_above_zero(unsorted, no_bands) fails :max_bands_not_positive(0)
   expect means.tabulate_peak_above_zero(unsorted, five) fails Unsorted { index: 1 }
   expect means.tabulate_peak_above_zero(low, five) fails TooLight { weight: 2, min_weight: 5 }
+}
+
+fn grades_above_zero<Name: Ordered + Copy>(names: [Name]) -> Table<Name, Mean> {
+  points = List.filled_by(names.size, at => means.Point.of(names[at], at))
+  means.tabulate_above_zero(points, :rising)
+}
+
+test "a joined table outlives its points too" {
+  expect grades_above_zero<Text>(["b", "d", "f"]).look_up("e")?.index == 0
+  expect grades_above_zero<Str>(["b", "d", "f"]).look_up("f")?.index == 1
 }
 
 test "a total of zero stays unless the user asks" {
