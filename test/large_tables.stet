@@ -59,6 +59,16 @@ fn tabulate_both(label: Str, samples: [Sample], block_count: Int, limits: Limits
   timed("{label}, medians", samples, limits, () => medians.tabulate_peak(by_median, limits).table)
 }
 
+fn tabulate_above_zero(label: Str, samples: [Sample], limits: Limits) {
+  points =
+    samples.map(Sample { position, value, weight } => means.Point.of(position, value, weight))
+  timed("{label}, above zero", samples, limits, () => {
+    table = means.tabulate_peak_above_zero(points, limits).table
+    if table.bands.any(band => band.summary.total <= 0) { fail WrongAnswer { about: label } }
+    table
+  })
+}
+
 // The values of each block are spread across those of all the others.
 fn million_samples(height_of: fn(Int) -> Int) -> List<Sample> {
   var rng = random.new(1), noise = 0
@@ -88,7 +98,14 @@ fn main() {
     tabulate_both("{shape}, a least weight", samples, 1000, Limits { min_weight })
     tabulate_both("{shape}, at most 20", samples, 1000, twenty)
     tabulate_both("{shape}, both limits", samples, 1000, Limits { ..twenty, min_weight })
+    tabulate_above_zero("{shape}, no limits", samples, Limits {})
   }
+
+  // Both ends of the hill are below zero.
+  sunken = List.filled_by(1000, at => Sample { ..sample(:hill, at), value: min(at, 999 - at) - 9 })
+  tabulate_above_zero("a sunken hill, at most 20", sunken, twenty)
+  tabulate_above_zero("a sunken hill, both limits", sunken, Limits { ..twenty, min_weight: 10 })
+  tabulate_above_zero("a million that climb", million_samples(at => at - 9), twenty)
 
   tabulate_both("a million that climb", million_samples(at => at), 300, twenty)
   tabulate_both("a million on a hill", million_samples(at => min(at, 299 - at)), 300, Limits {})
