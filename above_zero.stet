@@ -20,8 +20,27 @@ pub fn tabulate_above_zero<Position: Ordered + Copy>(
   limits: Limits = Limits {},
 ) -> Table<Position, Mean>
     fails bands.LimitError | isotonic.Unsorted | weights.WeightError | bands.TooLight | TotalNotPositive {
+  claim never panics except ["deep recursion"]
+  claim terminates
+  claim succeeds == can_tabulate_above_zero(points, limits)
+  claim if succeeds {
+    every band in result.bands { band.summary.total > 0 }
+  }
+
+  claim if succeeds {
+    is_best_above_zero(points, fit(points, direction).blocks, limits, result)
+  }
+
+  claim if succeeds { follows(result.blocks(), direction) }
+
   limits.check()
-  group_above_zero(points, fit(points, direction).blocks, limits)
+  blocks = fit(points, direction).blocks
+  proof if not blocks.is_empty() {
+    top = if direction == :rising { blocks.size - 1 } else { 0 }
+    grouping.peak_has_no_valley<MeanScorer<Position>>(blocks, top)
+  }
+
+  group_above_zero(points, blocks, limits)
 }
 
 // Does the same for `tabulate_peak`.
@@ -30,8 +49,34 @@ pub fn tabulate_peak_above_zero<Position: Ordered + Copy>(
   limits: Limits = Limits {},
 ) -> PeakTable<Position, Mean>
     fails bands.LimitError | isotonic.Unsorted | weights.WeightError | bands.TooLight | TotalNotPositive {
+  claim never panics except ["deep recursion"]
+  claim terminates
+  claim succeeds == can_tabulate_above_zero(points, limits)
+  claim if succeeds {
+    every band in result.table.bands { band.summary.total > 0 }
+  }
+
+  claim if succeeds {
+    is_best_above_zero(points, fit_peak(points).fit.blocks, limits, result.table)
+  }
+
+  claim if succeeds {
+    if result.top is some(top) {
+      top < result.table.bands.size
+        and follows(result.table.blocks()[..top + 1], :rising)
+        and follows(result.table.blocks()[top..], :falling)
+    } else {
+      points.is_empty()
+    }
+  }
+
   limits.check()
-  table = group_above_zero(points, fit_peak(points).fit.blocks, limits)
+  peak = fit_peak(points)
+  proof if peak.top is some(top) {
+    grouping.peak_has_no_valley<MeanScorer<Position>>(peak.fit.blocks, top)
+  }
+
+  table = group_above_zero(points, peak.fit.blocks, limits)
   grouping.with_top<Position, MeanScorer<Position>>(table)
 }
 
@@ -40,25 +85,92 @@ fn group_above_zero<Position: Ordered + Copy>(
   blocks: [Block<Mean>],
   limits: Limits,
 ) -> Table<Position, Mean> {
+  proved require limits.are_valid() and are_valid(points) and is_partition(points, blocks)
+  proved require grouping.has_no_valley<MeanScorer<Position>>(blocks)
+  claim succeeds == can_tabulate_above_zero(points, limits)
+  claim if succeeds { is_best_above_zero(points, blocks, limits, result) }
+  claim if succeeds {
+    grouping.keeps_shape<MeanScorer<Position>>(result.blocks(), blocks)
+  }
+
   // The groupings of the joined blocks are just those whose totals are all above zero. If there are
   // none, the blocks are joined into one, so no refusal waits for a search.
-  total = points.sum(point => point.mean.total)
-  best = group_blocks(points, join_low_ends(blocks, total), limits)
+  total = sum_totals(points)
+  joined_blocks = join_low_ends(points, blocks, total)
+  best = group_blocks(points, joined_blocks, limits)
   if total <= 0 and not points.is_empty() { fail TotalNotPositive { total } }
+  proof joining_first_is_best(points, blocks, joined_blocks, limits, best.blocks())
 
   // Joining after the search can waste one of the allowed bands, or take in more blocks than it
   // needs to, so that table is only used if it's as good.
-  joined = join_low_ends(groups_of(group_blocks(points, blocks, limits)), total)
-  if has_less_error(groups_of(best), joined) { best } else { table_of(points, joined) }
+  plain = groups_of(group_blocks(points, blocks, limits))
+  joined = join_low_ends(points, plain, total)
+  proof joining_last_is_allowed(points, blocks, limits, plain, joined)
+  (best_errors, joined_errors) = (errors_of(groups_of(best)), errors_of(joined))
+  proof errors_compare(points, blocks, limits, best.blocks(), joined, best_errors, joined_errors)
+  table = if SquaredError.is_sum_less(best_errors, joined_errors) {
+    best
+  } else {
+    table_of(points, joined)
+  }
+
+  proof {
+    bands_are_in_order(points, table)
+    grouping_keeps_shape(points, blocks, limits, table.blocks())
+  }
+
+  table
+}
+
+fn sum_totals<Position: Ordered + Copy>(points: [Point<Position>]) -> i128 {
+  proved require are_valid(points)
+  claim result == total_of(points, 0, points.size)
+
+  var total: i128 = 0
+  for at, point in points {
+    invariant total == total_of(points, 0, at)
+
+    proof total_fits(points, 0, at + 1)
+    total += point.mean.total
+  }
+
+  total
 }
 
 // Joins each group whose total is zero or less to its higher neighbor, the lowest first, until none
 // is left. The groups have no valley, so the lowest is always at an end. That leaves just the cuts
 // with a total above zero on each side.
-fn join_low_ends(groups: [Block<Mean>], whole_total: i128) -> List<Block<Mean>> {
+fn join_low_ends<Position: Ordered + Copy>(
+  _points: [Point<Position>],
+  groups: [Block<Mean>],
+  whole_total: i128,
+) -> List<Block<Mean>> {
+  proved require are_valid(_points) and is_partition(_points, groups)
+  proved require whole_total == total_of(_points, 0, _points.size)
+  claim is_joining(_points, groups, result)
+
   var joined = List<Block<Mean>>(), total_so_far: i128 = 0
   var start: Size = 0, total: i128 = 0, weight = 0
   for at, group in groups {
+    spec end = if at == 0 { 0 } else { groups[at - 1].end }
+
+    invariant start <= end and (if at == groups.size { start == end })
+    invariant total_so_far == total_of(_points, 0, end)
+    invariant total == total_of(_points, start, end) and weight == weight_of(_points, start, end)
+    invariant joined.size <= at and isotonic.covers(joined, 0, start)
+    invariant every block in joined { is_joined(_points, groups, block) }
+    invariant every earlier in 0..at {
+      if can_end_band(_points, groups[earlier].end) {
+        bands.is_end_of_block(groups[earlier].end, joined)
+      }
+    }
+
+    proof {
+      scorer = MeanScorer<Position> { points: proof_only(_points) }
+      next_block_adds_up(scorer, 0, group)
+      next_block_adds_up(scorer, start, group)
+    }
+
     total_so_far += group.summary.total
     total += group.summary.total
     weight += group.summary.weight
@@ -73,15 +185,13 @@ fn join_low_ends(groups: [Block<Mean>], whole_total: i128) -> List<Block<Mean>> 
   joined
 }
 
-fn has_less_error(a: [Block<Mean>], b: [Block<Mean>]) -> Bool {
-  SquaredError.is_sum_less(errors_of(a), errors_of(b))
-}
-
 fn errors_of(groups: [Block<Mean>]) -> List<SquaredError> {
   groups.map(group => SquaredError { total: group.summary.total, weight: group.summary.weight })
 }
 
 fn groups_of<Position: Ordered + Copy>(table: Table<Position, Mean>) -> List<Block<Mean>> {
+  claim identical(result, table.blocks())
+
   table.bands.map(band => Block { start: band.start, end: band.end, summary: band.summary })
 }
 
@@ -89,6 +199,9 @@ fn table_of<Position: Ordered + Copy>(
   points: [Point<Position>],
   groups: [Block<Mean>],
 ) -> Table<Position, Mean> {
+  proved require is_partition(points, groups)
+  claim identical(result.blocks(), groups) and is_labeled(points, result)
+
   Table {
     bands: groups.map(group => bands.Band {
       start: group.start,
@@ -99,4 +212,36 @@ fn table_of<Position: Ordered + Copy>(
       summary: group.summary,
     }),
   }
+}
+
+pub spec fn can_tabulate_above_zero<Position: Ordered + Copy>(
+  points: [Point<Position>],
+  limits: Limits,
+) -> Bool {
+  can_tabulate(points, limits) and (points.is_empty() or points.sum(point => point.mean.total) > 0)
+}
+
+pub spec fn is_grouping_above_zero<Position: Ordered + Copy>(
+  points: [Point<Position>],
+  blocks: [Block<Mean>],
+  limits: Limits,
+  groups: [Block<Mean>],
+) -> Bool {
+  is_grouping(points, blocks, limits, groups) and every group in groups { group.summary.total > 0 }
+}
+
+pub spec fn is_best_above_zero<Position: Ordered + Copy>(
+  points: [Point<Position>],
+  blocks: [Block<Mean>],
+  limits: Limits,
+  table: Table<Position, Mean>,
+) -> Bool {
+  is_grouping_above_zero(points, blocks, limits, table.blocks())
+    and is_labeled(points, table)
+    and table.is_in_order()
+    and every rival: List<Block<Mean>> {
+      if is_grouping_above_zero(points, blocks, limits, rival) {
+        table_error(points, table.blocks()) <= table_error(points, rival)
+      }
+    }
 }

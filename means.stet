@@ -2,7 +2,7 @@
 
 pub module
 
-part above_zero, proofs/least_squares, proofs/mean_peak, proofs/mean_table
+part above_zero, proofs/least_squares, proofs/mean_peak, proofs/mean_table, proofs/low_ends
 
 import big { Integer }
 import ./bands { Limits, PeakTable, Table }

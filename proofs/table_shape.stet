@@ -107,6 +107,14 @@ internal proof fn peak_has_no_valley<S: Scorer>(blocks: [Block<S.Summary>], top:
   order_carries_on<S>(blocks, top, blocks.size, :falling)
 }
 
+internal proof fn middle_is_no_valley<S: Scorer>(blocks: [Block<S.Summary>], at: Int) {
+  require has_no_valley<S>(blocks), 0 < at < blocks.size - 1
+  claim S.level(blocks[at].summary)
+    >= min(S.level(blocks[0].summary), S.level(blocks[blocks.size - 1].summary))
+
+  prove not is_valley<S>(blocks[0], blocks[at], blocks[blocks.size - 1])
+}
+
 proof fn three_groups_are_no_valley<S: Scorer>(
   groups: [Block<S.Summary>],
   blocks: [Block<S.Summary>],

@@ -22,8 +22,12 @@ fn main() {
   if by_mean.look_up(position) is some(mean) and by_median.look_up(position) is some(median) {
     Console.print("{mean.band.summary} {median.band.summary}")
   }
+
+  zero_first = [means.Point.of(position, 0), means.Point.of(position + [1.5], 5)]
+  Console.print("{means.tabulate_above_zero(zero_first, :rising).bands[0].summary}")
+  Console.print("{means.tabulate_peak_above_zero(zero_first).table.bands[0].summary}")
 }
 END
 
 stet release
-test "$(out/main)" = "3/1 4"
+test "$(out/main)" = "$(printf '3/1 4\n5/2\n5/2')"

@@ -1,0 +1,209 @@
+// Why joining a fit's low ends leaves just the groupings whose totals are all above zero. Such a
+// grouping has a total above zero on each side of every cut. And if the cuts are like that, then
+// the first and last groups are above zero, so any other that wasn't would be a valley.
+
+part of means
+
+spec fn can_end_band<Position: Ordered + Copy>(points: [Point<Position>], end: Int) -> Bool {
+  end == points.size
+    or (0 <= end < points.size and 0 < total_of(points, 0, end) < total_of(points, 0, points.size))
+}
+
+// The block ends with one of the groups, at a cut that's kept.
+spec fn is_joined<Position: Ordered + Copy>(
+  points: [Point<Position>],
+  groups: [Block<Mean>],
+  block: Block<Mean>,
+) -> Bool {
+  has_exact_sums(points, block) and can_end_band(points, block.end) and any group in groups {
+    group.end == block.end and group.summary.weight <= block.summary.weight
+  }
+}
+
+spec fn is_joining<Position: Ordered + Copy>(
+  points: [Point<Position>],
+  groups: [Block<Mean>],
+  joined: [Block<Mean>],
+) -> Bool {
+  is_partition(points, joined)
+    and joined.size <= groups.size
+    and (every block in joined { is_joined(points, groups, block) })
+    and every group in groups {
+      if can_end_band(points, group.end) { bands.is_end_of_block(group.end, joined) }
+    }
+}
+
+proof fn total_fits<Position: Ordered + Copy>(points: [Point<Position>], start: Int, end: Int) {
+  require are_valid(points), 0 <= start <= end <= points.size
+  claim i128.min_value() <= total_of(points, start, end) <= i128.max_value()
+
+  total_is_within_ints(points, start, end)
+  prove weight_of(points, start, end) <= Int.max_value()
+}
+
+proof fn grouping_keeps_shape<Position: Ordered + Copy>(
+  points: [Point<Position>],
+  blocks: [Block<Mean>],
+  limits: Limits,
+  groups: [Block<Mean>],
+) {
+  require are_valid(points),
+    is_partition(points, blocks),
+    is_grouping(points, blocks, limits, groups)
+  claim grouping.keeps_shape<MeanScorer<Position>>(groups, blocks)
+
+  scorer = MeanScorer<Position> { points: proof_only(points) }
+  scorer_balances(scorer)
+  grouping.groups_keep_shape(groups, blocks, scorer)
+}
+
+proof fn level_has_sign_of_total(mean: Mean) {
+  claim (mean.level() > 0) == (mean.total > 0)
+
+  levels_compare_as_means(Mean { total: 0, weight: 1 }, mean)
+}
+
+proof fn kept_cuts_give_totals_above_zero<Position: Ordered + Copy>(
+  points: [Point<Position>],
+  blocks: [Block<Mean>],
+  limits: Limits,
+  groups: [Block<Mean>],
+) {
+  require can_tabulate_above_zero(points, limits), is_partition(points, blocks)
+  require grouping.has_no_valley<MeanScorer<Position>>(blocks)
+  require is_grouping(points, blocks, limits, groups)
+  require every group in groups { can_end_band(points, group.end) }
+  claim every group in groups { group.summary.total > 0 }
+
+  if not groups.is_empty() {
+    last = groups.size - 1
+    grouping_keeps_shape(points, blocks, limits, groups)
+    prove groups[0].summary.total > 0
+    prove groups[last].summary.total > 0 by {
+      prove total_of(points, 0, points.size)
+        == total_of(points, 0, groups[last].start) + groups[last].summary.total
+      prove if last > 0 { can_end_band(points, groups[last - 1].end) }
+    }
+
+    level_has_sign_of_total(groups[0].summary)
+    level_has_sign_of_total(groups[last].summary)
+    prove every at in 1..last { groups[at].summary.total > 0 } by {
+      level_has_sign_of_total(groups[at].summary)
+      grouping.middle_is_no_valley<MeanScorer<Position>>(groups, at)
+    }
+  }
+}
+
+proof fn running_total_rises<Position: Ordered + Copy>(
+  points: [Point<Position>],
+  groups: [Block<Mean>],
+  first: Int,
+  last: Int,
+) {
+  require is_partition(points, groups), 0 <= first <= last < groups.size
+  require every group in groups { group.summary.total > 0 }
+  decreases last
+
+  claim total_of(points, 0, groups[first].start) < total_of(points, 0, groups[last].end)
+
+  prove total_of(points, 0, groups[last].end)
+    == total_of(points, 0, groups[last].start) + groups[last].summary.total
+
+  if first < last { running_total_rises(points, groups, first, last - 1) }
+}
+
+proof fn totals_above_zero_use_kept_cuts<Position: Ordered + Copy>(
+  points: [Point<Position>],
+  groups: [Block<Mean>],
+) {
+  require is_partition(points, groups), every group in groups { group.summary.total > 0 }
+  claim every group in groups { can_end_band(points, group.end) }
+
+  prove every at in 0..groups.size - 1 { can_end_band(points, groups[at].end) } by {
+    running_total_rises(points, groups, 0, at)
+    running_total_rises(points, groups, at + 1, groups.size - 1)
+  }
+}
+
+proof fn joining_first_is_best<Position: Ordered + Copy>(
+  points: [Point<Position>],
+  blocks: [Block<Mean>],
+  joined: [Block<Mean>],
+  limits: Limits,
+  groups: [Block<Mean>],
+) {
+  require can_tabulate_above_zero(points, limits), is_partition(points, blocks)
+  require grouping.has_no_valley<MeanScorer<Position>>(blocks)
+  require is_joining(points, blocks, joined), is_best_grouping(points, joined, limits, groups)
+  claim is_grouping_above_zero(points, blocks, limits, groups)
+  claim every rival: List<Block<Mean>> {
+    if is_grouping_above_zero(points, blocks, limits, rival) {
+      table_error(points, groups) <= table_error(points, rival)
+    }
+  } by {
+    if is_grouping_above_zero(points, blocks, limits, rival) {
+      totals_above_zero_use_kept_cuts(points, rival)
+      prove is_grouping(points, joined, limits, rival)
+    }
+  }
+
+  kept_cuts_give_totals_above_zero(points, blocks, limits, groups)
+}
+
+proof fn joining_last_is_allowed<Position: Ordered + Copy>(
+  points: [Point<Position>],
+  blocks: [Block<Mean>],
+  limits: Limits,
+  groups: [Block<Mean>],
+  joined: [Block<Mean>],
+) {
+  require can_tabulate_above_zero(points, limits), is_partition(points, blocks)
+  require grouping.has_no_valley<MeanScorer<Position>>(blocks)
+  require is_grouping(points, blocks, limits, groups), is_joining(points, groups, joined)
+  claim is_grouping_above_zero(points, blocks, limits, joined)
+
+  kept_cuts_give_totals_above_zero(points, blocks, limits, joined)
+}
+
+proof fn errors_add_up<Position: Ordered + Copy>(
+  scorer: MeanScorer<Position>,
+  groups: [Block<Mean>],
+  errors: [SquaredError],
+  count: Int,
+) {
+  require are_errors_of(groups, errors), 0 <= count <= groups.size
+  decreases count
+
+  claim grouping.exact_sum(errors[..count]) == grouping.total_error(groups[..count], scorer)
+
+  if count > 0 { errors_add_up(scorer, groups, errors, count - 1) }
+}
+
+spec fn are_errors_of(groups: [Block<Mean>], errors: [SquaredError]) -> Bool {
+  errors.size == groups.size and every at, group in groups {
+    errors[at].total == group.summary.total and errors[at].weight == group.summary.weight
+  }
+}
+
+proof fn errors_compare<Position: Ordered + Copy>(
+  points: [Point<Position>],
+  blocks: [Block<Mean>],
+  limits: Limits,
+  a: [Block<Mean>],
+  b: [Block<Mean>],
+  a_errors: [SquaredError],
+  b_errors: [SquaredError],
+) {
+  require are_valid(points), is_partition(points, blocks)
+  require is_grouping(points, blocks, limits, a), is_grouping(points, blocks, limits, b)
+  require are_errors_of(a, a_errors), are_errors_of(b, b_errors)
+  claim if grouping.exact_sum(b_errors) <= grouping.exact_sum(a_errors) {
+    table_error(points, b) <= table_error(points, a)
+  }
+
+  scorer = MeanScorer<Position> { points: proof_only(points) }
+  groupings_agree(points, blocks, limits, a, scorer)
+  groupings_agree(points, blocks, limits, b, scorer)
+  errors_add_up(scorer, a, a_errors, a.size)
+  errors_add_up(scorer, b, b_errors, b.size)
+}
