@@ -128,8 +128,6 @@ fn sum_totals<Position: Ordered + Copy>(points: [Point<Position>]) -> i128 {
 
   var total: i128 = 0
   for at, point in points {
-    invariant total == total_of(points, 0, at)
-
     proof total_fits(points, 0, at + 1)
     total += point.mean.total
   }

@@ -38,7 +38,6 @@ proof fn total_fits<Position: Ordered + Copy>(points: [Point<Position>], start: 
   claim i128.min_value() <= total_of(points, start, end) <= i128.max_value()
 
   total_is_within_ints(points, start, end)
-  prove weight_of(points, start, end) <= Int.max_value()
 }
 
 proof fn grouping_keeps_shape<Position: Ordered + Copy>(
@@ -55,12 +54,6 @@ proof fn grouping_keeps_shape<Position: Ordered + Copy>(
   scorer = MeanScorer<Position> { points: proof_only(points) }
   scorer_balances(scorer)
   grouping.groups_keep_shape(groups, blocks, scorer)
-}
-
-proof fn level_has_sign_of_total(mean: Mean) {
-  claim (mean.level() > 0) == (mean.total > 0)
-
-  levels_compare_as_means(Mean { total: 0, weight: 1 }, mean)
 }
 
 proof fn kept_cuts_give_totals_above_zero<Position: Ordered + Copy>(
@@ -85,10 +78,7 @@ proof fn kept_cuts_give_totals_above_zero<Position: Ordered + Copy>(
       prove if last > 0 { can_end_band(points, groups[last - 1].end) }
     }
 
-    level_has_sign_of_total(groups[0].summary)
-    level_has_sign_of_total(groups[last].summary)
     prove every at in 1..last { groups[at].summary.total > 0 } by {
-      level_has_sign_of_total(groups[at].summary)
       grouping.middle_is_no_valley<MeanScorer<Position>>(groups, at)
     }
   }
@@ -106,9 +96,6 @@ proof fn running_total_rises<Position: Ordered + Copy>(
 
   claim total_of(points, 0, groups[first].start) < total_of(points, 0, groups[last].end)
 
-  prove total_of(points, 0, groups[last].end)
-    == total_of(points, 0, groups[last].start) + groups[last].summary.total
-
   if first < last { running_total_rises(points, groups, first, last - 1) }
 }
 
@@ -120,6 +107,7 @@ proof fn totals_above_zero_use_kept_cuts<Position: Ordered + Copy>(
   claim every group in groups { can_end_band(points, group.end) }
 
   prove every at in 0..groups.size - 1 { can_end_band(points, groups[at].end) } by {
+    // The total is above zero before the cut, and after it.
     running_total_rises(points, groups, 0, at)
     running_total_rises(points, groups, at + 1, groups.size - 1)
   }
@@ -142,6 +130,7 @@ proof fn joining_first_is_best<Position: Ordered + Copy>(
     }
   } by {
     if is_grouping_above_zero(points, blocks, limits, rival) {
+      // The search has tried this rival.
       totals_above_zero_use_kept_cuts(points, rival)
       prove is_grouping(points, joined, limits, rival)
     }

@@ -111,8 +111,6 @@ internal proof fn middle_is_no_valley<S: Scorer>(blocks: [Block<S.Summary>], at:
   require has_no_valley<S>(blocks), 0 < at < blocks.size - 1
   claim S.level(blocks[at].summary)
     >= min(S.level(blocks[0].summary), S.level(blocks[blocks.size - 1].summary))
-
-  prove not is_valley<S>(blocks[0], blocks[at], blocks[blocks.size - 1])
 }
 
 proof fn three_groups_are_no_valley<S: Scorer>(
