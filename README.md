@@ -67,6 +67,30 @@ fn main() {
 - `look_up` gives the last `band` whose first position is at or before yours, or else the first band, along with its `index`. Its `place` is `:below`, `:within` or `:above` the whole table's range, whose ends count as within. A NaN position or an empty table gives none.
 - A limit under 1 fails with a `LimitError`. After that, points fail as they would in a fit, and then with `TooLight` if together they weigh less than `min_weight`. No points give an empty table, whose `top` is none.
 
+### No rate of zero
+A published rate of 0 says that those units can't fail. `means.tabulate_above_zero` and `means.tabulate_peak_above_zero` take the same arguments as the two above, and add one more limit: every band's total is above zero. Medians have no totals, so they have no such functions.
+
+```stet
+import stats/isotonic/bands { Limits }
+import stats/isotonic/means { Point }
+
+fn main() {
+  study = [(1, 0, 50), (2, 0, 40), (3, 3, 40), (4, 1, 30), (6, 6, 25), (8, 3, 10), (9, 2, 2)]
+  points = study.map(((age, failures, units)) => Point.of_total(age, failures, units))
+
+  // Prints "1 to 4: 4/160" and "6 to 9: 11/37".
+  rates = means.tabulate_above_zero(points, :rising, Limits { min_weight: 30 })
+  for band in rates.bands {
+    Console.print("{band.first_position} to {band.last_position}: {band.summary}")
+  }
+}
+```
+
+- A band whose total is zero or less is joined to its higher neighbor, the lowest band first, until none is left. Lookups and `top` refer to the table that you get.
+- **You still get the least error that your limits allow.** If another grouping has less than the joined table, you get the best one instead. Values 0, 10, 11 in at most 2 bands give 10/2 and 11/1, where joining would give 21/3.
+- The joined table wins a tie, so here neighbors can have equal values. Values 0, 4, 2 with a peak give 4/2 and 2/1, and `top` is the earlier one.
+- After the other refusals, points whose total is zero or less fail with `means.TotalNotPositive`, which has that `total`. No points still give an empty table.
+
 ## Your own rule
 A `Rule` says where an item is, and how to summarize, combine and compare groups. `summarize` and `combine` may fail, and their failure is passed on. To choose a peak, it's also a `PeakRule`, which gives a block's error as an Int, an F64 or a `Cost` of your own. Errors that add up to NaN fail with `NanError`. If a rule is only safe on some items, it can say which in `accepts`. That's checked on every call, which panics if it's false.
 
@@ -113,6 +137,8 @@ A table takes its fit's time, and then time that grows with **the square of the 
 | 1,000 points in 1,000 blocks, with no limit | 0.2 s | under 0.1 s |
 | The same, with at most 20 bands | 0.7 s | 0.4 s |
 
+A table above zero searches twice, so it takes up to about twice as long as one by means.
+
 A lookup is a binary search of the bands, and a million took about 10 ms.
 
 ## What's proved
@@ -135,6 +161,7 @@ For their tables, in one direction or with a peak:
 - Every band has at least `min_weight`, and there are at most `max_bands`.
 - No other grouping of the fit's blocks within those limits has a smaller error. Choosing among them uses no floats.
 - `tabulate` and `tabulate_peak` always end, and are refused just for the three reasons above. They never panic, if they have enough memory and stack.
+- All of that goes for `tabulate_above_zero` and `tabulate_peak_above_zero` too, with their extra limit and their fourth reason. No band has a total of zero or less, and no other grouping whose totals are above zero has a smaller error within the limits.
 - `look_up` gives the band and the place described above, or none for an empty table, and never panics.
 
 It's also proved that `fitted()` gives each item its block's summary.
@@ -148,9 +175,9 @@ The proofs are checked for Int positions, and `fitted()` for Int summaries. To p
 - **`Mean.to_float`** returns the nearest float and doesn't panic. That's tested against exact fractions.
 - **Pooling by your own rule** gives each block the summary of its own items.
 - **A fit's equal neighbors stay apart, and a refusal gives the right reason** and numbers.
-- **Which table wins a tie,** and so that neighboring bands never have equal values.
+- **Which table wins a tie,** and so that neighboring bands never have equal values, or for a table above zero, that it's the joined one whenever that has the least error.
 - **Tables and lookups with positions that aren't Ints,** including NaN. test/importer.sh releases a program that uses them.
 - **A peak by your own rule** has the least error, on the condition under "Your own rule", and its errors never add up to NaN. That's tested on sample rules, with F64 errors of every size. To prove that yours gets the best peak, show that it meets `peaks.is_sound` and `peaks.compares_exactly`, as proofs/median_peak.stet does. That can't be shown for F64 errors.
 - **Stack and speed.** The recursions halve their input or go down a number's 64 bits, but no bound on their depth or time is proved. test/large.stet runs 100,000 points in awkward shapes, and test/large_tables.stet runs the tables under "Speed".
 
-Fits by means and medians are also compared with slow, plain versions on generated inputs, including the largest values and weights. Their tables are compared with the best of all groupings, found by trying each one.
+Fits by means and medians are also compared with slow, plain versions on generated inputs, including the largest values and weights. Their tables are compared with the best of all groupings, found by trying each one, and those above zero also with joining one band at a time.
