@@ -142,31 +142,35 @@ A table above zero searches twice, so it takes up to about twice as long as one 
 A lookup is a binary search of the bands, and a million took about 10 ms.
 
 ## What's proved
-For `means`, `medians`, and a rule whose answers come from arbitrary tables (proved.stet), in one direction or with a peak:
+The proofs are checked for Int positions. Other types of position run the same code, but are only tested. "Never panics" assumes enough memory and stack.
+
+For every fit, in one direction or with a peak:
 - The blocks are consecutive, and every item is in exactly one.
 - Items at the same position share a block.
 - The blocks follow the direction, or rise as far as `top` and then fall. For a peak by your own rule, that needs an `is_below` that never puts two summaries each below the other.
 
-For `means` and `medians`, where another fit may have any fractions as its values, but only one at each position:
+For rules of your own, those three are proved on a stand-in rule with Int summaries, which may give any answers at all (proved.stet). They don't say that your rule returns, or never panics.
+
+For fits by means and medians, compared with any fit that gives each position one value, whole or fractional:
 - With means, each block has exactly the total and the weight of its points. With medians, its summary is their lower weighted median.
 - No fit in the same direction has a smaller weighted squared error than `means.fit`'s, or a smaller weighted absolute error than `medians.fit`'s.
 - No fit with one peak has a smaller absolute error than `medians.fit_peak`'s, and none that's as good starts its falling part earlier.
 - The same goes for `means.fit_peak` and squared error, **provided that its shortcut in floats is right**, which is only tested (see below).
-- `fit` and `fit_peak` always end, and are refused only for unsorted points or too much weight. They never panic, if they have enough memory and stack.
+- `fit` and `fit_peak` always end, and are refused only for unsorted points or too much weight. They never panic.
 
 For their tables, in one direction or with a peak:
 - The bands are made of whole blocks of the fit. They cover every item once, in order, and never split a position.
 - They follow the direction, or rise as far as `top` and then fall.
 - Each has its points' first and last position, their weight, and their exact total or their lower median.
 - Every band has at least `min_weight`, and there are at most `max_bands`.
-- No other grouping of the fit's blocks within those limits has a smaller error. Choosing among them uses no floats.
-- `tabulate` and `tabulate_peak` always end, and are refused just for the three reasons above. They never panic, if they have enough memory and stack.
-- All of that goes for `tabulate_above_zero` and `tabulate_peak_above_zero` too, with their extra limit and their fourth reason. No band has a total of zero or less, and no other grouping whose totals are above zero has a smaller error within the limits.
-- `look_up` gives the band and the place described above, or none for an empty table, and never panics.
+- No other grouping of the fit's blocks within your limits has a smaller error. A table that splits a block might.
+- In a table above zero, no band has a total of zero or less. That counts as one of your limits.
+- Making a table always ends, and never panics. It's refused just for a limit under 1, for points that a fit refuses or that weigh too little, or, in a table above zero, for points whose total is zero or less.
+- `look_up` gives the band and the place described under "Tables of bands", or none for an empty table, and never panics.
 
-It's also proved that `fitted()` gives each item its block's summary.
+It's also proved, for Int summaries, that `fitted()` gives each item its block's summary.
 
-The proofs are checked for Int positions, and `fitted()` for Int summaries. To prove one for your own types, put the claim on your function that calls the package. With a rule of your own, they're about the calls that return.
+To prove one of these for your own types, put the claim on your function that calls the package. **For tables, that may not go through, even with Int positions,** and then you can't release until you take the claim out. REVIEWS.md has two such cases.
 
 `stet add` still counts guards and calls of `panic`, since it doesn't read these proofs. Those checks stay in the program, but no fit or table by means or medians can fail one.
 
@@ -175,8 +179,9 @@ The proofs are checked for Int positions, and `fitted()` for Int summaries. To p
 - **`Mean.to_float`** returns the nearest float and doesn't panic. That's tested against exact fractions.
 - **Pooling by your own rule** gives each block the summary of its own items.
 - **A fit's equal neighbors stay apart, and a refusal gives the right reason** and numbers.
-- **Which table wins a tie,** and so that neighboring bands never have equal values, or for a table above zero, that it's the joined one whenever that has the least error.
-- **Tables and lookups with positions that aren't Ints,** including NaN. test/importer.sh releases a program that uses them.
+- **Which table wins a tie.** That includes the rule that an ordinary table's neighbors never have equal values.
+- **A table above zero is the joined one** whenever no other has less error.
+- **Positions that aren't Ints,** including NaN, in fits, tables and lookups. test/importer.sh releases a program that uses them.
 - **A peak by your own rule** has the least error, on the condition under "Your own rule", and its errors never add up to NaN. That's tested on sample rules, with F64 errors of every size. To prove that yours gets the best peak, show that it meets `peaks.is_sound` and `peaks.compares_exactly`, as proofs/median_peak.stet does. That can't be shown for F64 errors.
 - **Stack and speed.** The recursions halve their input or go down a number's 64 bits, but no bound on their depth or time is proved. test/large.stet runs 100,000 points in awkward shapes, and test/large_tables.stet runs the tables under "Speed".
 
