@@ -28,3 +28,41 @@ I tried these, through a program that imports the package:
 - **A generous `max_bands` is far slower than none.** Values 0 to 999 in at most 500 bands took 51 s by means, 49 s by medians and 121 s above zero, against 1 to 2 s for at most 20. README.md warns of this, and the ticket only asked for speed up to 20.
 - **A user's own rule can miss the best peak without warning,** as README.md says. With squared error from F64 sums, values 1, 4, 0, 9, 2 fit as 1, 2, 2, 9, 2. Adding 10^9 to each gives 3.5, 3.5, 3.5, 3.5, 2 above that offset, with six times the error. With the smoothed rate (total + 1) / (count + 2), values 2, 3, 2, 3 get an error of 5, where another cut has 3.92.
 - **A point's position can hold a NaN inside a tuple,** though NOTES.md says that a NaN position beside any other is unsorted. Positions (1, NaN), (2, 0), (3, NaN) and (4, NaN) make a table, in which looking up (1, 0) or (4, 0) has no answer.
+
+## 2027-01-08, a second review, at 0f2a877
+I found no wrong answer and no panic. I found one bug, which is a much wider form of bug 2 above. The code hasn't changed since that review, so both of its bugs are still open.
+
+I tried these, through programs that import the package:
+- 45,000 random inputs of up to 30 items, with nine rules of my own: quantiles, medians that break their ties in odd ways, errors with a dead zone, and midranges. Every peak had the least error that a separate model found. So did the rising and falling fits, which I compared for all but the midranges.
+- 2,000 peaks by means of up to 2,000 points. Scaling the values and weights, adding 2^61, or splitting each point in two changed no block.
+- Tables with a peak for a million points at 300 positions, in seven awkward shapes. Medians took at most 6.1 s, and means 0.15 s.
+- Dates and Decimals as positions, and medians of values that differ at every bit, also inside tasks. A JavaScript build gave the same answers.
+- About 40 releases of a user's program, with and without claims and `must` lines.
+
+### Bugs
+1. **A program that makes a table above zero can't be released if it has a claim, even one that has nothing to do with the package.**
+   - Input: `stet new user tool empty`, add the package, make this src/main.stet, and run `stet release`.
+     ```stet
+     import stats/isotonic/means
+
+     fn capped(n: Int) -> Int {
+       claim result <= 10
+
+       min(10, n)
+     }
+
+     fn main() {
+       Console.print("{capped(Env.args().size)}")
+       points = [means.Point.of(1, 3)]
+       Console.print("{means.tabulate_above_zero(points, :rising).bands.size}")
+     }
+     ```
+   - Right answer: a release. SPEC.md asks for a package that other programs import, and `capped` neither calls it nor gets a value from it. README.md only warns about a claim of a table's rule, on a function that calls the package.
+   - What it did: `release: FAILED: the claim at deps/stats.isotonic/proofs/mean_table.stet:138 isn't proved.` `stet prove --thorough` fails there too. `stet prove deps` passes, but the release still fails after it. The program is released if the claim is deleted, or if it calls `means.tabulate` instead.
+   - **Stet's own starter has such a claim.** A project from `stet new user tool` stops releasing once its `main` calls `tabulate_above_zero`, though the user has written no claim at all.
+   - With `capped` beside them, these fail too: `tabulate_peak_above_zero`, `tabulate_above_zero` with F64 positions, and README.md's example under "No rate of zero".
+   - So does a plain `means.tabulate` with the `List<F64>` positions that test/importer.sh uses, which also fails at isotonic.stet:307. It was released with Int, F64, Text and tuple positions, as was `medians.tabulate` with the first three.
+
+### For the owner to decide
+- **A program that says `must not panic` can't be released if it calls `means.fit` or `medians.fit`,** even with Int positions, though README.md says that they're proved never to panic. Means are refused for a guard at isotonic.stet:125, and medians for the recursion at tally.stet:124. README.md says that guards stay and that no depth is proved, but not that this follows. `must only panic explicitly` is released, and so is `claim never panics` on a caller of `means.fit`.
+- **A peak can take longer than the 5 s that README.md gives as its slowest for a million points.** `means.fit_peak` of `Point.of_total(i, i, i + 1)`, for i from 0 to 999,999, took 6 to 8 s. With 10^12 added to each total and weight, it took 12 to 15 s. That's still seconds, and the inputs are contrived.
