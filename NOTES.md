@@ -1,8 +1,7 @@
 # Notes
 
 ## Open questions about the spec
-1. **Should rule 10 give way to simply joining a band whose total is zero or less?** The ticket that added totals above zero asks for that join, but it can miss the least error. Values 0, 10, 11, rising, in at most 2 bands, join into 21/3, where 10/2 and 11/1 meet every limit with less error. For now rule 10 wins, on just the inputs where they clash. A user who mends such a table by hand gets a different one.
-2. **Should the joined table win a tie?** For now it does, since the ticket asks for it and rule 10 allows it. So values 0, 4, 2 with a peak give 4/2 and 2/1, which are equal neighbors, where the usual rule for ties would give one band at 6/3.
+None.
 
 ## Rules that must always hold
 1. The blocks are consecutive, and every item is in exactly one.
@@ -17,6 +16,7 @@
 10. No other grouping of the fit's blocks within my limits has a smaller error. Totals above zero count as a limit.
 11. When I ask for totals above zero, no band in my table has a total of zero or less.
 12. When I don't, that limit changes no fit or table.
+13. A program that I could release without calling the package is never refused because one of the package's own claims isn't proved.
 
 ## Other rules
 - A fit's neighbors with equal summaries stay apart, so "only rise" means "never fall".
