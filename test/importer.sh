@@ -2,16 +2,10 @@
 # Releases a program that makes tables whose positions are lists. Some of the package's proofs don't
 # go through for those, so this fails if a user's release comes to depend on one. It would if a
 # function with a `proved require` were `pub` and not `internal`.
-set -e
-package=$PWD
-folder=$(mktemp -d)
-trap 'rm -rf "$folder"' EXIT
-stet new "$folder/user" tool empty
-cd "$folder/user"
-rm -f src/*.tests
-stet add "$package" stats/isotonic
+. test/support/user.sh
+start_project tool empty
 
-cat > src/main.stet <<'END'
+expect_release '3/1 4' 5/2 5/2 <<'END'
 import stats/isotonic/means
 import stats/isotonic/medians
 
@@ -28,6 +22,3 @@ fn main() {
   Console.print("{means.tabulate_peak_above_zero(zero_first).table.bands[0].summary}")
 }
 END
-
-stet release
-test "$(out/main)" = "$(printf '3/1 4\n5/2\n5/2')"
