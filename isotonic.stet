@@ -30,6 +30,10 @@ pub trait Rule {
   // have to fit. Pooling panics if it isn't, so that proofs about the rule can assume it.
   accepts(self, _items: [Self.Item]) -> Bool uses nothing { true }
 
+  // So is this. It says whether `combine` is safe to use on two summaries, which should follow from
+  // `accepts` and `describes`. Pooling panics if it isn't.
+  can_combine(self, _earlier: Self.Summary, _later: Self.Summary) -> Bool uses nothing { true }
+
   // This is optional, and only for proofs. It states something that `summarize` makes true of a
   // block and `combine` keeps true, and pooling then claims it of each block that it returns.
   spec describes(
@@ -54,6 +58,12 @@ pub Unsorted is Shown {
   fn text(self) -> Text { "the items aren't sorted by position, at index {@index}" }
 }
 
+// A rule's `can_combine` was false. This is passed up to where its items were accepted, and panics
+// there, since only there is enough known to prove that it never happens.
+internal data CannotCombine {}
+
+internal fn rule_is_unsafe() -> never { panic("a rule can't combine items that it accepted") }
+
 // Pools items that are sorted by position. It summarizes each item once, combines fewer times than
 // that, and compares at most twice for each item.
 pub fn pool<R: Rule>(items: [R.Item], direction: Direction, rule: R) -> Fit<R.Summary>
@@ -69,7 +79,10 @@ pub fn pool<R: Rule>(items: [R.Item], direction: Direction, rule: R) -> Fit<R.Su
   claim if is_sorted(items, rule) { never fails Unsorted { .. } } else { fails Unsorted { .. } }
 
   check_sorted(items, rule)
-  blocks = pool_range(items, 0, items.size, direction, rule)
+  blocks = pool_range(items, 0, items.size, direction, rule) catch CannotCombine(_) {
+    rule_is_unsafe()
+  }
+
   proof cuts_separate(items, blocks, rule)
   Fit { blocks }
 }
@@ -98,6 +111,9 @@ internal fn check_sorted<R: Rule>(items: [R.Item], rule: R) {
 }
 
 // Pools the items in `first..end`.
+//
+// Code that takes a rule puts what it needs in its claims' conditions, and never in a
+// `proved require`. Every user's release would have to prove that, and can't for some rules.
 internal fn pool_range<R: Rule>(
   items: [R.Item],
   first: Size,
@@ -105,16 +121,20 @@ internal fn pool_range<R: Rule>(
   direction: Direction,
   rule: R,
 ) -> List<Block<R.Summary>> {
-  proved require rule.accepts(items) and first <= end and is_cut(items, end, rule)
-  claim if succeeds { is_fit(items, result, first, end, direction, rule) }
-  claim if succeeds {
+  spec is_valid = rule.accepts(items) and is_cut(items, end, rule)
+  require first <= end <= items.size
+  claim if is_valid { never fails CannotCombine {} }
+  claim if is_valid and succeeds { is_fit(items, result, first, end, direction, rule) }
+  claim if is_valid and succeeds {
     every block in result { is_cut(items, block.end, rule) }
   }
 
   var blocks = List<Block<R.Summary>>(), start = first
   while start < end {
     // The blocks are always a finished fit of the items so far.
-    invariant start <= end and is_fit(items, blocks, first, start, direction, rule)
+    invariant if is_valid {
+      start <= end and is_fit(items, blocks, first, start, direction, rule)
+    }
 
     // No block ends inside a position.
     invariant every block in blocks { is_cut(items, block.end, rule) }
@@ -133,14 +153,14 @@ internal fn pool_range<R: Rule>(
 // Returns one block of the items from `start` on that share its position.
 internal fn block_at<R: Rule>(items: [R.Item], start: Size, rule: R) -> Block<R.Summary> {
   require start < items.size
-  proved require rule.accepts(items)
+  claim if rule.accepts(items) { never fails CannotCombine {} }
   claim if succeeds { result.start == start and start < result.end <= items.size }
   claim if succeeds { is_cut(items, result.end, rule) }
   claim if succeeds {
     every at in start + 1..result.end { not is_cut(items, at, rule) }
   }
 
-  claim if succeeds {
+  claim if rule.accepts(items) and succeeds {
     is_described(items, result, :rising, rule) and is_described(items, result, :falling, rule)
   }
 
@@ -148,10 +168,12 @@ internal fn block_at<R: Rule>(items: [R.Item], start: Size, rule: R) -> Block<R.
   while end < items.size and rule.position(items[end - 1]) == rule.position(items[end]) {
     invariant start < end <= items.size
     invariant every at in start + 1..end { not is_cut(items, at, rule) }
-    invariant rule.describes(items, Block { start, end, summary }, :rising)
-    invariant rule.describes(items, Block { start, end, summary }, :falling)
+    invariant if rule.accepts(items) {
+      rule.describes(items, Block { start, end, summary }, :rising)
+        and rule.describes(items, Block { start, end, summary }, :falling)
+    }
 
-    summary = rule.combine(summary, rule.summarize(items[end]))
+    summary = combined(summary, rule.summarize(items[end]), rule)
     end += 1
   }
 
@@ -168,9 +190,12 @@ internal fn push_pooled<R: Rule>(
   rule: R,
 ) {
   spec first = if (old blocks).is_empty() { (old block).start } else { (old blocks)[0].start }
-  proved require rule.accepts(items) and is_fit(items, blocks, first, block.start, direction, rule)
-  proved require block.start < block.end and is_described(items, block, direction, rule)
-  claim if succeeds { is_fit(items, blocks, first, block.end, direction, rule) }
+  spec is_valid = rule.accepts(items)
+    and is_fit(items, old blocks, first, (old block).start, direction, rule)
+    and (old block).start < (old block).end
+    and is_described(items, old block, direction, rule)
+  claim if is_valid { never fails CannotCombine {} }
+  claim if is_valid and succeeds { is_fit(items, blocks, first, block.end, direction, rule) }
 
   // Only the last block is new.
   claim if succeeds {
@@ -184,10 +209,11 @@ internal fn push_pooled<R: Rule>(
   while blocks.last() is some(before)
       and is_out_of_order(before.summary, last.summary, direction, rule) {
     invariant blocks.size <= unpooled.size and identical(blocks, unpooled[..blocks.size])
-    invariant last.start == (blocks.last()?.end else first)
-      and last.start < last.end
-      and last.end == end
-    invariant is_described(items, last, direction, rule)
+    invariant if is_valid {
+      last.start == (blocks.last()?.end else first) and last.start < last.end and last.end == end
+    }
+
+    invariant if is_valid { is_described(items, last, direction, rule) }
 
     last = merge(items, blocks.remove(blocks.size - 1), last, direction, rule)
   }
@@ -203,22 +229,31 @@ fn merge<R: Rule>(
   _direction: Direction,
   rule: R,
 ) -> Block<R.Summary> {
-  proved require rule.accepts(_items)
-  proved require earlier.start < earlier.end
-    and earlier.end == later.start
-    and later.start < later.end
-  proved require is_described(_items, earlier, _direction, rule)
-  proved require is_described(_items, later, _direction, rule)
-  proved require is_out_of_order(earlier.summary, later.summary, _direction, rule)
+  spec is_valid = rule.accepts(_items)
+    and (old earlier).start < (old earlier).end
+    and (old earlier).end == (old later).start
+    and (old later).start < (old later).end
+    and is_described(_items, old earlier, _direction, rule)
+    and is_described(_items, old later, _direction, rule)
+    and is_out_of_order((old earlier).summary, (old later).summary, _direction, rule)
   claim if succeeds { result.start == earlier.start and result.end == later.end }
-  claim if succeeds { is_described(_items, result, _direction, rule) }
+  claim if is_valid { never fails CannotCombine {} }
+  claim if is_valid and succeeds { is_described(_items, result, _direction, rule) }
 
-  prove rule.describes(_items, earlier, _direction) and rule.describes(_items, later, _direction)
+  prove if is_valid {
+    rule.describes(_items, earlier, _direction) and rule.describes(_items, later, _direction)
+  }
+
   Block {
     start: earlier.start,
     end: later.end,
-    summary: rule.combine(earlier.summary, later.summary),
+    summary: combined(earlier.summary, later.summary, rule),
   }
+}
+
+inline fn combined<R: Rule>(take earlier: R.Summary, take later: R.Summary, rule: R) -> R.Summary {
+  if not rule.can_combine(earlier, later) { fail CannotCombine {} }
+  rule.combine(earlier, later)
 }
 
 fn is_out_of_order<R: Rule>(

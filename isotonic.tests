@@ -1,5 +1,6 @@
 import sim
 import tasks
+import ./peaks { PeakRule }
 
 data Reading { at: F64, value: Int }
 
@@ -67,18 +68,27 @@ expect pool([Int.max_value(), 1], :rising, ByCheckedSum {}) fails Overflow {}
 
 type BySmallSum {}
 
-BySmallSum is Rule {
+BySmallSum is Rule, PeakRule {
   fn position(self, _item: Int) -> Int { 0 }
   fn summarize(self, item: Int) -> Int { item }
   fn combine(self, take earlier: Int, take later: Int) -> Int { earlier + later }
   fn is_below(self, a: Int, b: Int) -> Bool { a < b }
   fn accepts(self, items: [Int]) -> Bool { items.all(item => item is 0..=9) }
+  fn can_combine(self, earlier: Int, later: Int) -> Bool { earlier <= later }
+  fn error(self, _summary: Int) -> Int { 0 }
 }
 
 test "a rule only pools items that it accepts" {
   expect pool([1, 9], :rising, BySmallSum {}).fitted() == [10, 10]
   sim.allow_panics(1)
   expect tasks.isolated(() => pool([1, 10], :rising, BySmallSum {})) fails tasks.StopReport { .. }
+}
+
+test "a rule only combines summaries that it can" {
+  expect peaks.pool([1, 9], BySmallSum {}).fit.fitted() == [10, 10]
+  sim.allow_panics(2)
+  expect tasks.isolated(() => pool([9, 1], :rising, BySmallSum {})) fails tasks.StopReport { .. }
+  expect tasks.isolated(() => peaks.pool([9, 1], BySmallSum {})) fails tasks.StopReport { .. }
 }
 
 test "the blocks cover the items, keep ties together and are in order" (

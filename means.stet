@@ -268,6 +268,11 @@ ByMean<Position> is Rule, PeakRule {
     items.sum(point => i128(point.mean.weight)) <= Int.max_value()
   }
 
+  fn can_combine(self, earlier: Mean, later: Mean) -> Bool {
+    earlier.weight.checked_add(later.weight) is not none
+      and earlier.total.checked_add(later.total) is not none
+  }
+
   spec fn describes(
     self,
     items: [Point<Position>],

@@ -259,6 +259,10 @@ ByMedian<Position> is Rule, PeakRule {
     items.sum(point => i128(point.weight)) <= Int.max_value()
   }
 
+  fn can_combine(self, earlier: Group, later: Group) -> Bool {
+    earlier.values.weight.checked_add(later.values.weight) is not none
+  }
+
   spec fn describes(
     self,
     items: [Point<Position>],

@@ -9,7 +9,7 @@ pub module
 part peak_terms, proofs/best_peak, proofs/least_error
 
 import math
-import ./isotonic { Block, Direction, Fit, Rule, Unsorted }
+import ./isotonic { Block, CannotCombine, Direction, Fit, Rule, Unsorted }
 import ./rivals { Rival, Unit }
 
 // A rule that can also say how badly a summary fits its items.
@@ -106,9 +106,15 @@ pub fn pool<R: PeakRule>(items: [R.Item], rule: R) -> Peak<R.Summary>
   claim if not R.Error.can_be_nan() { never fails NanError {} }
 
   isotonic.check_sorted(items, rule)
-  cut = best_cut(items, rule)
-  var blocks = isotonic.pool_range(items, 0, cut, :rising, rule)
-  fall = isotonic.pool_range(items, cut, items.size, :falling, rule)
+  cut = best_cut(items, rule) catch CannotCombine(_) { isotonic.rule_is_unsafe() }
+  var blocks = isotonic.pool_range(items, 0, cut, :rising, rule) catch CannotCombine(_) {
+    isotonic.rule_is_unsafe()
+  }
+
+  fall = isotonic.pool_range(items, cut, items.size, :falling, rule) catch CannotCombine(_) {
+    isotonic.rule_is_unsafe()
+  }
+
   top = find_top(blocks, fall, rule)
   spec rising = blocks
   spec falling = fall
@@ -156,9 +162,9 @@ fn find_top<R: Rule>(rise: [Block<R.Summary>], fall: [Block<R.Summary>], rule: R
 
 // Returns the index of the first item of the falling part.
 fn best_cut<R: PeakRule>(items: [R.Item], rule: R) -> Size {
-  proved require rule.accepts(items)
+  claim if rule.accepts(items) { never fails CannotCombine {} }
   claim if succeeds { isotonic.is_cut(items, result, rule) }
-  claim if succeeds { is_best_cut(items, result, rule) }
+  claim if rule.accepts(items) and succeeds { is_best_cut(items, result, rule) }
 
   cuts = cuts_between_positions(items, rule)
   forward = Walk { rule, cuts, direction: :rising }
@@ -166,7 +172,10 @@ fn best_cut<R: PeakRule>(items: [R.Item], rule: R) -> Size {
   rises = climb(items, forward)
   falls = climb(items, backward)
   best = best_between(0, cuts.size - 1, rises, falls)
-  proof winner_is_best_cut(items, best, rises, falls, forward, backward)
+  proof if rule.accepts(items) {
+    winner_is_best_cut(items, best, rises, falls, forward, backward)
+  }
+
   cuts[best]
 }
 
@@ -211,22 +220,30 @@ type LastBlock<Error: Cost> { start: Size, error: Error }
 
 // Pools the positions in the order that the walk meets them.
 fn climb<R: PeakRule>(items: [R.Item], walk: Walk<R>) -> Climb<R.Error> {
-  proved require walk.is_for(items)
-  claim if succeeds { result.last_blocks.size == walk.cuts.size - 1 }
-  claim if succeeds { has_least_errors(items, result.last_blocks, walk) }
+  spec is_valid = walk.is_for(items)
+  claim if is_valid { never fails CannotCombine {} }
+  claim if is_valid and succeeds { result.last_blocks.size == walk.cuts.size - 1 }
+  claim if is_valid and succeeds { has_least_errors(items, result.last_blocks, walk) }
 
   var blocks = List<Block<R.Summary>>(), last_blocks = List<LastBlock<R.Error>>()
   for step in 0..walk.cuts.size - 1 {
-    invariant isotonic.is_fit(items, blocks, 0, step, :rising, walk)
     invariant last_blocks.size == step
-      and every block in blocks { is_noted(items, block, last_blocks, walk) }
-    invariant has_least_errors(items, last_blocks, walk)
+    invariant if is_valid {
+      every at in 0..step { last_blocks[at].start <= at }
+    }
+
+    invariant if is_valid { isotonic.is_fit(items, blocks, 0, step, :rising, walk) }
+    invariant if is_valid {
+      every block in blocks { is_noted(items, block, last_blocks, walk) }
+    }
+
+    invariant if is_valid { has_least_errors(items, last_blocks, walk) }
 
     spec earlier = last_blocks
     isotonic.push_pooled(items, edit blocks, walk.block_at(items, step), :rising, walk)
     last = blocks[blocks.size - 1]
     last_blocks.push(LastBlock { start: last.start, error: walk.rule.error(last.summary) })
-    proof {
+    proof if is_valid {
       noted_error_is_right(items, last, last_blocks[step].error, walk)
       prove every at in 0..blocks.size - 1 { is_noted(items, blocks[at], earlier, walk) }
       step_has_least_error(items, blocks, earlier, last_blocks, walk)
@@ -332,6 +349,13 @@ Walk<R> is Rule {
   fn is_below(self, a: R.Summary, b: R.Summary) -> Bool { @rule.is_below(a, b) }
   fn accepts(self, items: [R.Item]) -> Bool { @rule.accepts(items) }
 
+  fn can_combine(self, earlier: R.Summary, later: R.Summary) -> Bool {
+    match @direction {
+      :rising => @rule.can_combine(earlier, later)
+      :falling => @rule.can_combine(later, earlier)
+    }
+  }
+
   spec fn describes(self, items: [R.Item], block: Block<R.Summary>, direction: Direction) -> Bool {
     direction == :rising
       and block.start < block.end < @cuts.size
@@ -341,8 +365,9 @@ Walk<R> is Rule {
 
 // Returns the block of one step. A walk's blocks count steps, and not items.
 fn Walk.block_at(self, items: [R.Item], step: Size) -> Block<R.Summary> {
-  proved require @is_for(items) and step < @cuts.size - 1
-  claim if succeeds {
+  spec is_valid = @is_for(items) and step < @cuts.size - 1
+  claim if is_valid { never fails CannotCombine {} }
+  claim if is_valid and succeeds {
     result.start == step and result.end == step + 1 and @describes(items, result, :rising)
   }
 
