@@ -37,10 +37,10 @@ pub fn tabulate_above_zero<Position: Ordered + Copy>(
   blocks = fit(points, direction).blocks
   proof if not blocks.is_empty() {
     top = if direction == :rising { blocks.size - 1 } else { 0 }
-    grouping.peak_has_no_valley<MeanScorer<Position>>(blocks, top)
+    grouping.peak_has_no_valley<MeanScorer>(blocks, top)
   }
 
-  group_above_zero(points, blocks, limits)
+  tabulate_blocks_above_zero(points, blocks, limits)
 }
 
 // Does the same for `tabulate_peak`.
@@ -73,25 +73,41 @@ pub fn tabulate_peak_above_zero<Position: Ordered + Copy>(
   limits.check()
   peak = fit_peak(points)
   proof if peak.top is some(top) {
-    grouping.peak_has_no_valley<MeanScorer<Position>>(peak.fit.blocks, top)
+    grouping.peak_has_no_valley<MeanScorer>(peak.fit.blocks, top)
   }
 
-  table = group_above_zero(points, peak.fit.blocks, limits)
-  grouping.with_top<Position, MeanScorer<Position>>(table)
+  table = tabulate_blocks_above_zero(points, peak.fit.blocks, limits)
+  grouping.with_top<Position, MeanScorer>(table)
 }
 
-fn group_above_zero<Position: Ordered + Copy>(
+fn tabulate_blocks_above_zero<Position: Ordered + Copy>(
   points: [Point<Position>],
   blocks: [Block<Mean>],
   limits: Limits,
 ) -> Table<Position, Mean> {
-  proved require limits.are_valid() and are_valid(points) and is_partition(points, blocks)
-  proved require grouping.has_no_valley<MeanScorer<Position>>(blocks)
+  spec is_valid = is_task(points, blocks, limits) and grouping.has_no_valley<MeanScorer>(blocks)
+  claim if is_valid { succeeds == can_tabulate_above_zero(points, limits) }
+  claim if is_valid and succeeds { is_best_above_zero(points, blocks, limits, result) }
+  claim if is_valid and succeeds { grouping.keeps_shape<MeanScorer>(result.blocks(), blocks) }
+
+  by_index = numbered(points)
+  proof if is_valid { numbering_changes_nothing(by_index, points, blocks, limits) }
+  table_of(points, group_above_zero(by_index, blocks, limits))
+}
+
+fn group_above_zero(
+  points: [Point<Int>],
+  blocks: [Block<Mean>],
+  limits: Limits,
+) -> List<Block<Mean>> {
+  spec has_no_valley = grouping.has_no_valley<MeanScorer>(blocks)
+  require can_group(points, blocks, limits)
   claim succeeds == can_tabulate_above_zero(points, limits)
-  claim if succeeds { is_best_above_zero(points, blocks, limits, result) }
-  claim if succeeds {
-    grouping.keeps_shape<MeanScorer<Position>>(result.blocks(), blocks)
+  claim if has_no_valley and succeeds {
+    is_best_grouping_above_zero(points, blocks, limits, result)
   }
+
+  claim if has_no_valley and succeeds { grouping.keeps_shape<MeanScorer>(result, blocks) }
 
   // The groupings of the joined blocks are just those whose totals are all above zero. If there are
   // none, the blocks are joined into one, so no refusal waits for a search.
@@ -99,47 +115,30 @@ fn group_above_zero<Position: Ordered + Copy>(
   joined_blocks = join_low_ends(points, blocks, total)
   best = group_blocks(points, joined_blocks, limits)
   if total <= 0 and not points.is_empty() { fail TotalNotPositive { total } }
-  proof joining_first_is_best(points, blocks, joined_blocks, limits, best.blocks())
+  proof if has_no_valley {
+    joining_first_is_best(points, blocks, joined_blocks, limits, best)
+  }
 
   // Joining after the search can waste one of the allowed bands, or take in more blocks than it
   // needs to, so that table is only used if it's as good.
-  plain = groups_of(group_blocks(points, blocks, limits))
+  plain = group_blocks(points, blocks, limits)
   joined = join_low_ends(points, plain, total)
-  proof joining_last_is_allowed(points, blocks, limits, plain, joined)
-  (best_errors, joined_errors) = (errors_of(groups_of(best)), errors_of(joined))
-  proof errors_compare(points, blocks, limits, best.blocks(), joined, best_errors, joined_errors)
-  table = if SquaredError.is_sum_less(best_errors, joined_errors) {
-    best
-  } else {
-    table_of(points, joined)
+  (best_errors, joined_errors) = (errors_of(best), errors_of(joined))
+  proof if has_no_valley {
+    joining_last_is_allowed(points, blocks, limits, plain, joined)
+    errors_compare(points, blocks, limits, best, joined, best_errors, joined_errors)
+    grouping_keeps_shape(points, blocks, limits, best)
+    grouping_keeps_shape(points, blocks, limits, joined)
   }
 
-  proof {
-    bands_are_in_order(points, table)
-    grouping_keeps_shape(points, blocks, limits, table.blocks())
-  }
-
-  table
-}
-
-fn sum_totals<Position: Ordered + Copy>(points: [Point<Position>]) -> i128 {
-  proved require are_valid(points)
-  claim result == total_of(points, 0, points.size)
-
-  var total: i128 = 0
-  for at, point in points {
-    proof total_fits(points, 0, at + 1)
-    total += point.mean.total
-  }
-
-  total
+  if SquaredError.is_sum_less(best_errors, joined_errors) { best } else { joined }
 }
 
 // Joins each group whose total is zero or less to its higher neighbor, the lowest first, until none
 // is left. The groups have no valley, so the lowest is always at an end. That leaves just the cuts
 // with a total above zero on each side.
-fn join_low_ends<Position: Ordered + Copy>(
-  _points: [Point<Position>],
+fn join_low_ends(
+  _points: [Point<Int>],
   groups: [Block<Mean>],
   whole_total: i128,
 ) -> List<Block<Mean>> {
@@ -164,7 +163,7 @@ fn join_low_ends<Position: Ordered + Copy>(
     }
 
     proof {
-      scorer = MeanScorer<Position> { points: proof_only(_points) }
+      scorer = MeanScorer { points: proof_only(_points) }
       next_block_adds_up(scorer, 0, group)
       next_block_adds_up(scorer, start, group)
     }
@@ -185,31 +184,6 @@ fn join_low_ends<Position: Ordered + Copy>(
 
 fn errors_of(groups: [Block<Mean>]) -> List<SquaredError> {
   groups.map(group => SquaredError { total: group.summary.total, weight: group.summary.weight })
-}
-
-fn groups_of<Position: Ordered + Copy>(table: Table<Position, Mean>) -> List<Block<Mean>> {
-  claim identical(result, table.blocks())
-
-  table.bands.map(band => Block { start: band.start, end: band.end, summary: band.summary })
-}
-
-fn table_of<Position: Ordered + Copy>(
-  points: [Point<Position>],
-  groups: [Block<Mean>],
-) -> Table<Position, Mean> {
-  proved require is_partition(points, groups)
-  claim identical(result.blocks(), groups) and is_labeled(points, result)
-
-  Table {
-    bands: groups.map(group => bands.Band {
-      start: group.start,
-      end: group.end,
-      first_position: points[group.start].position,
-      last_position: points[group.end - 1].position,
-      weight: group.summary.weight,
-      summary: group.summary,
-    }),
-  }
 }
 
 pub spec fn can_tabulate_above_zero<Position: Ordered + Copy>(
@@ -234,12 +208,20 @@ pub spec fn is_best_above_zero<Position: Ordered + Copy>(
   limits: Limits,
   table: Table<Position, Mean>,
 ) -> Bool {
-  is_grouping_above_zero(points, blocks, limits, table.blocks())
+  is_best_grouping_above_zero(points, blocks, limits, table.blocks())
     and is_labeled(points, table)
     and table.is_in_order()
-    and every rival: List<Block<Mean>> {
-      if is_grouping_above_zero(points, blocks, limits, rival) {
-        table_error(points, table.blocks()) <= table_error(points, rival)
-      }
+}
+
+pub spec fn is_best_grouping_above_zero<Position: Ordered + Copy>(
+  points: [Point<Position>],
+  blocks: [Block<Mean>],
+  limits: Limits,
+  groups: [Block<Mean>],
+) -> Bool {
+  is_grouping_above_zero(points, blocks, limits, groups) and every rival: List<Block<Mean>> {
+    if is_grouping_above_zero(points, blocks, limits, rival) {
+      table_error(points, groups) <= table_error(points, rival)
     }
+  }
 }

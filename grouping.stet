@@ -6,7 +6,7 @@
 part grouping_terms, proofs/best_plan, proofs/table_shape
 
 import big { Integer }
-import ./bands { Band, Limits, PeakTable, Table, TooLight }
+import ./bands { Limits, PeakTable, Table, TooLight }
 import ./isotonic { Block, Direction }
 import ./weights { Weight }
 
@@ -68,25 +68,20 @@ pub trait ExactError: Owned + Copy {
   spec exact(self) -> Int
 }
 
-// Returns the best table for the blocks of a fit, and limits that have been checked.
-internal fn tabulate<Position: Ordered + Copy, S: Scorer>(
-  take positions: List<Position>,
+// Returns the best grouping of a fit's blocks, for limits that have been checked.
+internal fn best_grouping<S: Scorer>(
   blocks: [Block<S.Summary>],
   limits: Limits,
   scorer: S,
-) -> Table<Position, S.Summary> {
-  from positions  // They're taken so that the table can hold borrowed ones, such as Strs.
-  proved require are_described(blocks, 0, scorer) and positions.size == scorer.size()
+) -> List<Block<S.Summary>> {
+  proved require are_described(blocks, 0, scorer)
   proved require limits.are_valid() and weighs_parts_less(scorer)
   claim never panics except ["deep recursion"]
   claim terminates
   claim succeeds == (blocks.is_empty() or scorer.weight_of(0, scorer.size()) >= limits.min_weight)
-  claim if succeeds { is_best(result.blocks(), blocks, limits, scorer) }
-  claim if succeeds {
-    every band in result.bands { is_labeled(band, old positions, scorer) }
-  }
+  claim if succeeds { is_best(result, blocks, limits, scorer) }
 
-  if blocks.is_empty() { return Table { bands: [] } }
+  if blocks.is_empty() { return [] }
   weight = scorer.score_prefixes(blocks)[blocks.size - 1].weight
   if weight < limits.min_weight { fail TooLight { weight, min_weight: limits.min_weight } }
 
@@ -100,7 +95,7 @@ internal fn tabulate<Position: Ordered + Copy, S: Scorer>(
     proof new_row_keeps_the_rest(task, before, search, first)
   }
 
-  search.best_table(task, positions)
+  search.best_groups(task)
 }
 
 // The highest band needn't hold the fit's highest block, which may be pooled with low ones.
@@ -292,54 +287,36 @@ fn Search.add_first_error(self, id: PlanId, edit errors: List<S.Error>) -> PlanI
   plan.rest
 }
 
-fn Search.best_table<S: Scorer, Position: Ordered + Copy>(
-  self,
-  task: Task<S>,
-  take positions: List<Position>,
-) -> Table<Position, S.Summary> {
-  from positions
-  proved require @is_done_from(task, 0)
-    and task.is_heavy_from(0)
-    and positions.size == task.scorer.size()
-  claim is_best(result.blocks(), task.blocks, task.limits, task.scorer)
-  claim every band in result.bands { is_labeled(band, old positions, task.scorer) }
+fn Search.best_groups(self, task: Task<S>) -> List<Block<S.Summary>> {
+  proved require @is_done_from(task, 0) and task.is_heavy_from(0)
+  claim is_best(result, task.blocks, task.limits, task.scorer)
 
   spec max_bands = task.limits.max_bands else task.blocks.size
   proof found_plan_is_best(task, self, 0, max_bands)
-  var chosen = List<Band<Position, S.Summary>>()
+  var groups = List<Block<S.Summary>>()
   var id = @find(0, task.limits.max_bands else task.blocks.size)
     else panic("one band of all the blocks meets the limits")
   spec whole = @best[0][id.index]
   while id.first < task.blocks.size {
-    spec groups = chosen.map(band => band.block())
-
     invariant @leads_on(id)
     invariant isotonic.covers(
       groups,
       0,
       if id.first == 0 { 0 } else { task.blocks[id.first - 1].end },
     )
-    invariant every band in chosen { is_labeled(band, positions, task.scorer) }
     invariant every group in groups { is_allowed(group, task.blocks, task.limits, task.scorer) }
     invariant total_error(groups, task.scorer) + @error_at(id) == whole.error.exact
-    invariant chosen.size + @count_at(id) == whole.band_count
+    invariant groups.size + @count_at(id) == whole.band_count
     decreases task.blocks.size - id.first
 
     plan = @best[id.first][id.index]
     (start, end) = (task.blocks[id.first].start, task.blocks[plan.rest.first - 1].end)
-    chosen.push(Band {
-      start,
-      end,
-      first_position: positions[start],
-      last_position: positions[end - 1],
-      weight: plan.first_band.weight,
-      summary: plan.first_band.summary,
-    })
-
-    proof band_adds_its_error(task, groups, chosen, plan.first_band)
+    spec earlier = groups
+    groups.push(Block { start, end, summary: plan.first_band.summary })
+    proof band_adds_its_error(task, earlier, groups, plan.first_band)
     id = plan.rest
   }
 
-  proof bounded_table_is_best(task, chosen.map(band => band.block()))
-  Table { bands: chosen }
+  proof bounded_table_is_best(task, groups)
+  groups
 }

@@ -95,17 +95,6 @@ pub spec fn is_best<S: Scorer>(
   }
 }
 
-pub spec fn is_labeled<Position: Ordered + Copy, S: Scorer>(
-  band: Band<Position, S.Summary>,
-  positions: [Position],
-  scorer: S,
-) -> Bool {
-  band.start < band.end <= positions.size
-    and identical(band.first_position, positions[band.start])
-    and identical(band.last_position, positions[band.end - 1])
-    and band.weight == scorer.weight_of(band.start, band.end)
-}
-
 // A block is at or below a level just when its points' surplus at that level isn't negative.
 pub spec fn levels_balance<S: Scorer>(scorer: S) -> Bool {
   opaque

@@ -268,6 +268,16 @@ fn is_out_of_order<R: Rule>(
   }
 }
 
+// Whether the blocks are consecutive, and each of `size` items is in exactly one.
+internal fn share_out<Summary: Owned>(blocks: [Block<Summary>], size: Size) -> Bool {
+  claim result == covers(blocks, 0, size)
+
+  (blocks.last()?.end else 0) == size and every at, block in blocks {
+    block.start == (if at == 0 { 0 } else { blocks[at - 1].end })
+      and block.start < block.end <= size
+  }
+}
+
 // The blocks are consecutive, and each index in `start..end` is in exactly one.
 pub spec fn covers<Summary: Owned>(blocks: [Block<Summary>], start: Int, end: Int) -> Bool {
   if blocks.is_empty() { return start == end }

@@ -140,7 +140,7 @@ pub fn tabulate<Position: Ordered + Copy>(
   claim if succeeds { follows(result.blocks(), direction) }
 
   limits.check()
-  group_blocks(points, fit(points, direction).blocks, limits)
+  tabulate_blocks(points, fit(points, direction).blocks, limits)
 }
 
 // Groups the blocks of `fit_peak` in the same way.
@@ -169,41 +169,118 @@ pub fn tabulate_peak<Position: Ordered + Copy>(
   limits.check()
   peak = fit_peak(points)
   proof if peak.top is some(top) {
-    grouping.peak_has_no_valley<MeanScorer<Position>>(peak.fit.blocks, top)
+    grouping.peak_has_no_valley<MeanScorer>(peak.fit.blocks, top)
   }
 
-  table = group_blocks(points, peak.fit.blocks, limits)
-  grouping.with_top<Position, MeanScorer<Position>>(table)
+  table = tabulate_blocks(points, peak.fit.blocks, limits)
+  grouping.with_top<Position, MeanScorer>(table)
 }
 
-fn group_blocks<Position: Ordered + Copy>(
+fn tabulate_blocks<Position: Ordered + Copy>(
   points: [Point<Position>],
   blocks: [Block<Mean>],
   limits: Limits,
 ) -> Table<Position, Mean> {
-  proved require limits.are_valid() and are_valid(points) and is_partition(points, blocks)
-  claim succeeds == can_tabulate(points, limits)
-  claim if succeeds { is_best_table(points, blocks, limits, result) }
-  claim if succeeds {
-    grouping.keeps_shape<MeanScorer<Position>>(result.blocks(), blocks)
+  spec is_valid = is_task(points, blocks, limits)
+  claim if is_valid { succeeds == can_tabulate(points, limits) }
+  claim if is_valid and succeeds { is_best_table(points, blocks, limits, result) }
+  claim if is_valid and succeeds { grouping.keeps_shape<MeanScorer>(result.blocks(), blocks) }
+
+  by_index = numbered(points)
+  proof if is_valid { numbering_changes_nothing(by_index, points, blocks, limits) }
+  table_of(points, group_blocks(by_index, blocks, limits))
+}
+
+// Gives each point its index in place of its position. A user's release proves the search's
+// `proved require` lines again, and this way their own type of position can't make that fail.
+fn numbered<Position: Ordered + Copy>(points: [Point<Position>]) -> List<Point<Int>> {
+  claim is_numbering(result, points)
+
+  List.filled_by(points.size, at => Point { position: at, mean: points[at].mean })
+}
+
+fn table_of<Position: Ordered + Copy>(
+  points: [Point<Position>],
+  groups: [Block<Mean>],
+) -> Table<Position, Mean> {
+  require isotonic.share_out(groups, points.size)
+  claim identical(result.blocks(), groups)
+  claim if are_valid(points) and is_partition(points, groups) {
+    is_labeled(points, result) and result.is_in_order()
   }
 
-  scorer = MeanScorer<Position> { points: proof_only(points) }
-  table = grouping.tabulate(points.map(point => point.position), blocks, limits, scorer)
-  proof {
-    best_score_is_least_error(points, blocks, limits, table.blocks(), scorer)
-    bands_are_in_order(points, table)
-    scorer_balances(scorer)
-    grouping.groups_keep_shape(table.blocks(), blocks, scorer)
+  table = Table {
+    bands: groups.map(group => bands.Band {
+      start: group.start,
+      end: group.end,
+      first_position: points[group.start].position,
+      last_position: points[group.end - 1].position,
+      weight: group.summary.weight,
+      summary: group.summary,
+    }),
   }
 
+  proof if are_valid(points) and is_partition(points, groups) { bands_are_in_order(points, table) }
   table
 }
 
-type MeanScorer<Position: Ordered + Copy> { points: ProofOnly<List<Point<Position>>> }
+fn group_blocks(points: [Point<Int>], blocks: [Block<Mean>], limits: Limits) -> List<Block<Mean>> {
+  require can_group(points, blocks, limits)
+  claim succeeds == can_tabulate(points, limits)
+  claim if succeeds { is_best_grouping(points, blocks, limits, result) }
+  claim if succeeds { grouping.keeps_shape<MeanScorer>(result, blocks) }
+
+  scorer = MeanScorer { points: proof_only(points) }
+  groups = grouping.best_grouping(blocks, limits, scorer)
+  proof {
+    best_score_is_least_error(points, blocks, limits, groups, scorer)
+    scorer_balances(scorer)
+    grouping.groups_keep_shape(groups, blocks, scorer)
+  }
+
+  groups
+}
+
+// Any fit's blocks pass. Testing that keeps the fit's own proofs out of a user's release.
+fn can_group(points: [Point<Int>], blocks: [Block<Mean>], limits: Limits) -> Bool {
+  claim result == (is_numbered(points) and is_task(points, blocks, limits))
+
+  limits.check() catch _ { return false }
+  weights.check_total(points, point => point.mean.weight) catch _ { return false }
+  for at, point in points {
+    if point.position != at { return false }
+  }
+
+  isotonic.share_out(blocks, points.size)
+    and blocks.all(block => is_mean_of(block.summary, points[block.start..block.end]))
+}
+
+fn is_mean_of(mean: Mean, points: [Point<Int>]) -> Bool {
+  proved require points.sum(point => point.mean.weight) <= Int.max_value()
+  claim result
+    == (mean.total == points.sum(point => point.mean.total)
+      and mean.weight == points.sum(point => point.mean.weight))
+
+  mean.total == sum_totals(points) and mean.weight == points.sum(point => point.mean.weight)
+}
+
+fn sum_totals(points: [Point<Int>]) -> i128 {
+  proved require points.sum(point => point.mean.weight) <= Int.max_value()
+  claim result == total_of(points, 0, points.size)
+
+  var total: i128 = 0
+  for at, point in points {
+    proof total_fits(points, 0, at + 1)
+    total += point.mean.total
+  }
+
+  total
+}
+
+type MeanScorer { points: ProofOnly<List<Point<Int>>> }
   claim @points.sum(point => point.mean.weight) <= Int.max_value()
 
-MeanScorer<Position> is Scorer {
+MeanScorer is Scorer {
   fn is_below(a: Mean, b: Mean) -> Bool { a.is_below(b) }
 
   fn score_prefixes(self, blocks: [Block<Mean>]) -> List<Score<Mean, SquaredError>> {
@@ -268,11 +345,6 @@ ByMean<Position> is Rule, PeakRule {
     items.sum(point => i128(point.mean.weight)) <= Int.max_value()
   }
 
-  fn can_combine(self, earlier: Mean, later: Mean) -> Bool {
-    earlier.weight.checked_add(later.weight) is not none
-      and earlier.total.checked_add(later.total) is not none
-  }
-
   spec fn describes(
     self,
     items: [Point<Position>],
@@ -280,6 +352,11 @@ ByMean<Position> is Rule, PeakRule {
     direction: Direction,
   ) -> Bool {
     has_exact_sums(items, block) and is_balanced(items, block, direction)
+  }
+
+  fn can_combine(self, earlier: Mean, later: Mean) -> Bool {
+    earlier.weight.checked_add(later.weight) is not none
+      and earlier.total.checked_add(later.total) is not none
   }
 
   fn error(self, summary: Mean) -> SquaredError {

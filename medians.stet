@@ -107,7 +107,7 @@ pub fn tabulate<Position: Ordered + Copy>(
   claim if succeeds { follows(result.blocks(), direction) }
 
   limits.check()
-  group_blocks(points, fit(points, direction).blocks, limits)
+  tabulate_blocks(points, fit(points, direction).blocks, limits)
 }
 
 // Groups the blocks of `fit_peak` in the same way.
@@ -139,20 +139,68 @@ pub fn tabulate_peak<Position: Ordered + Copy>(
     grouping.peak_has_no_valley<MedianScorer>(peak.fit.blocks, top)
   }
 
-  table = group_blocks(points, peak.fit.blocks, limits)
+  table = tabulate_blocks(points, peak.fit.blocks, limits)
   grouping.with_top<Position, MedianScorer>(table)
 }
 
-fn group_blocks<Position: Ordered + Copy>(
+fn tabulate_blocks<Position: Ordered + Copy>(
   points: [Point<Position>],
   blocks: [Block<Int>],
   limits: Limits,
 ) -> Table<Position, Int> {
-  proved require limits.are_valid() and are_valid(points) and is_partition(points, blocks)
-  proved require every block in blocks { has_lower_median(points, block) }
+  spec is_valid = is_task(points, blocks, limits)
+  claim if is_valid { succeeds == can_tabulate(points, limits) }
+  claim if is_valid and succeeds { is_best_table(points, blocks, limits, result) }
+  claim if is_valid and succeeds { grouping.keeps_shape<MedianScorer>(result.blocks(), blocks) }
+
+  by_index = numbered(points)
+  proof if is_valid { numbering_changes_nothing(by_index, points, blocks, limits) }
+  table_of(points, group_blocks(by_index, blocks, limits))
+}
+
+// Gives each point its index in place of its position. A user's release proves the search's
+// `proved require` lines again, and this way their own type of position can't make that fail.
+fn numbered<Position: Ordered + Copy>(points: [Point<Position>]) -> List<Point<Int>> {
+  claim is_numbering(result, points)
+
+  List.filled_by(points.size, at => Point {
+    position: at,
+    value: points[at].value,
+    weight: points[at].weight,
+  })
+}
+
+fn table_of<Position: Ordered + Copy>(
+  points: [Point<Position>],
+  groups: [Block<Int>],
+) -> Table<Position, Int> {
+  require isotonic.share_out(groups, points.size)
+  require points.sum(point => i128(point.weight)) <= Int.max_value()
+  claim identical(result.blocks(), groups)
+  claim if are_valid(points) and is_partition(points, groups) {
+    is_labeled(points, result) and result.is_in_order()
+  }
+
+  table = Table {
+    bands: groups.map(group => bands.Band {
+      start: group.start,
+      end: group.end,
+      first_position: points[group.start].position,
+      last_position: points[group.end - 1].position,
+      weight: points[group.start..group.end].sum(point => point.weight),
+      summary: group.summary,
+    }),
+  }
+
+  proof if are_valid(points) and is_partition(points, groups) { bands_are_in_order(points, table) }
+  table
+}
+
+fn group_blocks(points: [Point<Int>], blocks: [Block<Int>], limits: Limits) -> List<Block<Int>> {
+  require can_group(points, blocks, limits)
   claim succeeds == can_tabulate(points, limits)
-  claim if succeeds { is_best_table(points, blocks, limits, result) }
-  claim if succeeds { grouping.keeps_shape<MedianScorer>(result.blocks(), blocks) }
+  claim if succeeds { is_best_grouping(points, blocks, limits, result) }
+  claim if succeeds { grouping.keeps_shape<MedianScorer>(result, blocks) }
 
   entries = List.filled_by(points.size, index => {
     Entry { value: points[index].value, index, weight: points[index].weight }
@@ -161,15 +209,34 @@ fn group_blocks<Position: Ordered + Copy>(
   proof same_sums(points, entries, 0, points.size, 0)
   scorer = MedianScorer { ranking: Ranking.new(entries) }
   proof scorer_agrees(points, scorer)
-  table = grouping.tabulate(points.map(point => point.position), blocks, limits, scorer)
+  groups = grouping.best_grouping(blocks, limits, scorer)
   proof {
-    best_score_is_least_error(points, blocks, limits, table.blocks(), scorer)
-    bands_are_in_order(points, table)
+    best_score_is_least_error(points, blocks, limits, groups, scorer)
     scorer_balances(scorer)
-    grouping.groups_keep_shape(table.blocks(), blocks, scorer)
+    grouping.groups_keep_shape(groups, blocks, scorer)
   }
 
-  table
+  groups
+}
+
+// Any fit's blocks pass. Testing that keeps the fit's own proofs out of a user's release.
+fn can_group(points: [Point<Int>], blocks: [Block<Int>], limits: Limits) -> Bool {
+  claim result == (is_numbered(points) and is_task(points, blocks, limits))
+
+  limits.check() catch _ { return false }
+  weights.check_total(points, point => point.weight) catch _ { return false }
+  for at, point in points {
+    if point.position != at { return false }
+  }
+
+  isotonic.share_out(blocks, points.size)
+    and blocks.all(block => is_median_of(block.summary, points[block.start..block.end]))
+}
+
+fn is_median_of(median: Int, points: [Point<Int>]) -> Bool {
+  below = points.sum(point => i128(if point.value < median { point.weight } else { 0 }))
+  up_to = points.sum(point => i128(if point.value <= median { point.weight } else { 0 }))
+  2 * below < points.sum(point => i128(point.weight)) <= 2 * up_to
 }
 
 type MedianScorer { ranking: Ranking }
@@ -259,10 +326,6 @@ ByMedian<Position> is Rule, PeakRule {
     items.sum(point => i128(point.weight)) <= Int.max_value()
   }
 
-  fn can_combine(self, earlier: Group, later: Group) -> Bool {
-    earlier.values.weight.checked_add(later.values.weight) is not none
-  }
-
   spec fn describes(
     self,
     items: [Point<Position>],
@@ -270,6 +333,10 @@ ByMedian<Position> is Rule, PeakRule {
     direction: Direction,
   ) -> Bool {
     holds_its_points(items, block) and is_balanced(items, block, direction)
+  }
+
+  fn can_combine(self, earlier: Group, later: Group) -> Bool {
+    earlier.values.weight.checked_add(later.values.weight) is not none
   }
 
   fn error(self, summary: Group) -> AbsoluteError { AbsoluteError { amount: summary.median.error } }

@@ -271,16 +271,15 @@ proof fn first_band_is_tried<S: Scorer>(
   }
 }
 
-proof fn band_adds_its_error<Position: Ordered + Copy, S: Scorer>(
+proof fn band_adds_its_error<S: Scorer>(
   task: Task<S>,
   earlier: [Block<S.Summary>],
-  chosen: [Band<Position, S.Summary>],
+  groups: [Block<S.Summary>],
   score: Score<S.Summary, S.Error>,
 ) {
-  spec groups = chosen.map(band => band.block())
-  spec last = chosen[earlier.size].block()
+  spec last = groups[earlier.size]
 
-  require chosen.size == earlier.size + 1, identical(groups, earlier + [last])
+  require groups.size == earlier.size + 1, identical(groups, earlier + [last])
   require is_score(score, last.start, last.end, task.scorer), identical(last.summary, score.summary)
 
   claim total_error(groups, task.scorer) == total_error(earlier, task.scorer) + score.error.exact()

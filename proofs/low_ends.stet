@@ -4,27 +4,19 @@
 
 part of means
 
-spec fn can_end_band<Position: Ordered + Copy>(points: [Point<Position>], end: Int) -> Bool {
+spec fn can_end_band(points: [Point<Int>], end: Int) -> Bool {
   end == points.size
     or (0 <= end < points.size and 0 < total_of(points, 0, end) < total_of(points, 0, points.size))
 }
 
 // The block ends with one of the groups, at a cut that's kept.
-spec fn is_joined<Position: Ordered + Copy>(
-  points: [Point<Position>],
-  groups: [Block<Mean>],
-  block: Block<Mean>,
-) -> Bool {
+spec fn is_joined(points: [Point<Int>], groups: [Block<Mean>], block: Block<Mean>) -> Bool {
   has_exact_sums(points, block) and can_end_band(points, block.end) and any group in groups {
     group.end == block.end and group.summary.weight <= block.summary.weight
   }
 }
 
-spec fn is_joining<Position: Ordered + Copy>(
-  points: [Point<Position>],
-  groups: [Block<Mean>],
-  joined: [Block<Mean>],
-) -> Bool {
+spec fn is_joining(points: [Point<Int>], groups: [Block<Mean>], joined: [Block<Mean>]) -> Bool {
   is_partition(points, joined)
     and joined.size <= groups.size
     and (every block in joined { is_joined(points, groups, block) })
@@ -33,15 +25,16 @@ spec fn is_joining<Position: Ordered + Copy>(
     }
 }
 
-proof fn total_fits<Position: Ordered + Copy>(points: [Point<Position>], start: Int, end: Int) {
-  require are_valid(points), 0 <= start <= end <= points.size
+proof fn total_fits(points: [Point<Int>], start: Int, end: Int) {
+  require points.sum(point => point.mean.weight) <= Int.max_value(),
+    0 <= start <= end <= points.size
   claim i128.min_value() <= total_of(points, start, end) <= i128.max_value()
 
   total_is_within_ints(points, start, end)
 }
 
-proof fn grouping_keeps_shape<Position: Ordered + Copy>(
-  points: [Point<Position>],
+proof fn grouping_keeps_shape(
+  points: [Point<Int>],
   blocks: [Block<Mean>],
   limits: Limits,
   groups: [Block<Mean>],
@@ -49,21 +42,21 @@ proof fn grouping_keeps_shape<Position: Ordered + Copy>(
   require are_valid(points),
     is_partition(points, blocks),
     is_grouping(points, blocks, limits, groups)
-  claim grouping.keeps_shape<MeanScorer<Position>>(groups, blocks)
+  claim grouping.keeps_shape<MeanScorer>(groups, blocks)
 
-  scorer = MeanScorer<Position> { points: proof_only(points) }
+  scorer = MeanScorer { points: proof_only(points) }
   scorer_balances(scorer)
   grouping.groups_keep_shape(groups, blocks, scorer)
 }
 
-proof fn kept_cuts_give_totals_above_zero<Position: Ordered + Copy>(
-  points: [Point<Position>],
+proof fn kept_cuts_give_totals_above_zero(
+  points: [Point<Int>],
   blocks: [Block<Mean>],
   limits: Limits,
   groups: [Block<Mean>],
 ) {
   require can_tabulate_above_zero(points, limits), is_partition(points, blocks)
-  require grouping.has_no_valley<MeanScorer<Position>>(blocks)
+  require grouping.has_no_valley<MeanScorer>(blocks)
   require is_grouping(points, blocks, limits, groups)
   require every group in groups { can_end_band(points, group.end) }
   claim every group in groups { group.summary.total > 0 }
@@ -79,17 +72,12 @@ proof fn kept_cuts_give_totals_above_zero<Position: Ordered + Copy>(
     }
 
     prove every at in 1..last { groups[at].summary.total > 0 } by {
-      grouping.middle_is_no_valley<MeanScorer<Position>>(groups, at)
+      grouping.middle_is_no_valley<MeanScorer>(groups, at)
     }
   }
 }
 
-proof fn running_total_rises<Position: Ordered + Copy>(
-  points: [Point<Position>],
-  groups: [Block<Mean>],
-  first: Int,
-  last: Int,
-) {
+proof fn running_total_rises(points: [Point<Int>], groups: [Block<Mean>], first: Int, last: Int) {
   require is_partition(points, groups), 0 <= first <= last < groups.size
   require every group in groups { group.summary.total > 0 }
   decreases last
@@ -99,10 +87,7 @@ proof fn running_total_rises<Position: Ordered + Copy>(
   if first < last { running_total_rises(points, groups, first, last - 1) }
 }
 
-proof fn totals_above_zero_use_kept_cuts<Position: Ordered + Copy>(
-  points: [Point<Position>],
-  groups: [Block<Mean>],
-) {
+proof fn totals_above_zero_use_kept_cuts(points: [Point<Int>], groups: [Block<Mean>]) {
   require is_partition(points, groups), every group in groups { group.summary.total > 0 }
   claim every group in groups { can_end_band(points, group.end) }
 
@@ -113,15 +98,15 @@ proof fn totals_above_zero_use_kept_cuts<Position: Ordered + Copy>(
   }
 }
 
-proof fn joining_first_is_best<Position: Ordered + Copy>(
-  points: [Point<Position>],
+proof fn joining_first_is_best(
+  points: [Point<Int>],
   blocks: [Block<Mean>],
   joined: [Block<Mean>],
   limits: Limits,
   groups: [Block<Mean>],
 ) {
   require can_tabulate_above_zero(points, limits), is_partition(points, blocks)
-  require grouping.has_no_valley<MeanScorer<Position>>(blocks)
+  require grouping.has_no_valley<MeanScorer>(blocks)
   require is_joining(points, blocks, joined), is_best_grouping(points, joined, limits, groups)
   claim is_grouping_above_zero(points, blocks, limits, groups)
   claim every rival: List<Block<Mean>> {
@@ -139,23 +124,23 @@ proof fn joining_first_is_best<Position: Ordered + Copy>(
   kept_cuts_give_totals_above_zero(points, blocks, limits, groups)
 }
 
-proof fn joining_last_is_allowed<Position: Ordered + Copy>(
-  points: [Point<Position>],
+proof fn joining_last_is_allowed(
+  points: [Point<Int>],
   blocks: [Block<Mean>],
   limits: Limits,
   groups: [Block<Mean>],
   joined: [Block<Mean>],
 ) {
   require can_tabulate_above_zero(points, limits), is_partition(points, blocks)
-  require grouping.has_no_valley<MeanScorer<Position>>(blocks)
+  require grouping.has_no_valley<MeanScorer>(blocks)
   require is_grouping(points, blocks, limits, groups), is_joining(points, groups, joined)
   claim is_grouping_above_zero(points, blocks, limits, joined)
 
   kept_cuts_give_totals_above_zero(points, blocks, limits, joined)
 }
 
-proof fn errors_add_up<Position: Ordered + Copy>(
-  scorer: MeanScorer<Position>,
+proof fn errors_add_up(
+  scorer: MeanScorer,
   groups: [Block<Mean>],
   errors: [SquaredError],
   count: Int,
@@ -174,8 +159,8 @@ spec fn are_errors_of(groups: [Block<Mean>], errors: [SquaredError]) -> Bool {
   }
 }
 
-proof fn errors_compare<Position: Ordered + Copy>(
-  points: [Point<Position>],
+proof fn errors_compare(
+  points: [Point<Int>],
   blocks: [Block<Mean>],
   limits: Limits,
   a: [Block<Mean>],
@@ -190,7 +175,7 @@ proof fn errors_compare<Position: Ordered + Copy>(
     table_error(points, b) <= table_error(points, a)
   }
 
-  scorer = MeanScorer<Position> { points: proof_only(points) }
+  scorer = MeanScorer { points: proof_only(points) }
   groupings_agree(points, blocks, limits, a, scorer)
   groupings_agree(points, blocks, limits, b, scorer)
   errors_add_up(scorer, a, a_errors, a.size)

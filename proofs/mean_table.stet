@@ -3,11 +3,7 @@
 
 part of means
 
-proof fn next_block_adds_up<Position: Ordered + Copy>(
-  scorer: MeanScorer<Position>,
-  start: Size,
-  block: Block<Mean>,
-) {
+proof fn next_block_adds_up(scorer: MeanScorer, start: Size, block: Block<Mean>) {
   spec points = scorer.points
 
   require start <= block.start, has_exact_sums(points, block)
@@ -20,8 +16,8 @@ proof fn next_block_adds_up<Position: Ordered + Copy>(
   claim Int.min_value() * weight <= total <= Int.max_value() * weight
 }
 
-proof fn sums_are_score<Position: Ordered + Copy>(
-  scorer: MeanScorer<Position>,
+proof fn sums_are_score(
+  scorer: MeanScorer,
   score: Score<Mean, SquaredError>,
   start: Size,
   end: Size,
@@ -32,12 +28,7 @@ proof fn sums_are_score<Position: Ordered + Copy>(
   claim grouping.is_score(score, start, end, scorer)
 }
 
-proof fn error_expands<Position: Ordered + Copy>(
-  points: [Point<Position>],
-  start: Int,
-  end: Int,
-  level: Int,
-) {
+proof fn error_expands(points: [Point<Int>], start: Int, end: Int, level: Int) {
   require 0 <= start <= end <= points.size
   decreases end
 
@@ -49,10 +40,7 @@ proof fn error_expands<Position: Ordered + Copy>(
   if start < end { error_expands(points, start, end - 1, level) }
 }
 
-proof fn group_has_its_error<Position: Ordered + Copy>(
-  scorer: MeanScorer<Position>,
-  group: Block<Mean>,
-) {
+proof fn group_has_its_error(scorer: MeanScorer, group: Block<Mean>) {
   spec points = scorer.points
 
   require has_exact_sums(points, group)
@@ -66,11 +54,7 @@ proof fn group_has_its_error<Position: Ordered + Copy>(
 }
 
 // A score leaves out the squares of the points' own values.
-proof fn prefix_has_its_error<Position: Ordered + Copy>(
-  scorer: MeanScorer<Position>,
-  groups: [Block<Mean>],
-  count: Int,
-) {
+proof fn prefix_has_its_error(scorer: MeanScorer, groups: [Block<Mean>], count: Int) {
   require grouping.are_described(groups, 0, scorer), 0 <= count <= groups.size
   decreases count
 
@@ -85,12 +69,12 @@ proof fn prefix_has_its_error<Position: Ordered + Copy>(
   }
 }
 
-proof fn groupings_agree<Position: Ordered + Copy>(
-  points: [Point<Position>],
+proof fn groupings_agree(
+  points: [Point<Int>],
   blocks: [Block<Mean>],
   limits: Limits,
   groups: [Block<Mean>],
-  scorer: MeanScorer<Position>,
+  scorer: MeanScorer,
 ) {
   require identical(scorer.points, points), is_partition(points, blocks)
   claim is_grouping(points, blocks, limits, groups)
@@ -106,12 +90,12 @@ proof fn groupings_agree<Position: Ordered + Copy>(
   }
 }
 
-proof fn best_score_is_least_error<Position: Ordered + Copy>(
-  points: [Point<Position>],
+proof fn best_score_is_least_error(
+  points: [Point<Int>],
   blocks: [Block<Mean>],
   limits: Limits,
   groups: [Block<Mean>],
-  scorer: MeanScorer<Position>,
+  scorer: MeanScorer,
 ) {
   require identical(scorer.points, points),
     is_partition(points, blocks),
@@ -128,16 +112,6 @@ proof fn best_score_is_least_error<Position: Ordered + Copy>(
   }
 }
 
-proof fn bands_are_in_order<Position: Ordered + Copy>(
-  points: [Point<Position>],
-  table: Table<Position, Mean>,
-) {
-  require are_valid(points),
-    is_labeled(points, table),
-    isotonic.covers(table.blocks(), 0, points.size)
-  claim table.is_in_order()
-}
-
 proof fn levels_compare_as_means(a: Mean, b: Mean) {
   about a.level(), b.level()
 
@@ -147,11 +121,7 @@ proof fn levels_compare_as_means(a: Mean, b: Mean) {
     == (b.total * a.weight - a.total * b.weight) * squared_error.common_factor()
 }
 
-proof fn block_balances<Position: Ordered + Copy>(
-  scorer: MeanScorer<Position>,
-  block: Block<Mean>,
-  level: Int,
-) {
+proof fn block_balances(scorer: MeanScorer, block: Block<Mean>, level: Int) {
   require scorer.describes(block)
   claim grouping.balances(block, level, scorer)
 
@@ -159,7 +129,7 @@ proof fn block_balances<Position: Ordered + Copy>(
     == (level - block.summary.level()) * block.summary.weight
 }
 
-proof fn scorer_balances<Position: Ordered + Copy>(scorer: MeanScorer<Position>) {
+proof fn scorer_balances(scorer: MeanScorer) {
   claim grouping.levels_balance(scorer)
 
   prove every block: Block<Mean> {
@@ -168,5 +138,122 @@ proof fn scorer_balances<Position: Ordered + Copy>(scorer: MeanScorer<Position>)
     }
   } by {
     block_balances(scorer, block, level.exact)
+  }
+}
+
+// The blocks are those of a fit, and the limits have been checked.
+spec fn is_task<Position: Ordered + Copy>(
+  points: [Point<Position>],
+  blocks: [Block<Mean>],
+  limits: Limits,
+) -> Bool {
+  limits.are_valid() and are_valid(points) and is_partition(points, blocks)
+}
+
+spec fn is_numbered(points: [Point<Int>]) -> Bool {
+  every at, point in points { point.position == at }
+}
+
+spec fn is_numbering<Position: Ordered + Copy>(
+  by_index: [Point<Int>],
+  points: [Point<Position>],
+) -> Bool {
+  by_index.size == points.size
+    and is_numbered(by_index)
+    and every at, point in by_index { point.mean == points[at].mean }
+}
+
+proof fn numbering_keeps_sums<Position: Ordered + Copy>(
+  by_index: [Point<Int>],
+  points: [Point<Position>],
+  start: Int,
+  end: Int,
+  level: Int,
+) {
+  require is_numbering(by_index, points), 0 <= start <= end <= points.size
+  decreases end
+
+  spec (copies, own) = (by_index[start..end], points[start..end])
+  claim copies.sum(point => point.mean.total) == own.sum(point => point.mean.total)
+  claim copies.sum(point => point.mean.weight) == own.sum(point => point.mean.weight)
+  claim error_around(by_index, start, end, level) == error_around(points, start, end, level)
+
+  if start < end {
+    numbering_keeps_sums(by_index, points, start, end - 1, level)
+  }
+}
+
+proof fn numbering_keeps_grouping<Position: Ordered + Copy>(
+  by_index: [Point<Int>],
+  points: [Point<Position>],
+  blocks: [Block<Mean>],
+  limits: Limits,
+  groups: [Block<Mean>],
+) {
+  require is_numbering(by_index, points), is_task(points, blocks, limits)
+  claim every group in groups {
+    has_exact_sums(by_index, group) == has_exact_sums(points, group)
+      and error_around(by_index, group.start, group.end, group.summary.level())
+        == error_around(points, group.start, group.end, group.summary.level())
+  } by {
+    if group.start <= group.end <= points.size {
+      numbering_keeps_sums(by_index, points, group.start, group.end, group.summary.level())
+    }
+  }
+
+  claim is_grouping(by_index, blocks, limits, groups) == is_grouping(points, blocks, limits, groups)
+  claim table_error(by_index, groups) == table_error(points, groups)
+}
+
+proof fn numbering_changes_nothing<Position: Ordered + Copy>(
+  by_index: [Point<Int>],
+  points: [Point<Position>],
+  blocks: [Block<Mean>],
+  limits: Limits,
+) {
+  require is_numbering(by_index, points), is_task(points, blocks, limits)
+  claim is_task(by_index, blocks, limits)
+  claim can_tabulate(by_index, limits) == can_tabulate(points, limits)
+  claim can_tabulate_above_zero(by_index, limits) == can_tabulate_above_zero(points, limits)
+  claim every groups: List<Block<Mean>> {
+    is_grouping(by_index, blocks, limits, groups) == is_grouping(points, blocks, limits, groups)
+      and table_error(by_index, groups) == table_error(points, groups)
+  } by {
+    numbering_keeps_grouping(by_index, points, blocks, limits, groups)
+  }
+
+  numbering_keeps_sums(by_index, points, 0, points.size, 0)
+  numbering_keeps_grouping(by_index, points, blocks, limits, blocks)
+}
+
+proof fn positions_are_in_order<Position: Ordered + Copy>(
+  points: [Point<Position>],
+  earlier: Int,
+  later: Int,
+) {
+  require are_valid(points), 0 <= earlier < later < points.size
+  decreases later
+  claim points[earlier].position <= points[later].position
+
+  if earlier + 1 < later { positions_are_in_order(points, earlier, later - 1) }
+}
+
+proof fn bands_are_in_order<Position: Ordered + Copy>(
+  points: [Point<Position>],
+  table: Table<Position, Mean>,
+) {
+  require are_valid(points),
+    is_labeled(points, table),
+    isotonic.covers(table.blocks(), 0, points.size)
+  claim table.is_in_order()
+
+  grouping.ends_are_in_order(table.blocks(), points.size)
+  prove every later in 0..table.bands.size {
+    every earlier in 0..later {
+      table.bands[earlier].first_position <= table.bands[later].first_position
+    }
+  } by {
+    prove table.blocks()[earlier].start < table.blocks()[later].start
+    positions_are_in_order(points, table.bands[earlier].start, table.bands[later].start)
   }
 }

@@ -7,19 +7,13 @@ spec fn MedianScorer.entries_in(self, start: Int, end: Int) -> [Entry] {
   if 0 <= start <= end <= @ranking.entries.size { @ranking.entries[start..end] } else { [] }
 }
 
-spec fn are_entries<Position: Ordered + Copy>(entries: [Entry], points: [Point<Position>]) -> Bool {
+spec fn are_entries(entries: [Entry], points: [Point<Int>]) -> Bool {
   entries.size == points.size and every at, entry in entries {
     entry.value == points[at].value and entry.weight == points[at].weight
   }
 }
 
-proof fn same_sums<Position: Ordered + Copy>(
-  points: [Point<Position>],
-  entries: [Entry],
-  start: Int,
-  end: Int,
-  level: Int,
-) {
+proof fn same_sums(points: [Point<Int>], entries: [Entry], start: Int, end: Int, level: Int) {
   require are_entries(entries, points), 0 <= start <= end <= points.size
   decreases end
 
@@ -35,11 +29,7 @@ proof fn same_sums<Position: Ordered + Copy>(
   if start < end { same_sums(points, entries, start, end - 1, level) }
 }
 
-spec fn MedianScorer.agrees_on<Position: Ordered + Copy>(
-  self,
-  points: [Point<Position>],
-  block: Block<Int>,
-) -> Bool {
+spec fn MedianScorer.agrees_on(self, points: [Point<Int>], block: Block<Int>) -> Bool {
   @describes(block) == has_lower_median(points, block)
     and @error_of(block) == block_error(points, block)
     and if block.start <= block.end <= points.size {
@@ -47,7 +37,7 @@ spec fn MedianScorer.agrees_on<Position: Ordered + Copy>(
     }
 }
 
-proof fn scorer_agrees<Position: Ordered + Copy>(points: [Point<Position>], scorer: MedianScorer) {
+proof fn scorer_agrees(points: [Point<Int>], scorer: MedianScorer) {
   require are_entries(scorer.ranking.entries, points)
   claim every block: Block<Int> { scorer.agrees_on(points, block) } by {
     if block.start <= block.end <= points.size {
@@ -82,8 +72,8 @@ proof fn median_is_score(
   }
 }
 
-proof fn groupings_agree<Position: Ordered + Copy>(
-  points: [Point<Position>],
+proof fn groupings_agree(
+  points: [Point<Int>],
   blocks: [Block<Int>],
   limits: Limits,
   groups: [Block<Int>],
@@ -100,8 +90,8 @@ proof fn groupings_agree<Position: Ordered + Copy>(
   prove every group in groups { scorer.agrees_on(points, group) }
 }
 
-proof fn best_score_is_least_error<Position: Ordered + Copy>(
-  points: [Point<Position>],
+proof fn best_score_is_least_error(
+  points: [Point<Int>],
   blocks: [Block<Int>],
   limits: Limits,
   groups: [Block<Int>],
@@ -122,16 +112,6 @@ proof fn best_score_is_least_error<Position: Ordered + Copy>(
   }
 }
 
-proof fn bands_are_in_order<Position: Ordered + Copy>(
-  points: [Point<Position>],
-  table: Table<Position, Int>,
-) {
-  require are_valid(points),
-    is_labeled(points, table),
-    isotonic.covers(table.blocks(), 0, points.size)
-  claim table.is_in_order()
-}
-
 proof fn block_balances(scorer: MedianScorer, block: Block<Int>, level: Int) {
   require scorer.describes(block)
   claim grouping.balances(block, level, scorer)
@@ -149,5 +129,130 @@ proof fn scorer_balances(scorer: MedianScorer) {
     }
   } by {
     block_balances(scorer, block, level.exact)
+  }
+}
+
+// The blocks are those of a fit, and the limits have been checked.
+spec fn is_task<Position: Ordered + Copy>(
+  points: [Point<Position>],
+  blocks: [Block<Int>],
+  limits: Limits,
+) -> Bool {
+  limits.are_valid()
+    and are_valid(points)
+    and is_partition(points, blocks)
+    and every block in blocks { has_lower_median(points, block) }
+}
+
+spec fn is_numbered(points: [Point<Int>]) -> Bool {
+  every at, point in points { point.position == at }
+}
+
+spec fn is_numbering<Position: Ordered + Copy>(
+  by_index: [Point<Int>],
+  points: [Point<Position>],
+) -> Bool {
+  by_index.size == points.size and is_numbered(by_index) and every at, point in by_index {
+    point.value == points[at].value and point.weight == points[at].weight
+  }
+}
+
+proof fn numbering_keeps_sums<Position: Ordered + Copy>(
+  by_index: [Point<Int>],
+  points: [Point<Position>],
+  start: Int,
+  end: Int,
+  level: Int,
+) {
+  require is_numbering(by_index, points), 0 <= start <= end <= points.size
+  decreases end
+
+  spec (copies, own) = (by_index[start..end], points[start..end])
+  claim copies.sum(point => point.weight) == own.sum(point => point.weight)
+  claim copies.sum(point => if point.value < level { point.weight } else { 0 })
+    == own.sum(point => if point.value < level { point.weight } else { 0 })
+  claim copies.sum(point => if point.value <= level { point.weight } else { 0 })
+    == own.sum(point => if point.value <= level { point.weight } else { 0 })
+  claim copies.sum(point => (point.value - level).abs() * point.weight)
+    == own.sum(point => (point.value - level).abs() * point.weight)
+
+  if start < end {
+    numbering_keeps_sums(by_index, points, start, end - 1, level)
+  }
+}
+
+proof fn numbering_keeps_grouping<Position: Ordered + Copy>(
+  by_index: [Point<Int>],
+  points: [Point<Position>],
+  blocks: [Block<Int>],
+  limits: Limits,
+  groups: [Block<Int>],
+) {
+  require is_numbering(by_index, points), is_task(points, blocks, limits)
+  claim every group in groups {
+    has_lower_median(by_index, group) == has_lower_median(points, group)
+      and block_error(by_index, group) == block_error(points, group)
+      and if group.start <= group.end <= points.size {
+        weight_of(by_index, group.start, group.end) == weight_of(points, group.start, group.end)
+      }
+  } by {
+    if group.start <= group.end <= points.size {
+      numbering_keeps_sums(by_index, points, group.start, group.end, group.summary)
+    }
+  }
+
+  claim is_grouping(by_index, blocks, limits, groups) == is_grouping(points, blocks, limits, groups)
+  claim fit_error(by_index, groups) == fit_error(points, groups)
+}
+
+proof fn numbering_changes_nothing<Position: Ordered + Copy>(
+  by_index: [Point<Int>],
+  points: [Point<Position>],
+  blocks: [Block<Int>],
+  limits: Limits,
+) {
+  require is_numbering(by_index, points), is_task(points, blocks, limits)
+  claim is_task(by_index, blocks, limits)
+  claim can_tabulate(by_index, limits) == can_tabulate(points, limits)
+  claim every groups: List<Block<Int>> {
+    is_grouping(by_index, blocks, limits, groups) == is_grouping(points, blocks, limits, groups)
+      and fit_error(by_index, groups) == fit_error(points, groups)
+  } by {
+    numbering_keeps_grouping(by_index, points, blocks, limits, groups)
+  }
+
+  numbering_keeps_sums(by_index, points, 0, points.size, 0)
+  numbering_keeps_grouping(by_index, points, blocks, limits, blocks)
+}
+
+proof fn positions_are_in_order<Position: Ordered + Copy>(
+  points: [Point<Position>],
+  earlier: Int,
+  later: Int,
+) {
+  require are_valid(points), 0 <= earlier < later < points.size
+  decreases later
+  claim points[earlier].position <= points[later].position
+
+  if earlier + 1 < later { positions_are_in_order(points, earlier, later - 1) }
+}
+
+proof fn bands_are_in_order<Position: Ordered + Copy>(
+  points: [Point<Position>],
+  table: Table<Position, Int>,
+) {
+  require are_valid(points),
+    is_labeled(points, table),
+    isotonic.covers(table.blocks(), 0, points.size)
+  claim table.is_in_order()
+
+  grouping.ends_are_in_order(table.blocks(), points.size)
+  prove every later in 0..table.bands.size {
+    every earlier in 0..later {
+      table.bands[earlier].first_position <= table.bands[later].first_position
+    }
+  } by {
+    prove table.blocks()[earlier].start < table.blocks()[later].start
+    positions_are_in_order(points, table.bands[earlier].start, table.bands[later].start)
   }
 }

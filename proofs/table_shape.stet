@@ -27,7 +27,7 @@ proof fn surplus_is_in_some_block<S: Scorer>(
   }
 }
 
-proof fn ends_are_in_order<Summary: Owned>(blocks: [Block<Summary>], size: Int) {
+internal proof fn ends_are_in_order<Summary: Owned>(blocks: [Block<Summary>], size: Int) {
   require isotonic.covers(blocks, 0, size)
   claim every later in 0..blocks.size {
     every earlier in 0..later { blocks[earlier].end <= blocks[later].start }
