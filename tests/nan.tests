@@ -54,3 +54,34 @@ test "a NaN inside a tuple is unsorted, unless it's alone" {
   expect call.run([(1, 0.0), (2, 0.0), (3, nan)]) fails Unsorted { index: 2 }
   expect call.run([(1, nan)]) == 1
 }
+
+fn Call.unsorted_at<Position: Ordered + Copy>(self, positions: [Position]) -> Size? {
+  _ = @run(positions) catch Unsorted(unsorted) { return unsorted.index }
+  none
+}
+
+data Stamp { day: Int, parts: (Text, F32) }
+Stamp is Ordered
+
+test "a position that holds a NaN anywhere is treated as a plain NaN is" (
+  are_nan: [Bool],
+  call: Call,
+) {
+  size = are_nan.size
+  floats = List.filled_by(size, at => if are_nan[at] { F64.nan() } else { F64(at) })
+  index = call.unsorted_at(floats)
+  if size > 1 and are_nan.find(true) is some(first) {
+    expect index == max(first, 1)
+  } else {
+    expect index is none
+  }
+
+  // The first part of each of these is enough to order them.
+  tuples = List.filled_by(size, at => (at, floats[at]))
+  lists = List.filled_by(size, at => [F64(at), floats[at]].list())
+  stamps = List.filled_by(size, day => Stamp { day, parts: ("noon", F32(floats[day])) })
+  expect call.unsorted_at(tuples) == index
+  expect call.unsorted_at(lists) == index
+  expect call.unsorted_at(stamps) == index
+  expect call.unsorted_at(lists.map(list => Frozen.of(list))) == index
+}
