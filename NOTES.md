@@ -23,7 +23,7 @@ None.
 - A weight of 0 is refused.
 - When the weight splits evenly, the median is the lower one.
 - A peak's error is squared for means, absolute for medians, and the user's own measure for their own rule. A rule that doesn't meet the condition in rule 6 gets README.md's warning, and no slower search.
-- Unsorted items are refused and never sorted, so that a block's indexes are the caller's own. A NaN position beside any other counts as unsorted.
+- Unsorted items are refused and never sorted, so that a block's indexes are the caller's own. A position that holds a NaN anywhere counts as unsorted beside any other, and is accepted alone.
 - No items give no blocks, and that isn't a failure.
 - Of peaks that fit equally well, the one whose falling part starts earliest is chosen. If their errors are infinite, it may be any of them.
 - A rule's `combine` always gets two adjacent groups, with the earlier one first.

@@ -33,7 +33,7 @@ fn main() {
 - A direction is `:rising` or `:falling`. Neighbors with equal summaries follow both, and aren't pooled.
 - A `Fit` has `blocks`, each with a `summary` of the items in `start..end`. Its `fitted()` gives that summary for each item.
 - A `Peak` has a `fit`, and `top`, the index of its highest block, or none if there are no items.
-- Positions can be of any ordered type, such as Int, F64 or Text. Sort the items by position first, or the call fails with `Unsorted`.
+- Positions can be of any ordered type, such as Int, F64 or Text. Sort the items by position first, or the call fails with `Unsorted`. So it does for a position that holds a NaN anywhere, unless that's the only item.
 - Values, totals and weights are Ints, which keeps the results exact. Give fractions in a smaller unit, such as cents. `Point.of`'s weight is 1 if you leave it out.
 - A weight under 1, or weights that add up to more than an Int holds, fail with a `WeightError`.
 

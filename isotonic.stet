@@ -51,7 +51,7 @@ pub data Block<Summary: Owned> { start: Size, end: Size, summary: Summary }
 
 pub data Fit<Summary: Owned> { blocks: List<Block<Summary>> }
 
-// The item at `index` belongs before the previous one, or one of their positions is NaN.
+// The item at `index` belongs before the previous one, or one of their positions holds a NaN.
 pub data Unsorted { index: Size }
 
 pub Unsorted is Shown {
@@ -105,8 +105,11 @@ internal fn check_sorted<R: Rule>(items: [R.Item], rule: R) {
   claim succeeds == is_sorted(items, rule)
 
   for index in 1..items.size {
-    is_in_order = rule.position(items[index - 1]) <= rule.position(items[index])
-    if not is_in_order { fail Unsorted { index } }
+    (earlier, later) = (rule.position(items[index - 1]), rule.position(items[index]))
+
+    // A tuple that holds a NaN can still be ordered by its earlier parts.
+    has_nan = earlier != earlier or later != later
+    if has_nan or not (earlier <= later) { fail Unsorted { index } }
   }
 }
 
@@ -298,7 +301,14 @@ pub spec fn follows<R: Rule>(blocks: [Block<R.Summary>], direction: Direction, r
 }
 
 pub spec fn is_sorted<R: Rule>(items: [R.Item], rule: R) -> Bool {
-  every at in 1..items.size { rule.position(items[at - 1]) <= rule.position(items[at]) }
+  every at in 1..items.size {
+    are_in_order(rule.position(items[at - 1]), rule.position(items[at]))
+  }
+}
+
+// A position that holds a NaN isn't equal to itself, and isn't in order with any other.
+pub spec fn are_in_order<Position: Ordered>(earlier: Position, later: Position) -> Bool {
+  earlier <= later and earlier == earlier and later == later
 }
 
 // Whether `at` is one of the two ends, or has different positions on each side.

@@ -372,8 +372,9 @@ ByMean<Position> is Rule, PeakRule {
 }
 
 pub spec fn are_valid<Position: Ordered + Copy>(points: [Point<Position>]) -> Bool {
-  points.sum(point => point.mean.weight) <= Int.max_value()
-    and every at in 1..points.size { points[at - 1].position <= points[at].position }
+  points.sum(point => point.mean.weight) <= Int.max_value() and every at in 1..points.size {
+    isotonic.are_in_order(points[at - 1].position, points[at].position)
+  }
 }
 
 // The blocks share out the points, and no position, total or weight is split or lost.

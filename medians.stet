@@ -377,8 +377,9 @@ fn wide_sum(errors: [AbsoluteError]) -> (i128, u64) {
 }
 
 pub spec fn are_valid<Position: Ordered + Copy>(points: [Point<Position>]) -> Bool {
-  points.sum(point => point.weight) <= Int.max_value()
-    and every at in 1..points.size { points[at - 1].position <= points[at].position }
+  points.sum(point => point.weight) <= Int.max_value() and every at in 1..points.size {
+    isotonic.are_in_order(points[at - 1].position, points[at].position)
+  }
 }
 
 // The blocks share out the points, and no position is split.
