@@ -170,9 +170,14 @@ For their tables, in one direction or with a peak:
 
 It's also proved, for Int summaries, that `fitted()` gives each item its block's summary.
 
-To prove one of these for your own types, put the claim on your function that calls the package. **For tables, that may not go through, even with Int positions,** and then you can't release until you take the claim out. REVIEWS.md has two such cases.
-
 `stet add` still counts guards and calls of `panic`, since it doesn't read these proofs. Those checks stay in the program, but no fit or table by means or medians can fail one.
+
+## Releasing a program that uses it
+**Your other claims aren't affected.** If your program has any claim and makes a table or uses medians, its release repeats some of the package's proofs. Those don't depend on your positions or rules.
+
+**To rely on a rule that's proved above,** put the claim on your function that calls the package. That works for every fit and table with Int positions.
+
+**`must not panic` allows `means.fit`, and refuses the other fits and tables.** `medians.fit`, every peak and every table reach a recursion whose depth isn't proved. To use one, write `must only panic explicitly` in place of that line, and begin `main` with `claim never panics except ["deep recursion"]`. Together they rule out every panic but running out of stack or memory.
 
 ## What's only tested
 - **The shortcut in floats.** `means.fit_peak` compares two errors in floats, and goes on to exact fractions if they're close. The exact code is proved. That the floats never decide wrongly is tested against it, including near ties over 40,000 blocks.

@@ -1,0 +1,26 @@
+#!/bin/sh
+# Releases programs that mustn't panic, as README.md says to write them.
+. test/support/user.sh
+start_project tool empty
+
+expect_release 1 <<'END'
+must not panic
+
+import stats/isotonic/means { Point }
+
+fn main() {
+  Console.print("{means.fit([Point.of(0, 3), Point.of(1, 1)], :rising).blocks.size}")
+}
+END
+
+expect_release 1 <<'END'
+must only panic explicitly
+
+import stats/isotonic/medians { Point }
+
+fn main() {
+  claim never panics except ["deep recursion"]
+
+  Console.print("{medians.fit([Point.of(0, 3), Point.of(1, 1)], :rising).blocks.size}")
+}
+END
