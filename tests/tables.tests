@@ -146,6 +146,11 @@ test "blocks with different medians share a band if that adds no error" {
     == [Band { start: 0, end: 3, first_position: 1, last_position: 3, weight: 3, summary: 2 }]
 }
 
+test "a band can end among equal values" {
+  points = List.filled_by(8, at => medians.Point.of(at + 1, if at < 6 { 1 } else { 9 }))
+  expect shown(medians.tabulate(points, :rising, Limits { min_weight: 3 })) == "1-5 at 1, 6-8 at 9"
+}
+
 test "the largest absolute errors are compared exactly" {
   weight = Int.max_value() / 3
   middle = each(-1, 0)

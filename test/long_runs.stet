@@ -1,0 +1,76 @@
+// Makes tables where each unit has its own point, so that a fit has long runs of blocks with equal
+// values. Each took minutes when the search tried every end in those runs.
+import random
+import isotonic/bands { Limits, Table }
+import isotonic/means
+import isotonic/medians
+
+data WrongAnswer { expected: Text, got: Text }
+data TooSlow { about: Text }
+
+const thirty = Limits { min_weight: 30 }
+
+fn timed<Summary: Owned + Copy, E>(
+  label: Str,
+  tabulate: fn() -> Table<Int, Summary> fails E,
+) -> Table<Int, Summary> {
+  start = Clock.monotonic()
+  table = tabulate()
+  time = Clock.monotonic() - start
+  Console.print("{label}: {table.bands.size} bands in {time.ms()} ms")
+  if time > 20s { fail TooSlow { about: label } }
+  table
+}
+
+fn check<Summary: Owned + Copy + Shown, E>(
+  expected: Str,
+  tabulate: fn() -> Table<Int, Summary> fails E,
+) {
+  got = timed(expected, tabulate).bands.map(band => "{band.summary} to {band.end}").join(", ")
+  if got != expected { fail WrongAnswer { expected, got } }
+}
+
+fn by_mean(values: [Int]) -> List<means.Point<Int>> {
+  List.filled_by(values.size, at => means.Point.of(at, values[at]))
+}
+
+fn by_median(values: [Int]) -> List<medians.Point<Int>> {
+  List.filled_by(values.size, at => medians.Point.of(at, values[at]))
+}
+
+// Whether each of 100,000 units failed, from the youngest to the oldest.
+fn study() -> List<Int> {
+  var rng = random.new(1)
+  List.filled_by(100_000, age => if rng.float() < 0.2 * (F64(age) / 100_000.0).powi(4) {
+    1
+  } else {
+    0
+  })
+}
+
+fn check_known_tables() {
+  failures =
+    by_mean(List.filled_by(30_000, at => if at >= 20_000 and at % 100 == 0 { 1 } else { 0 }))
+  ten = Limits { ..thirty, max_bands: 10 }
+  check("0/20000 to 20000, 100/10000 to 30000", () => means.tabulate(failures, :rising))
+  check(
+    "1/20100 to 20100, 99/9900 to 30000",
+    () => means.tabulate_above_zero(failures, :rising, ten),
+  )
+  _ = timed("a study", () => means.tabulate_above_zero(by_mean(study()), :rising, ten))
+
+  ratings = by_median(List.filled_by(50_000, at => 1 + at / 10_000))
+  for limits in [Limits {}, Limits { ..thirty, max_bands: 5 }] {
+    check("1 to 10000, 2 to 20000, 3 to 30000, 4 to 40000, 5 to 50000", () => {
+      medians.tabulate(ratings, :rising, limits)
+    })
+  }
+
+  spike = by_mean(List.filled_by(40_010, at => if 20_000 <= at < 20_010 { 1 } else { 0 }))
+  check("0/19980 to 19980, 10/30 to 20010", () => means.tabulate(spike[..20_010], :rising, thirty))
+  check("0/19980 to 19980, 10/30 to 20010, 0/20000 to 40010", () => {
+    means.tabulate_peak(spike, thirty).table
+  })
+}
+
+fn main() { check_known_tables() }
