@@ -1,5 +1,6 @@
 // Makes tables where each unit has its own point, so that a fit has long runs of blocks with equal
 // values. Each took minutes when the search tried every end in those runs.
+import isotonic { Direction }
 import random
 import isotonic/bands { Limits, Table }
 import isotonic/means
@@ -73,4 +74,50 @@ fn check_known_tables() {
   })
 }
 
-fn main() { check_known_tables() }
+// The values never fall, apart from their noise.
+fn time_every_kind(label: Str, values: [Int], limits: Limits) {
+  hill = values + values.reversed()
+  for direction in Direction.all {
+    slope = if direction == :rising { hill[..values.size] } else { hill[values.size..] }
+    about = "{label}, {direction}"
+    _ = timed("{about}, means", () => means.tabulate(by_mean(slope), direction, limits))
+    _ = timed("{about}, medians", () => medians.tabulate(by_median(slope), direction, limits))
+    _ = timed(
+      "{about}, above zero",
+      () => means.tabulate_above_zero(by_mean(slope), direction, limits),
+    )
+  }
+
+  _ = timed("{label}, peak, means", () => means.tabulate_peak(by_mean(hill), limits).table)
+  _ = timed("{label}, peak, medians", () => medians.tabulate_peak(by_median(hill), limits).table)
+  _ = timed(
+    "{label}, peak, above zero",
+    () => means.tabulate_peak_above_zero(by_mean(hill), limits).table,
+  )
+}
+
+fn main() {
+  check_known_tables()
+
+  var rng = random.new(2)
+  inputs = [
+    ("failures", study()),
+    (
+      "costs",
+      List.filled_by(50_000, at => if rng.below(50_000) < at - 20_000 {
+        rng.below(1 << 30)
+      } else {
+        0
+      }),
+    ),
+    ("ratings", List.filled_by(50_000, at => 1 + at / 10_000)),
+    ("noisy ratings", List.filled_by(50_000, at => (at / 10_000 + rng.below(3)).clamp(1, 5))),
+    ("even splits", List.filled_by(50_000, at => 2 * (at / 10_000) + 1 - at % 2)),
+    ("noisy stairs", List.filled_by(50_000, at => at / 2000 + rng.below(5))),
+  ]
+
+  for (label, values) in inputs {
+    time_every_kind("{label}, no limits", values, Limits {})
+    time_every_kind("{label}, both limits", values, Limits { ..thirty, max_bands: 4 })
+  }
+}

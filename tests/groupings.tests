@@ -243,3 +243,71 @@ test "every four small values get the joined table, or else a better one" {
     each(Limits {}, Limits { max_bands: 2 }, Limits { max_bands: 3 }),
   )
 }
+
+// Each position has these values, with a weight of 1.
+fn samples_at(positions: [List<Int>]) -> List<Sample> {
+  var samples = List<Sample>()
+  for position, values in positions {
+    for value in values { samples.push(Sample { position, value, weight: 1 }) }
+  }
+
+  samples
+}
+
+// The other values of a position, as distances from its median.
+type Spread = alone | even(Level) | around(Level, Level)
+
+fn Spread.values(self, median: Int) -> List<Int> {
+  match self {
+    :alone => [median]
+    :even(above) => [median, median + above]
+    :around(below, above) => [median - below, median, median + above]
+  }
+}
+
+test "a long run of equal blocks gets the best grouping" (
+  run: [Spread; 6],
+  before: Level,
+  after: [Level; 2],
+  setup: Setup,
+) {
+  set_time_limit(120s)
+  limits = Limits {
+    min_weight: 1 + setup.sixteenths,
+    max_bands: setup.max_bands.map(most => Int(most)),
+  }
+
+  first = [List.filled(3, Int(before))].list()
+  last = after.map(level => List.filled(3, 3 + level))
+  check_medians(samples_at(first + run.map(spread => spread.values(4)) + last), limits)
+
+  level = samples_at(first + run.map(spread => spread.values(4).map(_ => 4)) + last)
+  check_means(level, limits)
+  check_above_zero(level.map(sample => Sample { ..sample, value: sample.value - 3 }), limits)
+}
+
+fn median_ends(positions: [List<Int>], limits: Limits) -> List<Int> {
+  samples = samples_at(positions)
+  check_medians(samples, limits)
+  points = samples.map(sample => medians.Point.of(sample.position, sample.value))
+  medians.tabulate(points, :rising, limits).bands.map(band => band.last_position)
+}
+
+test "two bands meet deep in a run, where its blocks stop suiting the first" {
+  run: List<List<Int>> = [[1, 2, 2], [1, 2, 2], [2, 2, 3], [2, 2, 3]]
+  positions = [List.filled(9, 1)].list() + run + [List.filled(9, 3)]
+  expect median_ends(positions, Limits { max_bands: 2 }) == [2, 5]
+  check_medians(samples_at(positions.reversed()), Limits { max_bands: 2 })
+}
+
+test "a tie deep in a run goes to the earliest end" {
+  run: List<List<Int>> = [[1], [1], [1, 9], [1, 9], [1, 9], [1, 9]]
+  expect median_ends(run + [List.filled(5, 9)], Limits {}) == [1, 6]
+  expect median_ends(run + [List.filled(5, 9)], Limits { min_weight: 5 }) == [3, 6]
+  expect median_ends([[1], [1, 2], [1, 9], [1, 9], [9]], Limits {}) == [1, 4]
+
+  // The run's least value is midway between the two bands' medians, and then its greatest is.
+  (ones, threes) = (List.filled(9, 1), List.filled(9, 3))
+  expect median_ends([ones, [1, 2, 2], [2], [2], threes], Limits { max_bands: 2 }) == [1, 4]
+  check_medians(samples_at([threes, [2, 2, 3], [2], [2], ones]), Limits { max_bands: 2 })
+}
