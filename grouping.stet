@@ -2,8 +2,10 @@
 //
 // The best grouping of the blocks from any one on is a first band, and then the best grouping of
 // the rest with one band fewer. So this works back from the last block, and tries every first band.
+// Long runs of equal blocks are shortened first, in runs.stet.
 
-part grouping_terms, proofs/best_plan, proofs/table_shape
+part grouping_terms, runs
+part proofs/best_plan, proofs/table_shape, proofs/needless_cuts, proofs/joined_runs
 
 import big { Integer }
 import ./bands { Limits, PeakTable, Table, TooLight }
@@ -21,8 +23,15 @@ internal trait Scorer {
 
   // Scores the band of the first block, of the first two, and so on.
   score_prefixes(self, blocks: [Block<Self.Summary>]) -> List<Score<Self.Summary, Self.Error>>
-    proved require blocks.size > 0 and are_described(blocks, blocks[0].start, self)
+    proved require is_stretch(blocks, self)
     claim result.size == blocks.size and are_scores(result, blocks, self)
+
+  // Suppose that two bands with any values meet somewhere among these blocks, which have one value.
+  // This returns each `end` inside them that could be the earliest place with the least error, or
+  // none if trying them all would be quicker than finding out.
+  best_ends(self, blocks: [Block<Self.Summary>], min_weight: Int) -> Set<Size>?
+    proved require is_level_stretch(blocks, self)
+    claim if result is some(ends) { has_best_ends(ends, blocks, self) }
 
   // The rest is only for proofs. This is the number of points.
   spec size(self) -> Int
@@ -35,6 +44,15 @@ internal trait Scorer {
   // A block's error, as `ExactError.exact` measures it. It may leave out any part that adds up to
   // the same for all tables.
   spec error_of(self, block: Block<Self.Summary>) -> Int
+
+  spec summary_of(self, start: Size, end: Size) -> Self.Summary
+    claim if start < end <= @size() { @describes(Block { start, end, summary: result }) }
+
+  // The error of the first `count` points at any level, times `Error.scale()`.
+  spec error_up_to(self, count: Int, level: Int) -> Int
+
+  // Whether `best_ends` allows for a band at this level.
+  spec expects(self, level: Int) -> Bool
 
   // The value that a summary stands for, as a whole number.
   spec level(summary: Self.Summary) -> Int
@@ -75,19 +93,31 @@ internal fn best_grouping<S: Scorer>(
   scorer: S,
 ) -> List<Block<S.Summary>> {
   proved require are_described(blocks, 0, scorer)
-  proved require limits.are_valid() and weighs_parts_less(scorer)
+  proved require limits.are_valid() and is_sound(scorer) and expects_every_band(scorer, blocks)
   claim never panics except ["deep recursion"]
   claim terminates
   claim succeeds == (blocks.is_empty() or scorer.weight_of(0, scorer.size()) >= limits.min_weight)
   claim if succeeds { is_best(result, blocks, limits, scorer) }
 
   if blocks.is_empty() { return [] }
-  weight = scorer.score_prefixes(blocks)[blocks.size - 1].weight
+  scores = scorer.score_prefixes(blocks)
+  weight = scores[blocks.size - 1].weight
   if weight < limits.min_weight { fail TooLight { weight, min_weight: limits.min_weight } }
 
   task = Task { blocks, limits, scorer }
-  var search = Search<S> { best: List.filled_by(blocks.size, _ => []) }
-  for first in reverse 0..blocks.size {
+  cuts = task.needed_cuts(scores)
+  joined = task.join_between(cuts)
+  best = search_all(Task { blocks: joined, limits, scorer })
+  proof joining_loses_nothing(task, cuts, joined, best)
+  best
+}
+
+fn search_all<S: Scorer>(task: Task<S>) -> List<Block<S.Summary>> {
+  proved require task.is_heavy_from(0)
+  claim is_best(result, task.blocks, task.limits, task.scorer)
+
+  var search = Search<S> { best: List.filled_by(task.blocks.size, _ => []) }
+  for first in reverse 0..task.blocks.size {
     invariant search.is_done_from(task, first)
 
     spec before = search
@@ -121,7 +151,7 @@ internal fn with_top<Position: Ordered + Copy, S: Scorer>(
 
 type Task<S: Scorer> { blocks: [Block<S.Summary>], limits: Limits, scorer: read S }
   claim @blocks.size > 0 and are_described(@blocks, 0, @scorer) and @limits.are_valid()
-  claim weighs_parts_less(@scorer)
+  claim is_sound(@scorer)
 
 // The plans of up to this many bands have to be searched for. No table has more bands than blocks,
 // so a limit that high needs no more search than none does.

@@ -1,4 +1,4 @@
-// What it means for a grouping to be the best, and what a scorer has to meet for `tabulate` to find
+// What it means for a grouping to be the best, and what a scorer has to meet for the search to find
 // that one. Only claims use these.
 
 part of grouping
@@ -7,6 +7,121 @@ part of grouping
 pub spec fn are_described<S: Scorer>(blocks: [Block<S.Summary>], start: Int, scorer: S) -> Bool {
   isotonic.covers(blocks, start, scorer.size())
     and every block in blocks { scorer.describes(block) }
+}
+
+// They're one or more consecutive blocks, and each has the summary of its own points.
+pub spec fn is_stretch<S: Scorer>(blocks: [Block<S.Summary>], scorer: S) -> Bool {
+  last = blocks.last() else return false
+  isotonic.covers(blocks, blocks[0].start, last.end)
+    and last.end <= scorer.size()
+    and every block in blocks { scorer.describes(block) }
+}
+
+pub spec fn is_level_stretch<S: Scorer>(blocks: [Block<S.Summary>], scorer: S) -> Bool {
+  is_stretch(blocks, scorer)
+    and every block in blocks { S.level(block.summary) == S.level(blocks[0].summary) }
+}
+
+pub spec fn is_sound<S: Scorer>(scorer: S) -> Bool {
+  weighs_parts_less(scorer)
+    and levels_balance(scorer)
+    and has_best_summaries(scorer)
+    and blocks_add_up(scorer)
+}
+
+pub spec fn error_at<S: Scorer>(start: Int, end: Int, level: Int, scorer: S) -> Int {
+  scorer.error_up_to(end, level) - scorer.error_up_to(start, level)
+}
+
+// No level gives a block less error than its own.
+pub spec fn has_best_summaries<S: Scorer>(scorer: S) -> Bool {
+  opaque
+  every block: Block<S.Summary> {
+    every level: Unbounded {
+      if scorer.describes(block) { fits_best(block, level.exact, scorer) }
+    }
+  }
+}
+
+pub spec fn fits_best<S: Scorer>(block: Block<S.Summary>, level: Int, scorer: S) -> Bool {
+  error_at(block.start, block.end, S.level(block.summary), scorer)
+    <= error_at(block.start, block.end, level, scorer)
+}
+
+// A block's weight and error are those of the points up to its end, less those before its start.
+pub spec fn blocks_add_up<S: Scorer>(scorer: S) -> Bool {
+  opaque
+  every block: Block<S.Summary> {
+    if scorer.describes(block) { adds_up(block, scorer) }
+  }
+}
+
+pub spec fn adds_up<S: Scorer>(block: Block<S.Summary>, scorer: S) -> Bool {
+  Block { start, end, summary } = block
+  0 <= scorer.weight_of(start, end)
+    and scorer.weight_of(start, end) == scorer.weight_of(0, end) - scorer.weight_of(0, start)
+    and S.Error.scale() > 0
+    and error_at(start, end, S.level(summary), scorer) == S.Error.scale() * scorer.error_of(block)
+}
+
+pub spec fn expects_every_band<S: Scorer>(scorer: S, blocks: [Block<S.Summary>]) -> Bool {
+  opaque
+  every group: Block<S.Summary> {
+    if scorer.describes(group) and is_bracketed<S>(group, blocks) {
+      scorer.expects(S.level(group.summary))
+    }
+  }
+}
+
+// The levels of two bands that meet.
+pub spec data Levels { before: Int, after: Int }
+
+// Their error if they meet before the point at `index`, less a part that's the same for any index.
+pub spec fn Levels.gap<S: Scorer>(self, index: Int, scorer: S) -> Int {
+  scorer.error_up_to(index, @before) - scorer.error_up_to(index, @after)
+}
+
+// How much more error the block has in the earlier band than in the later one.
+pub spec fn Levels.lean<S: Scorer>(self, block: Block<S.Summary>, scorer: S) -> Int {
+  @gap(block.end, scorer) - @gap(block.start, scorer)
+}
+
+pub spec fn Levels.is_best_end<S: Scorer>(
+  self,
+  end: Int,
+  blocks: [Block<S.Summary>],
+  scorer: S,
+) -> Bool {
+  opaque
+  every block in blocks { @gap(end, scorer) <= @gap(block.end, scorer) }
+}
+
+// The bands do best to meet before all of the blocks, after them all, or at one of `ends`.
+pub spec fn Levels.has_best_end<S: Scorer>(
+  self,
+  ends: Set<Size>,
+  blocks: [Block<S.Summary>],
+  scorer: S,
+) -> Bool {
+  last = blocks.last() else return true
+  @is_best_end(blocks[0].start, blocks, scorer)
+    or @is_best_end(last.end, blocks, scorer)
+    or any block in blocks {
+      ends.has(block.end) and @is_best_end(block.end, blocks, scorer)
+    }
+}
+
+pub spec fn has_best_ends<S: Scorer>(
+  ends: Set<Size>,
+  blocks: [Block<S.Summary>],
+  scorer: S,
+) -> Bool {
+  opaque
+  every levels: Levels {
+    if scorer.expects(levels.before) and scorer.expects(levels.after) {
+      levels.has_best_end(ends, blocks, scorer)
+    }
+  }
 }
 
 // No band weighs more than all of the points from its start on.

@@ -2,11 +2,16 @@
 
 pub module
 
-part above_zero, proofs/least_squares, proofs/mean_peak, proofs/mean_table, proofs/low_ends
+part above_zero
+part proofs/least_squares
+part proofs/mean_peak
+part proofs/mean_table
+part proofs/mean_runs
+part proofs/low_ends
 
 import big { Integer }
 import ./bands { Limits, PeakTable, Table }
-import ./grouping { Score, Scorer }
+import ./grouping { Levels, Score, Scorer }
 import ./isotonic { Block, Direction, Fit, Rule }
 import ./peaks { Peak, PeakRule }
 import ./rivals { Rival, Unit }
@@ -231,10 +236,10 @@ fn group_blocks(points: [Point<Int>], blocks: [Block<Mean>], limits: Limits) -> 
   claim if succeeds { grouping.keeps_shape<MeanScorer>(result, blocks) }
 
   scorer = MeanScorer { points: proof_only(points) }
+  proof scorer_is_sound(scorer, blocks)
   groups = grouping.best_grouping(blocks, limits, scorer)
   proof {
     best_score_is_least_error(points, blocks, limits, groups, scorer)
-    scorer_balances(scorer)
     grouping.groups_keep_shape(groups, blocks, scorer)
   }
 
@@ -307,6 +312,13 @@ MeanScorer is Scorer {
     scores
   }
 
+  // Blocks with one mean are all nearer to the same band, so it may as well take them all.
+  fn best_ends(self, _blocks: [Block<Mean>], _min_weight: Int) -> Set<Size>? {
+    ends = Set<Size>()
+    proof equal_means_go_together(self, _blocks, ends)
+    ends
+  }
+
   spec fn size(self) -> Int { @points.size }
 
   spec fn weight_of(self, start: Int, end: Int) -> Int {
@@ -319,6 +331,16 @@ MeanScorer is Scorer {
     SquaredError { total: block.summary.total, weight: block.summary.weight }.exact()
   }
 
+  spec fn summary_of(self, start: Size, end: Size) -> Mean { @mean_of(start, end) }
+
+  spec fn error_up_to(self, count: Int, level: Int) -> Int {
+    opaque
+    if not (0 <= count <= @points.size) { return 0 }
+    total = total_of(@points, 0, count) * squared_error.common_factor()
+    (weight_of(@points, 0, count) * level - 2 * total) * level
+  }
+
+  spec fn expects(self, _level: Int) -> Bool { true }
   spec fn level(summary: Mean) -> Int { summary.level() }
 
   spec fn surplus(self, count: Int, level: Int) -> Int {

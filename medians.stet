@@ -3,11 +3,11 @@
 
 pub module
 
-part proofs/least_distance, proofs/median_peak, proofs/median_table
+part median_ends, proofs/least_distance, proofs/median_peak, proofs/median_table, proofs/median_runs
 
 import big { Integer }
 import ./bands { Limits, PeakTable, Table }
-import ./grouping { ExactError, Score, Scorer }
+import ./grouping { ExactError, Levels, Score, Scorer }
 import ./isotonic { Block, Direction, Fit, Rule }
 import ./peaks { Cost, Peak, PeakRule }
 import ./ranking { Cursor, Entry, Ranking }
@@ -207,12 +207,13 @@ fn group_blocks(points: [Point<Int>], blocks: [Block<Int>], limits: Limits) -> L
   })
 
   proof same_sums(points, entries, 0, points.size, 0)
-  scorer = MedianScorer { ranking: Ranking.new(entries) }
+  medians = possible_medians(entries, blocks)
+  scorer = MedianScorer { ranking: Ranking.new(entries), medians }
+  proof scorer_is_sound(scorer, blocks)
   proof scorer_agrees(points, scorer)
   groups = grouping.best_grouping(blocks, limits, scorer)
   proof {
     best_score_is_least_error(points, blocks, limits, groups, scorer)
-    scorer_balances(scorer)
     grouping.groups_keep_shape(groups, blocks, scorer)
   }
 
@@ -239,7 +240,9 @@ fn is_median_of(median: Int, points: [Point<Int>]) -> Bool {
   2 * below < points.sum(point => i128(point.weight)) <= 2 * up_to
 }
 
-type MedianScorer { ranking: Ranking }
+// `medians` has every value that a band's median could be.
+type MedianScorer { ranking: Ranking, medians: List<Int> }
+  claim are_in_order(@medians)
 
 MedianScorer is Scorer {
   fn is_below(a: Int, b: Int) -> Bool { a < b }
@@ -267,6 +270,22 @@ MedianScorer is Scorer {
     scores
   }
 
+  fn best_ends(self, blocks: [Block<Int>], min_weight: Int) -> Set<Size>? {
+    pairs = try @disputed_pairs(blocks)
+    var ends = @tied_ends(blocks, min_weight)
+    for at, (low, high) in pairs {
+      invariant every (a, b) in pairs[..at] {
+        @settles(ends, blocks, a, b) and @settles(ends, blocks, b, a)
+      }
+
+      _ = ends.add(@best_end(blocks, low, high))
+      _ = ends.add(@best_end(blocks, high, low))
+    }
+
+    proof disputed_pairs_are_enough(self, blocks, pairs, ends)
+    ends
+  }
+
   spec fn size(self) -> Int { @ranking.entries.size }
 
   spec fn weight_of(self, start: Int, end: Int) -> Int {
@@ -279,6 +298,19 @@ MedianScorer is Scorer {
 
   spec fn error_of(self, block: Block<Int>) -> Int {
     ranking.distance_of(@entries_in(block.start, block.end), block.summary)
+  }
+
+  spec fn summary_of(self, start: Size, end: Size) -> Int {
+    median_from(@entries_in(start, end), Int.min_value())
+  }
+
+  spec fn error_up_to(self, count: Int, level: Int) -> Int {
+    opaque
+    ranking.distance_of(@entries_in(0, count), level)
+  }
+
+  spec fn expects(self, level: Int) -> Bool {
+    any median in @medians { median == level }
   }
 
   spec fn level(summary: Int) -> Int { summary }

@@ -29,7 +29,7 @@ proof fn distance_fits(entries: [Entry], pivot: Entry) {
   if entries.size > 0 { distance_fits(entries[..entries.size - 1], pivot) }
 }
 
-proof fn sums_fit(ranking: Ranking, start: Int, end: Int, pivot: Entry) {
+internal proof fn sums_fit(ranking: Ranking, start: Int, end: Int, pivot: Entry) {
   require 0 <= start <= end <= ranking.entries.size
 
   spec own = ranking.entries[start..end]

@@ -34,7 +34,7 @@ internal proof fn ends_are_in_order<Summary: Owned>(blocks: [Block<Summary>], si
   }
 }
 
-spec fn is_bracketed<S: Scorer>(group: Block<S.Summary>, blocks: [Block<S.Summary>]) -> Bool {
+pub spec fn is_bracketed<S: Scorer>(group: Block<S.Summary>, blocks: [Block<S.Summary>]) -> Bool {
   level = S.level(group.summary)
   (any block in blocks { is_inside(block, group) and S.level(block.summary) <= level })
     and any block in blocks { is_inside(block, group) and S.level(block.summary) >= level }
@@ -60,7 +60,21 @@ proof fn group_is_bracketed<S: Scorer>(
   last = blocks.find_where(block => block.end == group.end) else 0
   prove blocks[last].end == group.end
   prove if at > 0 { blocks[first - 1].end == group.start }
+  span_is_bracketed(group, blocks, first, last, scorer)
+}
 
+proof fn span_is_bracketed<S: Scorer>(
+  group: Block<S.Summary>,
+  blocks: [Block<S.Summary>],
+  first: Int,
+  last: Int,
+  scorer: S,
+) {
+  require are_described(blocks, 0, scorer), levels_balance(scorer), 0 <= first <= last < blocks.size
+  require scorer.describes(group), group.start == blocks[first].start, group.end == blocks[last].end
+  claim is_bracketed<S>(group, blocks)
+
+  ends_are_in_order(blocks, scorer.size())
   level = S.level(group.summary)
   (own, below) = (Unbounded { exact: level }, Unbounded { exact: level - 1 })
   prove balances(group, own.exact, scorer) and balances(group, below.exact, scorer)

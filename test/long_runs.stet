@@ -1,5 +1,5 @@
 // Makes tables where each unit has its own point, so that a fit has long runs of blocks with equal
-// values. Each took minutes when the search tried every end in those runs.
+// values. Each would take minutes if the search tried every end in those runs.
 import isotonic { Direction }
 import random
 import isotonic/bands { Limits, Table }
