@@ -140,7 +140,10 @@ internal fn pool_range<R: Rule>(
     }
 
     // No block ends inside a position.
-    invariant every block in blocks { is_cut(items, block.end, rule) }
+    invariant if is_valid {
+      every block in blocks { is_cut(items, block.end, rule) }
+    }
+
     decreases end - start
 
     // A position is summarized in full before it's compared. Part of one could look out of order
@@ -247,11 +250,15 @@ fn merge<R: Rule>(
     rule.describes(_items, earlier, _direction) and rule.describes(_items, later, _direction)
   }
 
-  Block {
+  pooled = Block {
     start: earlier.start,
     end: later.end,
     summary: combined(earlier.summary, later.summary, rule),
   }
+
+  // A user's release has to find this proof again, and this step shortens that search.
+  prove if is_valid { rule.describes(_items, pooled, _direction) } by { cases _direction }
+  pooled
 }
 
 inline fn combined<R: Rule>(take earlier: R.Summary, take later: R.Summary, rule: R) -> R.Summary {

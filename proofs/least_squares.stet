@@ -52,6 +52,21 @@ proof fn mean_is_within_an_int<Position: Ordered + Copy>(
   total_is_within_ints(points, block.start, block.end)
 }
 
+// A user's release has to prove again that means can be combined, and this shortens that search.
+proof fn neighbors_add_up_safely<Position: Ordered + Copy>(
+  points: [Point<Position>],
+  earlier: Block<Mean>,
+  later: Block<Mean>,
+) {
+  about has_exact_sums(points, earlier), has_exact_sums(points, later)
+
+  require points.sum(point => i128(point.mean.weight)) <= Int.max_value()
+  require has_exact_sums(points, earlier), has_exact_sums(points, later), earlier.end == later.start
+
+  claim earlier.summary.weight + later.summary.weight <= Int.max_value()
+  claim i128.min_value() <= earlier.summary.total + later.summary.total <= i128.max_value()
+}
+
 // Whether a leading part with this total and weight leans the way that a balanced block's does.
 spec fn leans(
   total: Int,
