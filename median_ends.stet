@@ -31,7 +31,6 @@ fn MedianScorer.disputed_pairs(self, blocks: [Block<Int>]) -> List<(Int, Int)>? 
   for at, low in @medians {
     invariant @has_disputed_pairs(pairs, blocks, at)
 
-    spec earlier = pairs
     if low < median {
       // Every value is nearer to the same one of a pair, unless their midpoint is among the values.
       first = @medians.partition_point(high => high <= median or i128(low) + high < 2 * i128(least))
@@ -41,9 +40,7 @@ fn MedianScorer.disputed_pairs(self, blocks: [Block<Int>]) -> List<(Int, Int)>? 
       prove every other, high in @medians {
         if @is_disputed(low, high, blocks) { pairs.has((low, high)) }
       } by {
-        midpoint_is_among_values(self, blocks, low, high, least, greatest)
         prove first <= other < end
-        prove pairs[earlier.size + other - first] == (low, high)
       }
     }
   }
@@ -90,7 +87,6 @@ fn MedianScorer.lean(self, block: Block<Int>, before: Int, after: Int) -> i128 {
   for at in block.start..block.end {
     invariant lean == levels.gap(at, self) - levels.gap(block.start, self)
 
-    proof gap_fits(self, at, at + 1, before, after)
     proof gap_fits(self, block.start, at + 1, before, after)
     proof entry_adds_to_gap(self, at, levels)
     Entry { value, weight, .. } = @ranking.entries[at]

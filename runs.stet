@@ -19,7 +19,10 @@ fn Task.needed_cuts(self, scores: [Score<S.Summary, S.Error>]) -> List<Size> {
 
   var cuts: List<Size> = [0], first: Size = 0
   while first < @blocks.size {
+    // The cuts so far are in order, and reach the start of the next run.
     invariant are_cuts_up_to(cuts, first) and first <= @blocks.size
+
+    // Any table can have one of them in place of a cut that was left out.
     invariant every cut in 1..=first { @can_do_without(cut, cuts) }
     decreases @blocks.size - first
 
@@ -45,15 +48,9 @@ fn Task.run_from(self, first: Size, scores: [Score<S.Summary, S.Error>]) -> Run 
   }
 
   var low = first, high = end
-  while first > 0 and low < end and not @weighs_enough(first - 1, low, scores) {
-    invariant first <= low <= end
-
-    low += 1
-  }
+  while first > 0 and low < end and not @weighs_enough(first - 1, low, scores) { low += 1 }
 
   while end < @blocks.size and low < high and not @weighs_enough(high, end + 1, scores) {
-    invariant low <= high <= end
-
     high -= 1
   }
 
@@ -88,12 +85,10 @@ fn Task.add_cuts(self, run: Run, edit cuts: List<Size>) {
     @scorer.best_ends(middle, @limits.min_weight)
   }
 
-  spec earlier = cuts
   for cut in run.first + 1..run.end {
     invariant cuts.size > 0
       and cuts[cuts.size - 1] < cut
       and are_cuts_up_to(cuts, cuts[cuts.size - 1])
-    invariant every other in earlier { cuts.has(other) }
     invariant every other in run.first..cut {
       if @keeps(run, ends, other) { cuts.has(other) }
     }
@@ -116,9 +111,6 @@ fn Task.join_between(self, cuts: [Size]) -> List<Block<S.Summary>> {
   var joined = List<Block<S.Summary>>()
   for at in 0..cuts.size - 1 {
     invariant joined.size == at and isotonic.covers(joined, 0, @index_of(cuts[at]))
-    invariant every earlier, block in joined {
-      block.end == @index_of(cuts[earlier + 1]) and @scorer.describes(block)
-    }
 
     joined.push(@block_between(cuts[at], cuts[at + 1]))
   }

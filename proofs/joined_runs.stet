@@ -54,7 +54,6 @@ proof fn group_lies_between_cuts<S: Scorer>(task: Task<S>, rival: [Block<S.Summa
   claim task.error_of(first, end) <= S.Error.scale() * task.scorer.error_of(rival[at])
     and S.Error.scale() > 0
 
-  prove at == 0 or bands.is_end_of_block(rival[at - 1].end, task.blocks)
   cuts_are_in_order(task, first, end)
   error_is_least(task, first, end, S.level(rival[at].summary))
   prove adds_up(rival[at], task.scorer)
@@ -69,17 +68,6 @@ spec fn replaced<Summary: Owned + Copy>(
   require 0 <= at, at + 2 <= rival.size
 
   rival[..at] + groups + rival[at + 2..]
-}
-
-proof fn replacing_keeps_cover<Summary: Owned + Copy>(
-  rival: [Block<Summary>],
-  at: Int,
-  groups: [Block<Summary>],
-  size: Int,
-) {
-  require isotonic.covers(rival, 0, size), 0 <= at, at + 2 <= rival.size, groups.size > 0
-  require isotonic.covers(groups, rival[at].start, rival[at + 1].end)
-  claim isotonic.covers(replaced(rival, at, groups), 0, size)
 }
 
 proof fn replacing_moves_a_cut<S: Scorer>(
@@ -99,11 +87,6 @@ proof fn replacing_moves_a_cut<S: Scorer>(
 
   claim task.is_moved(replaced(rival, at, groups), at + groups.size - 1, joined)
   claim total_error(replaced(rival, at, groups), scorer) <= total_error(rival, scorer)
-
-  replacing_keeps_cover(rival, at, groups, scorer.size())
-  prove every group in replaced(rival, at, groups) {
-    is_allowed(group, task.blocks, task.limits, scorer)
-  }
 }
 
 // What takes the place of the two groups that meet at `cut`.
@@ -164,7 +147,6 @@ proof fn rival_is_no_better<S: Scorer>(
   if at + 2 > rival.size {
     moved_rival_was_tried(task, joined, best, rival, at)
   } else {
-    prove is_grouping(rival, task.blocks, task.limits, task.scorer)
     group_lies_between_cuts(task, rival, at)
     group_lies_between_cuts(task, rival, at + 1)
     (first, cut, end) =
@@ -187,8 +169,6 @@ proof fn moved_rival_was_tried<S: Scorer>(
     bands.is_end_of_block(task.scorer.size(), joined)
   require task.is_moved(rival, at, joined), rival.size < at + 2, rival.size <= 1 << 48
   claim total_error(best, task.scorer) <= total_error(rival, task.scorer)
-
-  prove is_grouping(rival, joined, task.limits, task.scorer)
 }
 
 proof fn best_of_joined_is_best<S: Scorer>(
@@ -221,13 +201,6 @@ proof fn joining_loses_nothing<S: Scorer>(
   require every at, block in joined { block.end == task.index_of(cuts[at + 1]) }
   require is_best(best, joined, task.limits, task.scorer)
   claim is_best(best, task.blocks, task.limits, task.scorer)
-
-  prove every at in 1..cuts.size { bands.is_end_of_block(task.index_of(cuts[at]), joined) } by {
-    prove joined[at - 1].end == task.index_of(cuts[at])
-  }
-
-  prove every block in joined { bands.is_end_of_block(block.end, task.blocks) }
-  prove task.is_joining(cuts, joined)
 
   best_of_joined_is_best(task, cuts, joined, best)
 }

@@ -30,24 +30,15 @@ proof fn error_grows_by_squares(scorer: MeanScorer, block: Block<Mean>, level: I
 
   claim grouping.error_at(block.start, block.end, level, scorer)
     == block.summary.weight * (square(level - own) - square(own))
-
-  next_block_adds_up(scorer, 0, block)
-  unfold scorer.error_up_to(block.start, level)
-  unfold scorer.error_up_to(block.end, level)
-  unfold square(own)
-  unfold square(level - own)
-  prove grouping.error_at(block.start, block.end, level, scorer)
-    == (block.summary.weight * level - 2 * block.summary.total * squared_error.common_factor())
-      * level
 }
 
 proof fn mean_fits_best(scorer: MeanScorer, block: Block<Mean>, level: Int) {
   require scorer.describes(block)
   claim grouping.fits_best(block, level, scorer)
 
+  // The square of the distance is never negative, and is 0 at the mean.
   error_grows_by_squares(scorer, block, level)
   error_grows_by_squares(scorer, block, block.summary.level())
-  prove square(0) == 0
 }
 
 proof fn block_adds_up(scorer: MeanScorer, block: Block<Mean>) {
@@ -55,9 +46,6 @@ proof fn block_adds_up(scorer: MeanScorer, block: Block<Mean>) {
   claim grouping.adds_up(block, scorer)
 
   next_block_adds_up(scorer, 0, block)
-  error_grows_by_squares(scorer, block, block.summary.level())
-  prove square(0) == 0
-  unfold square(block.summary.level())
   prove scorer.error_of(block) == -block.summary.total * block.summary.level()
 }
 
@@ -65,8 +53,6 @@ proof fn scorer_is_sound(scorer: MeanScorer, blocks: [Block<Mean>]) {
   claim grouping.is_sound(scorer) and grouping.expects_every_band(scorer, blocks)
 
   scorer_balances(scorer)
-  prove grouping.weighs_parts_less(scorer)
-  prove grouping.expects_every_band(scorer, blocks)
   prove grouping.blocks_add_up(scorer) by {
     prove every block: Block<Mean> {
       if scorer.describes(block) { grouping.adds_up(block, scorer) }
@@ -108,8 +94,6 @@ proof fn equal_means_lean_alike(
   block_leans_to_nearer(scorer, blocks[0], levels)
   prove every block in blocks {
     (levels.lean(block, scorer) <= 0) == (levels.lean(blocks[0], scorer) <= 0)
-  } by {
-    block_leans_to_nearer(scorer, block, levels)
   }
 
   grouping.unanimous_blocks_go_together(blocks, levels, scorer)

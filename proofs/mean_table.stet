@@ -248,12 +248,17 @@ proof fn bands_are_in_order<Position: Ordered + Copy>(
   claim table.is_in_order()
 
   grouping.ends_are_in_order(table.blocks(), points.size)
+
+  // Keep these steps. Without them, a user's release doesn't always find this proof again.
   prove every later in 0..table.bands.size {
     every earlier in 0..later {
       table.bands[earlier].first_position <= table.bands[later].first_position
     }
   } by {
+    // The bands start in order of index.
     prove table.blocks()[earlier].start < table.blocks()[later].start
+
+    // And the points at those indexes are in order of position.
     positions_are_in_order(points, table.bands[earlier].start, table.bands[later].start)
   }
 }

@@ -66,22 +66,6 @@ spec fn MedianScorer.settles(
   any end in ends { @is_best_end(end, blocks, before, after) }
 }
 
-proof fn midpoint_is_among_values(
-  scorer: MedianScorer,
-  blocks: [Block<Int>],
-  low: Int,
-  high: Int,
-  least: Int,
-  greatest: Int,
-) {
-  require blocks.size > 0, scorer.is_disputed(low, high, blocks)
-  require every entry in scorer.entries_in(blocks[0].start, blocks[blocks.size - 1].end) {
-    least <= entry.value <= greatest
-  }
-
-  claim low < blocks[0].summary < high and 2 * least <= low + high <= 2 * greatest
-}
-
 // The least level from this one up that has at least half of the weight at or below it.
 spec fn median_from(entries: [Entry], level: Value) -> Value {
   opaque
@@ -102,18 +86,12 @@ proof fn entry_adds_to_gap(scorer: MedianScorer, at: Int, levels: Levels) {
 
   claim levels.gap(at + 1, scorer) - levels.gap(at, scorer)
     == ((entry.value - levels.before).abs() - (entry.value - levels.after).abs()) * entry.weight
-
-  error_is_distance(scorer, at, at + 1, levels.before)
-  error_is_distance(scorer, at, at + 1, levels.after)
 }
 
 proof fn error_is_distance(scorer: MedianScorer, start: Int, end: Int, level: Int) {
   require 0 <= start <= end <= scorer.size()
   claim grouping.error_at(start, end, level, scorer)
     == ranking.distance_of(scorer.ranking.entries[start..end], level)
-
-  unfold scorer.error_up_to(start, level)
-  unfold scorer.error_up_to(end, level)
 }
 
 proof fn gap_fits(scorer: MedianScorer, start: Int, end: Int, before: Value, after: Value) {
@@ -123,8 +101,6 @@ proof fn gap_fits(scorer: MedianScorer, start: Int, end: Int, before: Value, aft
 
   claim -i128.max_value() <= levels.gap(end, scorer) - levels.gap(start, scorer) <= i128.max_value()
 
-  error_is_distance(scorer, start, end, before)
-  error_is_distance(scorer, start, end, after)
   ranking.sums_fit(scorer.ranking, start, end, Entry { value: before, index: 0, weight: 1 })
   ranking.sums_fit(scorer.ranking, start, end, Entry { value: after, index: 0, weight: 1 })
 }
@@ -149,7 +125,6 @@ proof fn nearer_level_is_better(scorer: MedianScorer, block: Block<Int>, near: I
 
   own = scorer.entries_in(block.start, block.end)
   error_is_distance(scorer, block.start, block.end, near)
-  error_is_distance(scorer, block.start, block.end, far)
   if near < far {
     weight_grows_with_level(own, block.summary, near)
     distance_is_convex(own, near, far)
@@ -178,7 +153,6 @@ proof fn nearer_values_have_less_error(
 
   if start < end {
     nearer_values_have_less_error(scorer, start, end - 1, near, far)
-    entry_adds_to_gap(scorer, end - 1, Levels { before: near, after: far })
   }
 }
 
@@ -213,22 +187,6 @@ proof fn block_goes_along(
   }
 }
 
-proof fn undisputed_pair_has_a_winner(
-  scorer: MedianScorer,
-  blocks: [Block<Int>],
-  low: Int,
-  high: Int,
-) {
-  require grouping.is_level_stretch(blocks, scorer),
-    low <= high,
-    not scorer.is_disputed(low, high, blocks)
-  claim scorer.all_prefer(blocks, low, high) or scorer.all_prefer(blocks, high, low)
-
-  unfold scorer.is_disputed(low, high, blocks)
-  unfold scorer.all_prefer(blocks, low, high)
-  unfold scorer.all_prefer(blocks, high, low)
-}
-
 proof fn undisputed_blocks_go_together(
   scorer: MedianScorer,
   blocks: [Block<Int>],
@@ -242,7 +200,6 @@ proof fn undisputed_blocks_go_together(
 
   claim levels.has_best_end(ends, blocks, scorer)
 
-  undisputed_pair_has_a_winner(scorer, blocks, min(before, after), max(before, after))
   if scorer.all_prefer(blocks, before, after) {
     prove every at in 0..blocks.size { levels.lean(blocks[at], scorer) <= 0 } by {
       block_goes_along(scorer, blocks, at, before, after)
@@ -297,7 +254,6 @@ proof fn scorer_is_sound(scorer: MedianScorer, blocks: [Block<Int>]) {
   claim grouping.is_sound(scorer) and grouping.expects_every_band(scorer, blocks)
 
   scorer_balances(scorer)
-  prove grouping.weighs_parts_less(scorer)
   prove grouping.expects_every_band(scorer, blocks) by {
     prove every group: Block<Int> {
       if scorer.describes(group) and grouping.is_bracketed<MedianScorer>(group, blocks) {

@@ -90,9 +90,6 @@ proof fn cuts_are_in_order<S: Scorer>(task: Task<S>, first: Int, end: Int) {
   require 0 <= first <= task.blocks.size, 0 <= end <= task.blocks.size
   claim (first < end) == (task.index_of(first) < task.index_of(end))
   claim task.index_of(end) <= task.scorer.size()
-
-  if 0 < first < end { blocks_are_in_order(task, first - 1, end - 1) }
-  if 0 < end < first { blocks_are_in_order(task, end - 1, first - 1) }
 }
 
 proof fn part_is_described<S: Scorer>(task: Task<S>, first: Int, end: Int) {
@@ -114,8 +111,6 @@ proof fn group_is_lawful<S: Scorer>(task: Task<S>, first: Int, end: Int) {
   claim task.scorer.describes(task.group(first, end))
     and task.index_of(first) < task.index_of(end) <= task.scorer.size()
   claim adds_up(task.group(first, end), task.scorer)
-
-  cuts_are_in_order(task, first, end)
 }
 
 proof fn weight_is_difference<S: Scorer>(
@@ -135,7 +130,6 @@ proof fn wider_is_heavy<S: Scorer>(task: Task<S>, first: Int, low: Int, high: In
   require 0 <= first <= low, high <= end <= task.blocks.size, task.is_heavy(low, high)
   claim task.is_heavy(first, end)
 
-  group_is_lawful(task, first, end)
   group_is_lawful(task, low, high)
   if first < low { group_is_lawful(task, first, low) }
   if high < end { group_is_lawful(task, high, end) }
@@ -144,8 +138,6 @@ proof fn wider_is_heavy<S: Scorer>(task: Task<S>, first: Int, low: Int, high: In
 proof fn own_level_is_best<S: Scorer>(block: Block<S.Summary>, level: Int, scorer: S) {
   require has_best_summaries(scorer), scorer.describes(block)
   claim fits_best(block, level, scorer)
-
-  prove fits_best(block, Unbounded { exact: level }.exact, scorer)
 }
 
 proof fn error_is_least<S: Scorer>(task: Task<S>, first: Int, end: Int, level: Int) {
@@ -153,7 +145,6 @@ proof fn error_is_least<S: Scorer>(task: Task<S>, first: Int, end: Int, level: I
   claim task.error_of(first, end) == task.error_at(first, end, task.level_of(first, end))
   claim task.error_of(first, end) <= task.error_at(first, end, level)
 
-  group_is_lawful(task, first, end)
   own_level_is_best(task.group(first, end), level, task.scorer)
 }
 
@@ -186,15 +177,12 @@ proof fn earlier_band_can_grow<S: Scorer>(task: Task<S>, run: Run, first: Int, c
   spec other = if end <= run.end { end } else { run.high }
   claim task.can_move(first, cut, end, other)
 
-  error_is_least(task, first, cut, 0)
-  error_is_least(task, cut, end, 0)
   error_is_least(task, first, other, S.level(task.blocks[run.first].summary))
   level_of_run_is_best(task, run, first, cut, task.level_of(first, cut))
   level_of_run_is_best(task, run, cut, other, task.level_of(cut, end))
   if end > run.end {
     error_is_least(task, other, end, task.level_of(cut, end))
     wider_is_heavy(task, first, first, cut, other)
-    wider_is_heavy(task, other, other, run.end + 1, end)
   }
 }
 
@@ -202,14 +190,11 @@ proof fn later_band_can_grow<S: Scorer>(task: Task<S>, run: Run, first: Int, cut
   require task.is_deep(run, first, cut, end), first < run.first, end <= run.end
   claim task.can_move(first, cut, end, run.low)
 
-  error_is_least(task, first, cut, 0)
-  error_is_least(task, cut, end, 0)
   error_is_least(task, run.low, end, S.level(task.blocks[run.first].summary))
   error_is_least(task, first, run.low, task.level_of(first, cut))
   level_of_run_is_best(task, run, run.low, cut, task.level_of(first, cut))
   level_of_run_is_best(task, run, cut, end, task.level_of(cut, end))
   wider_is_heavy(task, first, run.first - 1, run.low, run.low)
-  wider_is_heavy(task, run.low, cut, end, end)
 }
 
 proof fn crossing_bands_can_meet<S: Scorer>(
@@ -231,12 +216,9 @@ proof fn crossing_bands_can_meet<S: Scorer>(
 
   claim task.can_move(first, cut, end, other)
 
-  error_is_least(task, first, cut, 0)
-  error_is_least(task, cut, end, 0)
   error_is_least(task, first, other, levels.before)
   error_is_least(task, other, end, levels.after)
   wider_is_heavy(task, first, run.first - 1, run.low, other)
-  wider_is_heavy(task, other, run.high, run.end + 1, end)
 }
 
 proof fn level_is_expected<S: Scorer>(task: Task<S>, first: Int, end: Int) {
@@ -244,7 +226,6 @@ proof fn level_is_expected<S: Scorer>(task: Task<S>, first: Int, end: Int) {
   require expects_every_band(task.scorer, task.blocks)
   claim task.scorer.expects(task.level_of(first, end))
 
-  group_is_lawful(task, first, end)
   span_is_bracketed(task.group(first, end), task.blocks, first, end - 1, task.scorer)
 }
 
@@ -279,14 +260,8 @@ proof fn a_best_cut_is_kept<S: Scorer>(
   }
 
   prove levels.has_best_end(ends, middle, task.scorer)
-  prove middle[cut - run.low - 1].end == task.index_of(cut)
   prove middle[0].start == task.index_of(run.low)
     and middle[middle.size - 1].end == task.index_of(run.high)
-  if middle.find_where(
-    block => ends.has(block.end) and levels.is_best_end(block.end, middle, task.scorer)
-  ) is some(at) {
-    prove middle[at].end == task.index_of(run.low + at + 1)
-  }
 }
 
 proof fn deep_cut_can_move<S: Scorer>(
@@ -303,17 +278,16 @@ proof fn deep_cut_can_move<S: Scorer>(
 
   if not (task.is_heavy(first, cut) and task.is_heavy(cut, end)) { return }
   if task.keeps(run, ends, cut) {
+    // A cut that's kept needn't move.
     prove task.can_move(first, cut, end, cut) and cuts.has(cut)
   } else if run.first <= first {
     earlier_band_can_grow(task, run, first, cut, end)
     prove cuts.has(run.high)
   } else if end <= run.end {
     later_band_can_grow(task, run, first, cut, end)
-    prove cuts.has(run.low)
   } else if ends is some(found) {
     levels = Levels { before: task.level_of(first, cut), after: task.level_of(cut, end) }
     level_is_expected(task, first, cut)
-    level_is_expected(task, cut, end)
     a_best_cut_is_kept(task, run, found, levels, cut)
     prove every other in run.low..=run.high {
       if task.keeps(run, ends, other)
@@ -323,7 +297,6 @@ proof fn deep_cut_can_move<S: Scorer>(
       }
     } by {
       crossing_bands_can_meet(task, run, first, cut, end, other)
-      prove cuts.has(other)
     }
   }
 }
@@ -363,8 +336,6 @@ internal proof fn unanimous_blocks_go_together<S: Scorer>(
   } by {
     prove every at in 0..blocks.size {
       levels.gap(blocks[blocks.size - 1].end, scorer) <= levels.gap(blocks[at].end, scorer)
-    } by {
-      leans_add_up(blocks, at, blocks.size - 1, levels, scorer)
     }
   }
 
@@ -373,26 +344,6 @@ internal proof fn unanimous_blocks_go_together<S: Scorer>(
   } by {
     prove every at in 0..blocks.size {
       levels.gap(blocks[0].end, scorer) <= levels.gap(blocks[at].end, scorer)
-    } by {
-      leans_add_up(blocks, 0, at, levels, scorer)
     }
   }
-}
-
-proof fn leans_add_up<S: Scorer>(
-  blocks: [Block<S.Summary>],
-  first: Int,
-  last: Int,
-  levels: Levels,
-  scorer: S,
-) {
-  require 0 <= first <= last < blocks.size,
-    every at in 1..blocks.size { blocks[at - 1].end == blocks[at].start }
-  decreases last
-
-  spec total = levels.gap(blocks[last].end, scorer) - levels.gap(blocks[first].end, scorer)
-  claim if every block in blocks { levels.lean(block, scorer) <= 0 } { total <= 0 }
-  claim if every block in blocks { levels.lean(block, scorer) >= 0 } { total >= 0 }
-
-  if first < last { leans_add_up(blocks, first, last - 1, levels, scorer) }
 }
