@@ -1,6 +1,6 @@
 #!/bin/sh
-# Releases a program that claims every table's rules for functions of its own. Run it from the
-# package's folder.
+# Releases a program that claims every table's rules for functions of its own, and one that claims
+# that no call panics. Run it from the package's folder.
 . test/support/user.sh
 start_project tool empty
 
@@ -81,4 +81,35 @@ fn main() {
 
   Console.print("{sizes.sum()}")
 }
+END
+
+expect_release '2 2 1' '1 1 1' '2 2 2' <<'END'
+must only panic explicitly
+
+import stats/isotonic/means
+import stats/isotonic/medians
+
+fn main() {
+  claim never panics except ["deep recursion"]
+
+  by_mean = [means.Point.of(0, 3), means.Point.of(1, 1)]
+  by_median = [medians.Point.of(0, 3), medians.Point.of(1, 1)]
+  show(
+    means.fit_peak(by_mean).fit.blocks.size,
+    medians.fit_peak(by_median).fit.blocks.size,
+    medians.fit(by_median, :rising).blocks.size,
+  )
+  show(
+    means.tabulate(by_mean, :rising).bands.size,
+    means.tabulate_above_zero(by_mean, :rising).bands.size,
+    medians.tabulate(by_median, :rising).bands.size,
+  )
+  show(
+    means.tabulate_peak(by_mean).table.bands.size,
+    means.tabulate_peak_above_zero(by_mean).table.bands.size,
+    medians.tabulate_peak(by_median).table.bands.size,
+  )
+}
+
+fn show(a: Int, b: Int, c: Int) { Console.print("{a} {b} {c}") }
 END
