@@ -26,6 +26,7 @@ None.
 - Unsorted items are refused and never sorted, so that a block's indexes are the caller's own. A position that holds a NaN anywhere counts as unsorted beside any other, and is accepted alone.
 - No items give no blocks, and that isn't a failure.
 - Of peaks that fit equally well, the one whose falling part starts earliest is chosen. If their errors are infinite, it may be any of them.
+- A band may end inside a run of equal blocks, so a table is the same as if every end had been tried.
 - A rule's `combine` always gets two adjacent groups, with the earlier one first.
 - Choosing a peak summarizes each item three times, so the rule has to give the same answers each time.
 - Choosing a peak also pools groups that aren't in the answer, up to all of the items. If the rule fails on one of those, or its error is NaN, the call fails.

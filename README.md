@@ -92,7 +92,7 @@ fn main() {
 - After the other refusals, points whose total is zero or less fail with `means.TotalNotPositive`, which has that `total`. No points still give an empty table.
 
 ## Your own rule
-A `Rule` says where an item is, and how to summarize, combine and compare groups. `summarize` and `combine` may fail, and their failure is passed on. To choose a peak, it's also a `PeakRule`, which gives a block's error as an Int, an F64 or a `Cost` of your own. Errors that add up to NaN fail with `NanError`. If a rule is only safe on some items, it can say which in `accepts`. That's checked on every call, which panics if it's false.
+A `Rule` says where an item is, and how to summarize, combine and compare groups. `summarize` and `combine` may fail, and their failure is passed on. To choose a peak, it's also a `PeakRule`, which gives a block's error as an Int, an F64 or a `Cost` of your own. Errors that add up to NaN fail with `NanError`. If a rule is only safe on some items, it can say which in `accepts`. That's checked on every call, which panics if it's false. So is `can_combine`, before each two summaries are combined.
 
 You get the best peak if each summary is the value with the least error for its group, and the error is convex, as it is for means, medians, quantiles and the rule below. **With any other rule, such as a smoothed rate, a better peak may be missed without warning.** F64 errors are added up exactly, but rounding inside your own `error` can still change the peak, so subtract any large offset from your values first.
 
@@ -129,15 +129,29 @@ fn main() {
 ## Speed
 Pooling takes a linear number of your rule's steps, and choosing a peak adds O(n log n). A million noisy points took about 15 ms by means and 0.2 s with a peak, and 0.8 s by medians and 2 s with a peak. The slowest input that we could devise for that size took 5 s.
 
-A table takes its fit's time, and then time that grows with **the square of the number of blocks**, times `max_bands` if you give it. Medians also sort the points, and make a few passes over them for each block. Memory grows with the points, and with the blocks times `max_bands`. Nothing is refused for its size, but ten times the blocks take about a hundred times as long.
+A table takes its fit's time, and then time that grows with **the square of the number of places where a band could end**, times `max_bands` if you give it. Those places are:
+- Wherever the fitted value changes.
+- Between equal blocks, within `min_weight` of such a change. With one unit to a point and a least weight of 30, that's up to 58 more for each change.
+- By medians, a few more in a run of equal blocks that hold other values too.
+
+So a long run of equal values costs little in itself. Medians also sort the points, and make a few passes over them for each place. Memory grows with the points, and with the places times `max_bands`.
 
 | Table | By means | By medians |
 |-|-|-|
-| A million points in 300 blocks, with at most 20 bands or no limit | under 0.1 s | 4 s |
+| A million points in 300 blocks, with at most 20 bands or no limit | 0.1 s | 4 s |
 | 1,000 points in 1,000 blocks, with no limit | 0.2 s | under 0.1 s |
 | The same, with at most 20 bands | 0.7 s | 0.4 s |
+| 100,000 units, one to a point, of which the young seldom fail, with a least weight of 30 | under 0.1 s | under 0.1 s |
+| 10,000 each of five ratings in order, with a least weight of 30 and at most 4 bands | under 0.1 s | under 0.1 s |
+| The same, with a least weight of 1,000 | 8 s | 6 s |
 
 A table above zero searches twice, so it takes up to about twice as long as one by means.
+
+Nothing is refused for its size, but ten times the places take about a hundred times as long. **These are still slow, and can take minutes:**
+- A fit with tens of thousands of different values.
+- A least weight of several thousand blocks, where runs of equal values are that long. Give those units in fewer, heavier points, if you don't need a band to end among them.
+- A `max_bands` in the hundreds. No limit at all is far quicker.
+- By medians, a run of thousands of equal blocks whose other values are scattered widely, both above and below, if the fit also has lower and higher blocks. With very many different values, a band could end anywhere in that run. Rounding the values helps.
 
 A lookup is a binary search of the bands, and a million took about 10 ms.
 
@@ -173,21 +187,22 @@ It's also proved, for Int summaries, that `fitted()` gives each item its block's
 `stet add` still counts guards and calls of `panic`, since it doesn't read these proofs. Those checks stay in the program, but no fit or table by means or medians can fail one.
 
 ## Releasing a program that uses it
-**Your other claims aren't affected.** If your program has any claim and makes a table or uses medians, its release repeats some of the package's proofs. Those don't depend on your positions or rules.
+**Your other claims aren't affected.** If your program has any claim and makes a table or uses medians, its release repeats some of the package's proofs. Those hold whatever your positions or rules are. They can add half a minute to the first release.
 
-**To rely on a rule that's proved above,** put the claim on your function that calls the package. That works for every fit and table with Int positions.
+**To rely on a rule that's proved above,** put the claim on your function that calls the package. That works for every fit and table by means or medians with Int positions, and has also worked with F64, Text and tuple positions. **It may fail if your positions are lists,** whose order the prover can't follow, **or if your rule uses a port,** as one that logs does. Then make yours a `tested claim`.
 
-**`must not panic` allows `means.fit`, and refuses the other fits and tables.** `medians.fit`, every peak and every table reach a recursion whose depth isn't proved. To use one, write `must only panic explicitly` in place of that line, and begin `main` with `claim never panics except ["deep recursion"]`. Together they rule out every panic but running out of stack or memory.
+**A program that says `must not panic` can call `means.fit`, but is refused if it calls `medians.fit`, chooses a peak or makes a table.** Those reach a recursion whose depth isn't proved. To use one, write `must only panic explicitly` in place of that line, and begin `main` with `claim never panics except ["deep recursion"]`. Together they rule out every panic but running out of stack or memory. `must terminate` refuses tables and medians too.
 
 ## What's only tested
 - **The shortcut in floats.** `means.fit_peak` compares two errors in floats, and goes on to exact fractions if they're close. The exact code is proved. That the floats never decide wrongly is tested against it, including near ties over 40,000 blocks.
 - **`Mean.to_float`** returns the nearest float and doesn't panic. That's tested against exact fractions.
 - **Pooling by your own rule** gives each block the summary of its own items.
 - **A fit's equal neighbors stay apart, and a refusal gives the right reason** and numbers.
-- **Which table wins a tie.** That includes the rule that an ordinary table's neighbors never have equal values.
+- **Which table wins a tie.** That includes ties inside a run of equal blocks, and the rule that an ordinary table's neighbors never have equal values.
 - **A table above zero is the joined one** whenever no other has less error.
-- **Positions that aren't Ints,** including NaN, in fits, tables and lookups. test/importer.sh releases a program that uses them.
+- **Positions that aren't Ints,** including NaN, in fits, tables and lookups.
+- **That your program is released.** The shell scripts in test/ and slow/ release programs with claims and `must` lines, and with odd positions and rules.
 - **A peak by your own rule** has the least error, on the condition under "Your own rule", and its errors never add up to NaN. That's tested on sample rules, with F64 errors of every size. To prove that yours gets the best peak, show that it meets `peaks.is_sound` and `peaks.compares_exactly`, as proofs/median_peak.stet does. That can't be shown for F64 errors.
-- **Stack and speed.** The recursions halve their input or go down a number's 64 bits, but no bound on their depth or time is proved. test/large.stet runs 100,000 points in awkward shapes, and test/large_tables.stet runs the tables under "Speed".
+- **Stack and speed.** The recursions halve their input or go down a number's 64 bits, but no bound on their depth or time is proved. test/large.stet runs 100,000 points in awkward shapes, and test/large_tables.stet and test/long_runs.stet run large tables.
 
 Fits by means and medians are also compared with slow, plain versions on generated inputs, including the largest values and weights. Their tables are compared with the best of all groupings, found by trying each one, and those above zero also with joining one band at a time.
