@@ -191,7 +191,7 @@ It's also proved, for Int summaries, that `fitted()` gives each item its block's
 
 **To rely on a rule that's proved above,** put the claim on your function that calls the package. That works for every fit and table by means or medians with Int positions, and has also worked with F64, Text and tuple positions. **It may fail if your positions are lists,** whose order the prover can't follow, **or if your rule uses a port,** as one that logs does. Then make yours a `tested claim`.
 
-**A program that says `must not panic` can call `means.fit`, but is refused if it calls `medians.fit`, chooses a peak or makes a table.** Those reach a recursion whose depth isn't proved. To use one, write `must only panic explicitly` in place of that line, and begin `main` with `claim never panics except ["deep recursion"]`. Together they rule out every panic but running out of stack or memory. `must terminate` refuses tables and medians too.
+**A program that says `must not panic` can call `means.fit`, or `isotonic.pool` with a rule that can't panic. It's refused if it calls `medians.fit`, chooses a peak or makes a table.** Those reach a recursion whose depth isn't proved. To use one, write `must only panic explicitly` in place of that line, and begin `main` with `claim never panics except ["deep recursion"]`. Together they rule out every panic but running out of stack or memory. `must terminate` refuses tables and medians too.
 
 ## What's only tested
 - **The shortcut in floats.** `means.fit_peak` compares two errors in floats, and goes on to exact fractions if they're close. The exact code is proved. That the floats never decide wrongly is tested against it, including near ties over 40,000 blocks.

@@ -62,7 +62,10 @@ pub Unsorted is Shown {
 // there, since only there is enough known to prove that it never happens.
 internal data CannotCombine {}
 
-internal fn rule_is_unsafe() -> never { panic("a rule can't combine items that it accepted") }
+// It's inline so that a user's `must not panic` can see that it's never called.
+internal inline fn rule_is_unsafe() -> never {
+  panic("a rule can't combine items that it accepted")
+}
 
 // Pools items that are sorted by position. It summarizes each item once, combines fewer times than
 // that, and compares at most twice for each item.
