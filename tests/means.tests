@@ -27,6 +27,11 @@ test "failure rates are pooled by their counts" {
   ]
 }
 
+test "the two zeros are one position" {
+  points = [(-1.0, 0), (-0.0, 1), (0.0, 5), (1.0, 9)].map(((at, value)) => Point.of(at, value))
+  expect "{means.fit(points, :rising).blocks.map(block => block.summary)}" == "[0/1, 6/2, 9/1]"
+}
+
 test "means that floats can't tell apart are still put in order" {
   n = 1 << 61
   points = [Point.of_total("a", n, n + 1), Point.of_total("b", n - 1, n)]

@@ -194,3 +194,42 @@ test "any mix of infinite and NaN errors gives the best peak or fails" {
     }
   }
 }
+
+// A ceiling that only combines neighbors in order, and fails on a wide group or a negative value.
+type Choosy { max_positions: Int = 6 }
+type Refusal = too_wide | negative(Int)
+
+Choosy is Rule, PeakRule {
+  fn position(self, item: Sample) -> Int { item.position }
+
+  fn summarize(self, item: Sample) -> Span fails Refusal {
+    if item.value < 0 { fail Refusal.negative(item.value) }
+    Ceiling {}.summarize(item)
+  }
+
+  fn combine(self, take earlier: Span, take later: Span) -> Span fails Refusal {
+    if later.last - earlier.first + 1 > @max_positions { fail Refusal.too_wide }
+    Ceiling {}.combine(earlier, later)
+  }
+
+  fn can_combine(self, earlier: Span, later: Span) -> Bool { later.first == earlier.last + 1 }
+  fn is_below(self, a: Span, b: Span) -> Bool { Ceiling {}.is_below(a, b) }
+  fn error(self, summary: Span) -> Int { Ceiling {}.error(summary) }
+}
+
+test "can_combine gets the earlier group first, on the falling side too" {
+  peak = peaks.pool(samples_of([2, 1, 5, 1, 3, 1]), Choosy {})
+  expect peak.fit.fitted().map(span => span.height) == [2, 2, 5, 3, 3, 1] and peak.top == 1
+}
+
+test "a peak fails if the rule does on a group that isn't in the answer" {
+  (samples, rule) = (samples_of([1, 2, 3]), Choosy { max_positions: 2 })
+  expect isotonic.pool(samples, :rising, rule).fitted().map(span => span.height) == [1, 2, 3]
+  expect peaks.pool(samples, rule) fails :too_wide
+}
+
+test "a failure to summarize is passed on" {
+  samples = samples_of([1, -2, 3])
+  expect isotonic.pool(samples, :rising, Choosy {}) fails :negative(-2)
+  expect peaks.pool(samples, Choosy {}) fails :negative(-2)
+}

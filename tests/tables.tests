@@ -140,6 +140,25 @@ test "a band by medians has its points' median and weight" {
   expect levels.bands.all(band => band.weight == 3)
 }
 
+test "a falling table by medians meets a least weight, and can be looked up" {
+  quotes = [(1, 90, 1), (10, 70, 2), (25, 75, 1), (100, 52, 1), (100, 48, 1), (500, 40, 3)]
+  points = quotes.map(((quantity, cents, weight)) => medians.Point.of(quantity, cents, weight))
+  prices = medians.tabulate(points, :falling, Limits { min_weight: 3 })
+  expect shown(prices) == "1-25 at 70, 100-500 at 40"
+  expect prices.bands.map(band => Int(band.weight)) == [4, 5]
+
+  answers: List<(Int, Int, Place)> = [(99, 0, :within), (100, 1, :within), (501, 1, :above)]
+  for (quantity, index, place) in answers {
+    expect prices.look_up(quantity) is some(found) and found.index == index and found.place == place
+  }
+}
+
+test "a table by medians with a peak meets a limit on bands" {
+  points = median_points([4, 31, 9, 12, 26, 29, 17, 18, 6])
+  peak = medians.tabulate_peak(points, Limits { max_bands: 3 })
+  expect shown(peak.table) == "1-4 at 9, 5-6 at 26, 7-9 at 17" and peak.top == 1
+}
+
 test "blocks with different medians share a band if that adds no error" {
   expect medians.fit(median_points([2, 1, 2]), :rising).blocks.size == 2
   expect medians.tabulate(median_points([2, 1, 2]), :rising).bands
