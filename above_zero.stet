@@ -60,22 +60,11 @@ pub fn tabulate_peak_above_zero<Position: Ordered + Copy>(
     is_best_above_zero(points, fit_peak(points).fit.blocks, limits, result.table)
   }
 
-  claim if succeeds {
-    if result.top is some(top) {
-      top < result.table.bands.size
-        and follows(result.table.blocks()[..top + 1], :rising)
-        and follows(result.table.blocks()[top..], :falling)
-    } else {
-      points.is_empty()
-    }
-  }
+  claim if succeeds { has_one_peak(result.table.blocks(), result.top) }
 
   limits.check()
   peak = fit_peak(points)
-  proof if peak.top is some(top) {
-    grouping.peak_has_no_valley<MeanScorer>(peak.fit.blocks, top)
-  }
-
+  proof grouping.peak_has_no_valley<MeanScorer>(peak.fit.blocks, peak.top)
   table = tabulate_blocks_above_zero(points, peak.fit.blocks, limits)
   grouping.with_top<Position, MeanScorer>(table)
 }

@@ -67,15 +67,7 @@ pub fn fit_peak<Position: Ordered + Copy>(points: [Point<Position>]) -> Peak<Int
     every block in result.fit.blocks { has_lower_median(points, block) }
   }
 
-  claim if succeeds {
-    if result.top is some(top) {
-      top < result.fit.blocks.size
-        and follows(result.fit.blocks[..top + 1], :rising)
-        and follows(result.fit.blocks[top..], :falling)
-    } else {
-      points.is_empty()
-    }
-  }
+  claim if succeeds { has_one_peak(result.fit.blocks, result.top) }
 
   claim if succeeds { is_best_peak(points, result) }
 
@@ -123,22 +115,11 @@ pub fn tabulate_peak<Position: Ordered + Copy>(
     is_best_table(points, fit_peak(points).fit.blocks, limits, result.table)
   }
 
-  claim if succeeds {
-    if result.top is some(top) {
-      top < result.table.bands.size
-        and follows(result.table.blocks()[..top + 1], :rising)
-        and follows(result.table.blocks()[top..], :falling)
-    } else {
-      points.is_empty()
-    }
-  }
+  claim if succeeds { has_one_peak(result.table.blocks(), result.top) }
 
   limits.check()
   peak = fit_peak(points)
-  proof if peak.top is some(top) {
-    grouping.peak_has_no_valley<MedianScorer>(peak.fit.blocks, top)
-  }
-
+  proof grouping.peak_has_no_valley<MedianScorer>(peak.fit.blocks, peak.top)
   table = tabulate_blocks(points, peak.fit.blocks, limits)
   grouping.with_top<Position, MedianScorer>(table)
 }
@@ -432,6 +413,14 @@ pub spec fn follows(blocks: [Block<Int>], direction: Direction) -> Bool {
     later = blocks[at].summary
     if direction == :rising { earlier <= later } else { earlier >= later }
   }
+}
+
+// The blocks rise as far as `top`, and then fall. `top` is only none if there are no blocks.
+pub spec fn has_one_peak(blocks: [Block<Int>], top: Size?) -> Bool {
+  highest = top else return blocks.is_empty()
+  highest < blocks.size
+    and follows(blocks[..highest + 1], :rising)
+    and follows(blocks[highest..], :falling)
 }
 
 // The points at or below the block's summary have at least half of its weight, and those below it

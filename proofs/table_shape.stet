@@ -111,14 +111,14 @@ proof fn groups_keep_direction<S: Scorer>(
   }
 }
 
-internal proof fn peak_has_no_valley<S: Scorer>(blocks: [Block<S.Summary>], top: Int) {
-  require 0 <= top,
-    follows<S>(blocks, 0, top + 1, :rising),
-    follows<S>(blocks, top, blocks.size, :falling)
+internal proof fn peak_has_no_valley<S: Scorer>(blocks: [Block<S.Summary>], top: Size?) {
+  require peaks_at<S>(blocks, top)
   claim has_no_valley<S>(blocks)
 
-  order_carries_on<S>(blocks, 0, top + 1, :rising)
-  order_carries_on<S>(blocks, top, blocks.size, :falling)
+  if top is some(highest) {
+    order_carries_on<S>(blocks, 0, highest + 1, :rising)
+    order_carries_on<S>(blocks, highest, blocks.size, :falling)
+  }
 }
 
 internal proof fn middle_is_no_valley<S: Scorer>(blocks: [Block<S.Summary>], at: Int) {
