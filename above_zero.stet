@@ -81,7 +81,7 @@ fn tabulate_blocks_above_zero<Position: Ordered + Copy>(
 
   by_index = numbered(points)
   proof if is_valid { numbering_changes_nothing(by_index, points, blocks, limits) }
-  table_of(points, group_above_zero(by_index, blocks, limits))
+  labeled(points, group_above_zero(by_index, blocks, limits))
 }
 
 fn group_above_zero(

@@ -13,6 +13,7 @@ import big { Integer }
 import ./bands { Limits, PeakTable, Table }
 import ./grouping { Levels, Score, Scorer }
 import ./isotonic { Block, Direction, Fit, Rule }
+import ./labeling
 import ./peaks { Peak, PeakRule }
 import ./rivals { Rival, Unit }
 import ./squared_error { SquaredError }
@@ -174,7 +175,7 @@ fn tabulate_blocks<Position: Ordered + Copy>(
 
   by_index = numbered(points)
   proof if is_valid { numbering_changes_nothing(by_index, points, blocks, limits) }
-  table_of(points, group_blocks(by_index, blocks, limits))
+  labeled(points, group_blocks(by_index, blocks, limits))
 }
 
 // Gives each point its index in place of its position. A user's release proves the search's
@@ -185,29 +186,11 @@ fn numbered<Position: Ordered + Copy>(points: [Point<Position>]) -> List<Point<I
   List.filled_by(points.size, at => Point { position: at, mean: points[at].mean })
 }
 
-fn table_of<Position: Ordered + Copy>(
+inline fn labeled<Position: Ordered + Copy>(
   points: [Point<Position>],
   groups: [Block<Mean>],
 ) -> Table<Position, Mean> {
-  require isotonic.share_out(groups, points.size)
-  claim identical(result.blocks(), groups)
-  claim if are_valid(points) and is_partition(points, groups) {
-    is_labeled(points, result) and result.is_in_order()
-  }
-
-  table = Table {
-    bands: groups.map(group => bands.Band {
-      start: group.start,
-      end: group.end,
-      first_position: points[group.start].position,
-      last_position: points[group.end - 1].position,
-      weight: group.summary.weight,
-      summary: group.summary,
-    }),
-  }
-
-  proof if are_valid(points) and is_partition(points, groups) { bands_are_in_order(points, table) }
-  table
+  labeling.table_of(points, groups, point => point.position, point => point.mean.weight)
 }
 
 fn group_blocks(points: [Point<Int>], blocks: [Block<Mean>], limits: Limits) -> List<Block<Mean>> {

@@ -224,40 +224,3 @@ proof fn numbering_changes_nothing<Position: Ordered + Copy>(
   numbering_keeps_sums(by_index, points, 0, points.size, 0)
   numbering_keeps_grouping(by_index, points, blocks, limits, blocks)
 }
-
-proof fn positions_are_in_order<Position: Ordered + Copy>(
-  points: [Point<Position>],
-  earlier: Int,
-  later: Int,
-) {
-  require are_valid(points), 0 <= earlier < later < points.size
-  decreases later
-  claim points[earlier].position <= points[later].position
-
-  if earlier + 1 < later { positions_are_in_order(points, earlier, later - 1) }
-}
-
-proof fn bands_are_in_order<Position: Ordered + Copy>(
-  points: [Point<Position>],
-  table: Table<Position, Int>,
-) {
-  require are_valid(points),
-    is_labeled(points, table),
-    isotonic.covers(table.blocks(), 0, points.size)
-  claim table.is_in_order()
-
-  grouping.ends_are_in_order(table.blocks(), points.size)
-
-  // Keep these steps. Without them, a user's release doesn't always find this proof again.
-  prove every later in 0..table.bands.size {
-    every earlier in 0..later {
-      table.bands[earlier].first_position <= table.bands[later].first_position
-    }
-  } by {
-    // The bands start in order of index.
-    prove table.blocks()[earlier].start < table.blocks()[later].start
-
-    // And the points at those indexes are in order of position.
-    positions_are_in_order(points, table.bands[earlier].start, table.bands[later].start)
-  }
-}
