@@ -35,12 +35,15 @@ pub fn tabulate_above_zero<Position: Ordered + Copy>(
 
   limits.check()
   blocks = fit(points, direction).blocks
+  proof levels_follow_as_means(blocks, direction)
   proof if not blocks.is_empty() {
     top = if direction == :rising { blocks.size - 1 } else { 0 }
     grouping.peak_has_no_valley<MeanScorer>(blocks, top)
   }
 
-  tabulate_blocks_above_zero(points, blocks, limits)
+  groups = group_above_zero(blocks, limits, scorer_of(points))
+  proof levels_follow_as_means(groups, direction)
+  labeled(points, groups)
 }
 
 // Does the same for `tabulate_peak`.
@@ -65,59 +68,44 @@ pub fn tabulate_peak_above_zero<Position: Ordered + Copy>(
   limits.check()
   peak = fit_peak(points)
   proof grouping.peak_has_no_valley<MeanScorer>(peak.fit.blocks, peak.top)
-  table = tabulate_blocks_above_zero(points, peak.fit.blocks, limits)
+  table = labeled(points, group_above_zero(peak.fit.blocks, limits, scorer_of(points)))
   grouping.with_top<Position, MeanScorer>(table)
 }
 
-fn tabulate_blocks_above_zero<Position: Ordered + Copy>(
-  points: [Point<Position>],
-  blocks: [Block<Mean>],
-  limits: Limits,
-) -> Table<Position, Mean> {
-  spec is_valid = is_task(points, blocks, limits) and grouping.has_no_valley<MeanScorer>(blocks)
-  claim if is_valid { succeeds == can_tabulate_above_zero(points, limits) }
-  claim if is_valid and succeeds { is_best_above_zero(points, blocks, limits, result) }
-  claim if is_valid and succeeds { grouping.keeps_shape<MeanScorer>(result.blocks(), blocks) }
-
-  by_index = numbered(points)
-  proof if is_valid { numbering_changes_nothing(by_index, points, blocks, limits) }
-  labeled(points, group_above_zero(by_index, blocks, limits))
-}
-
 fn group_above_zero(
-  points: [Point<Int>],
   blocks: [Block<Mean>],
   limits: Limits,
+  scorer: MeanScorer,
 ) -> List<Block<Mean>> {
   spec has_no_valley = grouping.has_no_valley<MeanScorer>(blocks)
-  require can_group(points, blocks, limits)
-  claim succeeds == can_tabulate_above_zero(points, limits)
+  require limits.are_positive(), scorer.accepts(blocks)
+  claim succeeds == scorer.can_group_above_zero(limits)
   claim if has_no_valley and succeeds {
-    is_best_grouping_above_zero(points, blocks, limits, result)
+    scorer.is_best_above_zero(result, blocks, limits)
+      and grouping.keeps_shape<MeanScorer>(result, blocks)
   }
-
-  claim if has_no_valley and succeeds { grouping.keeps_shape<MeanScorer>(result, blocks) }
 
   // The groupings of the joined blocks are just those whose totals are all above zero. If there are
   // none, the blocks are joined into one, so no refusal waits for a search.
-  total = sum_totals(points)
-  joined_blocks = join_low_ends(points, blocks, total)
-  best = group_blocks(points, joined_blocks, limits)
-  if total <= 0 and not points.is_empty() { fail TotalNotPositive { total } }
+  total = sum_totals(scorer.points)
+  joined_blocks = join_low_ends(blocks, total, scorer)
+  best = grouping.best_grouping(joined_blocks, limits, scorer)
+  if total <= 0 and not blocks.is_empty() { fail TotalNotPositive { total } }
   proof if has_no_valley {
-    joining_first_is_best(points, blocks, joined_blocks, limits, best)
+    joining_first_is_best(scorer, blocks, joined_blocks, limits, best)
   }
 
   // Joining after the search can waste one of the allowed bands, or take in more blocks than it
   // needs to, so that table is only used if it's as good.
-  plain = group_blocks(points, blocks, limits)
-  joined = join_low_ends(points, plain, total)
+  plain = grouping.best_grouping(blocks, limits, scorer)
+  joined = join_low_ends(plain, total, scorer)
   (best_errors, joined_errors) = (errors_of(best), errors_of(joined))
   proof if has_no_valley {
-    joining_last_is_allowed(points, blocks, limits, plain, joined)
-    errors_compare(points, blocks, limits, best, joined, best_errors, joined_errors)
-    grouping_keeps_shape(points, blocks, limits, best)
-    grouping_keeps_shape(points, blocks, limits, joined)
+    joining_last_is_allowed(scorer, blocks, limits, plain, joined)
+    errors_add_up(scorer, best, best_errors, best.size)
+    errors_add_up(scorer, joined, joined_errors, joined.size)
+    grouping.groups_keep_shape(best, blocks, scorer)
+    grouping.groups_keep_shape(joined, blocks, scorer)
   }
 
   if SquaredError.is_sum_less(best_errors, joined_errors) { best } else { joined }
@@ -127,13 +115,14 @@ fn group_above_zero(
 // is left. The groups have no valley, so the lowest is always at an end. That leaves just the cuts
 // with a total above zero on each side.
 fn join_low_ends(
-  _points: [Point<Int>],
   groups: [Block<Mean>],
   whole_total: i128,
+  _scorer: MeanScorer,
 ) -> List<Block<Mean>> {
-  proved require are_valid(_points) and is_partition(_points, groups)
-  proved require whole_total == total_of(_points, 0, _points.size)
-  claim is_joining(_points, groups, result)
+  spec points = _scorer.points
+  proved require grouping.are_described(groups, 0, _scorer)
+  proved require whole_total == total_of(points, 0, points.size)
+  claim is_joining(_scorer, groups, result)
 
   var joined = List<Block<Mean>>(), total_so_far: i128 = 0
   var start: Size = 0, total: i128 = 0, weight = 0
@@ -141,20 +130,19 @@ fn join_low_ends(
     spec end = if at == 0 { 0 } else { groups[at - 1].end }
 
     invariant start <= end and (if at == groups.size { start == end })
-    invariant total_so_far == total_of(_points, 0, end)
-    invariant total == total_of(_points, start, end) and weight == weight_of(_points, start, end)
+    invariant total_so_far == total_of(points, 0, end)
+    invariant total == total_of(points, start, end) and weight == weight_of(points, start, end)
     invariant joined.size <= at and isotonic.covers(joined, 0, start)
-    invariant every block in joined { is_joined(_points, groups, block) }
+    invariant every block in joined { is_joined(points, groups, block) }
     invariant every earlier in 0..at {
-      if can_end_band(_points, groups[earlier].end) {
+      if can_end_band(points, groups[earlier].end) {
         bands.is_end_of_block(groups[earlier].end, joined)
       }
     }
 
     proof {
-      scorer = MeanScorer { points: proof_only(_points) }
-      next_block_adds_up(scorer, 0, group)
-      next_block_adds_up(scorer, start, group)
+      next_block_adds_up(_scorer, 0, group)
+      next_block_adds_up(_scorer, start, group)
     }
 
     total_so_far += group.summary.total
@@ -173,6 +161,34 @@ fn join_low_ends(
 
 fn errors_of(groups: [Block<Mean>]) -> List<SquaredError> {
   groups.map(group => SquaredError { total: group.summary.total, weight: group.summary.weight })
+}
+
+spec fn MeanScorer.can_group_above_zero(self, limits: Limits) -> Bool {
+  @points.is_empty()
+    or (@weight_of(0, @size()) >= limits.min_weight and total_of(@points, 0, @size()) > 0)
+}
+
+spec fn MeanScorer.is_above_zero(
+  self,
+  groups: [Block<Mean>],
+  blocks: [Block<Mean>],
+  limits: Limits,
+) -> Bool {
+  grouping.is_grouping(groups, blocks, limits, self)
+    and every group in groups { group.summary.total > 0 }
+}
+
+spec fn MeanScorer.is_best_above_zero(
+  self,
+  groups: [Block<Mean>],
+  blocks: [Block<Mean>],
+  limits: Limits,
+) -> Bool {
+  @is_above_zero(groups, blocks, limits) and every rival: List<Block<Mean>> {
+    if @is_above_zero(rival, blocks, limits) {
+      grouping.total_error(groups, self) <= grouping.total_error(rival, self)
+    }
+  }
 }
 
 pub spec fn can_tabulate_above_zero<Position: Ordered + Copy>(

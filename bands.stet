@@ -25,6 +25,13 @@ internal fn Limits.check(self) {
   if @max_bands is some(limit) and limit < 1 { fail LimitError.max_bands_not_positive(limit) }
 }
 
+internal fn Limits.are_positive(self) -> Bool {
+  claim result == @are_valid()
+
+  @check() catch _ { return false }
+  true
+}
+
 // All of the points together weigh too little for even one band.
 pub data TooLight { weight: Int, min_weight: Int }
 

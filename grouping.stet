@@ -21,6 +21,11 @@ internal trait Scorer {
   is_below(a: Self.Summary, b: Self.Summary) -> Bool
     claim result == (Self.level(a) < Self.level(b))
 
+  // Whether these could be the blocks of the fit that this scorer was made for.
+  accepts(self, blocks: [Block<Self.Summary>]) -> Bool uses nothing
+    claim result == (are_described(blocks, 0, self) and @spans(blocks))
+    claim if result { is_sound(self) and expects_every_band(self, blocks) }
+
   // Scores the band of the first block, of the first two, and so on.
   score_prefixes(self, blocks: [Block<Self.Summary>]) -> List<Score<Self.Summary, Self.Error>>
     proved require is_stretch(blocks, self)
@@ -50,6 +55,9 @@ internal trait Scorer {
 
   // The error of the first `count` points at any level, times `Error.scale()`.
   spec error_up_to(self, count: Int, level: Int) -> Int
+
+  // Whether the blocks' summaries are in the range that this scorer was made for, if it has one.
+  spec spans(self, _blocks: [Block<Self.Summary>]) -> Bool { true }
 
   // Whether `best_ends` allows for a band at this level.
   spec expects(self, level: Int) -> Bool
@@ -86,18 +94,20 @@ pub trait ExactError: Owned + Copy {
   spec exact(self) -> Int
 }
 
-// Returns the best grouping of a fit's blocks, for limits that have been checked.
+// Returns the best grouping of a fit's blocks, for limits that have been checked. This is the only
+// way in to the search, and it tests its input at run time.
 internal fn best_grouping<S: Scorer>(
   blocks: [Block<S.Summary>],
   limits: Limits,
   scorer: S,
 ) -> List<Block<S.Summary>> {
-  proved require are_described(blocks, 0, scorer)
-  proved require limits.are_valid() and is_sound(scorer) and expects_every_band(scorer, blocks)
+  require limits.are_positive(), scorer.accepts(blocks)
   claim never panics except ["deep recursion"]
   claim terminates
   claim succeeds == (blocks.is_empty() or scorer.weight_of(0, scorer.size()) >= limits.min_weight)
-  claim if succeeds { is_best(result, blocks, limits, scorer) }
+  claim if succeeds {
+    is_best(result, blocks, limits, scorer) and keeps_shape<S>(result, blocks)
+  }
 
   if blocks.is_empty() { return [] }
   scores = scorer.score_prefixes(blocks)
@@ -109,6 +119,7 @@ internal fn best_grouping<S: Scorer>(
   joined = task.join_between(cuts)
   best = search_all(Task { blocks: joined, limits, scorer })
   proof joining_loses_nothing(task, cuts, joined, best)
+  proof groups_keep_shape(best, blocks, scorer)
   best
 }
 

@@ -7,26 +7,30 @@ import ./grouping
 import ./isotonic { Block }
 import ./weights { Weight }
 
-// This takes closures, since with a trait the table would count as borrowing its points.
+// `weights` has one for each group. The positions come by a closure, since with a trait the table
+// would count as borrowing its points.
 internal fn table_of<Position: Ordered + Copy, Point, Summary: Owned + Copy>(
   points: [Point],
   groups: [Block<Summary>],
+  weights: [Weight],
   position_of: fn(Point) -> Position,
-  weight_of: fn(Point) -> Weight,
 ) -> Table<Position, Summary> {
-  require isotonic.share_out(groups, points.size)
-  require points.sum(point => i128(weight_of(point))) <= Int.max_value()
-  claim identical(result.blocks(), groups) and is_labeled(points, result, position_of, weight_of)
+  require isotonic.share_out(groups, points.size), weights.size == groups.size
+  claim identical(result.blocks(), groups) and has_own_positions(points, result, position_of)
+  claim every at, band in result.bands { band.weight == weights[at] }
   claim if is_sorted(points, position_of) { result.is_in_order() }
 
   table = Table {
-    bands: groups.map(group => Band {
-      start: group.start,
-      end: group.end,
-      first_position: position_of(points[group.start]),
-      last_position: position_of(points[group.end - 1]),
-      weight: points[group.start..group.end].sum(point => weight_of(point)),
-      summary: group.summary,
+    bands: List.filled_by(groups.size, at => {
+      Block { start, end, summary } = groups[at]
+      Band {
+        start,
+        end,
+        first_position: position_of(points[start]),
+        last_position: position_of(points[end - 1]),
+        weight: weights[at],
+        summary,
+      }
     }),
   }
 
@@ -43,17 +47,14 @@ internal spec fn is_sorted<Position: Ordered + Copy, Point>(
   }
 }
 
-// Means and medians each say this of their points' own fields, which checks their closures too.
-internal spec fn is_labeled<Position: Ordered + Copy, Point, Summary: Owned + Copy>(
+internal spec fn has_own_positions<Position: Ordered + Copy, Point, Summary: Owned + Copy>(
   points: [Point],
   table: Table<Position, Summary>,
   position_of: fn(Point) -> Position,
-  weight_of: fn(Point) -> Weight,
 ) -> Bool {
   every band in table.bands {
     band.start < band.end <= points.size
       and identical(band.first_position, position_of(points[band.start]))
       and identical(band.last_position, position_of(points[band.end - 1]))
-      and band.weight == points[band.start..band.end].sum(point => weight_of(point))
   }
 }

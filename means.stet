@@ -138,7 +138,11 @@ pub fn tabulate<Position: Ordered + Copy>(
   claim if succeeds { follows(result.blocks(), direction) }
 
   limits.check()
-  tabulate_blocks(points, fit(points, direction).blocks, limits)
+  blocks = fit(points, direction).blocks
+  groups = grouping.best_grouping(blocks, limits, scorer_of(points))
+  proof levels_follow_as_means(blocks, direction)
+  proof levels_follow_as_means(groups, direction)
+  labeled(points, groups)
 }
 
 // Groups the blocks of `fit_peak` in the same way.
@@ -159,81 +163,38 @@ pub fn tabulate_peak<Position: Ordered + Copy>(
   limits.check()
   peak = fit_peak(points)
   proof grouping.peak_has_no_valley<MeanScorer>(peak.fit.blocks, peak.top)
-  table = tabulate_blocks(points, peak.fit.blocks, limits)
+  table = labeled(points, grouping.best_grouping(peak.fit.blocks, limits, scorer_of(points)))
   grouping.with_top<Position, MeanScorer>(table)
 }
 
-fn tabulate_blocks<Position: Ordered + Copy>(
-  points: [Point<Position>],
-  blocks: [Block<Mean>],
-  limits: Limits,
-) -> Table<Position, Mean> {
-  spec is_valid = is_task(points, blocks, limits)
-  claim if is_valid { succeeds == can_tabulate(points, limits) }
-  claim if is_valid and succeeds { is_best_table(points, blocks, limits, result) }
-  claim if is_valid and succeeds { grouping.keeps_shape<MeanScorer>(result.blocks(), blocks) }
-
-  by_index = numbered(points)
-  proof if is_valid { numbering_changes_nothing(by_index, points, blocks, limits) }
-  labeled(points, group_blocks(by_index, blocks, limits))
-}
-
-// Gives each point its index in place of its position. A user's release proves the search's
-// `proved require` lines again, and this way their own type of position can't make that fail.
-fn numbered<Position: Ordered + Copy>(points: [Point<Position>]) -> List<Point<Int>> {
-  claim is_numbering(result, points)
-
-  List.filled_by(points.size, at => Point { position: at, mean: points[at].mean })
-}
-
-inline fn labeled<Position: Ordered + Copy>(
+fn labeled<Position: Ordered + Copy>(
   points: [Point<Position>],
   groups: [Block<Mean>],
 ) -> Table<Position, Mean> {
-  labeling.table_of(points, groups, point => point.position, point => point.mean.weight)
-}
-
-fn group_blocks(points: [Point<Int>], blocks: [Block<Mean>], limits: Limits) -> List<Block<Mean>> {
-  require can_group(points, blocks, limits)
-  claim succeeds == can_tabulate(points, limits)
-  claim if succeeds { is_best_grouping(points, blocks, limits, result) }
-  claim if succeeds { grouping.keeps_shape<MeanScorer>(result, blocks) }
-
-  scorer = MeanScorer { points: proof_only(points) }
-  proof scorer_is_sound(scorer, blocks)
-  groups = grouping.best_grouping(blocks, limits, scorer)
-  proof {
-    best_score_is_least_error(points, blocks, limits, groups, scorer)
-    grouping.groups_keep_shape(groups, blocks, scorer)
+  require isotonic.share_out(groups, points.size)
+  claim identical(result.blocks(), groups)
+  claim if are_valid(points) and is_partition(points, groups) {
+    is_labeled(points, result) and result.is_in_order()
   }
 
-  groups
+  labeling.table_of(
+    points,
+    groups,
+    groups.map(group => group.summary.weight),
+    point => point.position,
+  )
 }
 
-// Any fit's blocks pass. Testing that keeps the fit's own proofs out of a user's release.
-fn can_group(points: [Point<Int>], blocks: [Block<Mean>], limits: Limits) -> Bool {
-  claim result == (is_numbered(points) and is_task(points, blocks, limits))
+fn MeanScorer.has_own_mean(self, block: Block<Mean>) -> Bool {
+  claim result == has_exact_sums(@points, block)
 
-  limits.check() catch _ { return false }
-  weights.check_total(points, point => point.mean.weight) catch _ { return false }
-  for at, point in points {
-    if point.position != at { return false }
-  }
-
-  isotonic.share_out(blocks, points.size)
-    and blocks.all(block => is_mean_of(block.summary, points[block.start..block.end]))
+  if not (block.start <= block.end <= @points.size) { return false }
+  own = @points[block.start..block.end]
+  block.summary.total == sum_totals(own)
+    and block.summary.weight == own.sum(point => point.mean.weight)
 }
 
-fn is_mean_of(mean: Mean, points: [Point<Int>]) -> Bool {
-  proved require points.sum(point => point.mean.weight) <= Int.max_value()
-  claim result
-    == (mean.total == points.sum(point => point.mean.total)
-      and mean.weight == points.sum(point => point.mean.weight))
-
-  mean.total == sum_totals(points) and mean.weight == points.sum(point => point.mean.weight)
-}
-
-fn sum_totals(points: [Point<Int>]) -> i128 {
+fn sum_totals(points: [Unplaced]) -> i128 {
   proved require points.sum(point => point.mean.weight) <= Int.max_value()
   claim result == total_of(points, 0, points.size)
 
@@ -246,11 +207,25 @@ fn sum_totals(points: [Point<Int>]) -> i128 {
   total
 }
 
-type MeanScorer { points: ProofOnly<List<Point<Int>>> }
-  claim @points.sum(point => point.mean.weight) <= Int.max_value()
+// A point without its position, which the search mustn't see.
+type Unplaced = Point<()>
+
+type MeanScorer { points: List<Unplaced> }
+  where points.sum(point => i128(point.mean.weight)) <= Int.max_value()
+
+inline fn scorer_of<Position: Ordered + Copy>(points: [Point<Position>]) -> MeanScorer {
+  claim result.is_for(points)
+
+  MeanScorer { points: points.map(point => Point { position: (), mean: point.mean }) }
+}
 
 MeanScorer is Scorer {
   fn is_below(a: Mean, b: Mean) -> Bool { a.is_below(b) }
+
+  fn accepts(self, blocks: [Block<Mean>]) -> Bool {
+    proof scorer_is_sound(self, blocks)
+    isotonic.share_out(blocks, @points.size) and blocks.all(block => @has_own_mean(block))
+  }
 
   fn score_prefixes(self, blocks: [Block<Mean>]) -> List<Score<Mean, SquaredError>> {
     var scores = List<Score<Mean, SquaredError>>(), total: i128 = 0, weight = 0
@@ -313,6 +288,12 @@ MeanScorer is Scorer {
     level * weight_of(@points, 0, count)
       - total_of(@points, 0, count) * squared_error.common_factor()
   }
+}
+
+// It has a copy of each point's mean.
+spec fn MeanScorer.is_for<Position: Ordered + Copy>(self, points: [Point<Position>]) -> Bool {
+  opaque
+  @points.size == points.size and every at, point in @points { point.mean == points[at].mean }
 }
 
 type ByMean<Position: Ordered + Copy> {}

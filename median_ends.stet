@@ -3,19 +3,6 @@
 
 part of medians
 
-// Returns the values that a band's median could be, in order.
-fn possible_medians(entries: [Entry], blocks: [Block<Int>]) -> List<Int> {
-  claim are_in_order(result) and has_values_between(result, entries, blocks)
-
-  medians = blocks.map(block => block.summary)
-  lowest = medians.min() else return []
-  highest = medians.max() else return []
-  var values = entries.map(entry => entry.value).filter(value => lowest <= value <= highest)
-  values.sort()
-  values.dedup()
-  values
-}
-
 // Returns the pairs of medians that these blocks could differ over, or none if trying those would
 // take more than a pass over all of the points for each block.
 fn MedianScorer.disputed_pairs(self, blocks: [Block<Int>]) -> List<(Int, Int)>? {

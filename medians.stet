@@ -100,7 +100,8 @@ pub fn tabulate<Position: Ordered + Copy>(
   claim if succeeds { follows(result.blocks(), direction) }
 
   limits.check()
-  tabulate_blocks(points, fit(points, direction).blocks, limits)
+  blocks = fit(points, direction).blocks
+  labeled(points, grouping.best_grouping(blocks, limits, scorer_of(points, blocks)))
 }
 
 // Groups the blocks of `fit_peak` in the same way.
@@ -121,94 +122,82 @@ pub fn tabulate_peak<Position: Ordered + Copy>(
   limits.check()
   peak = fit_peak(points)
   proof grouping.peak_has_no_valley<MedianScorer>(peak.fit.blocks, peak.top)
-  table = tabulate_blocks(points, peak.fit.blocks, limits)
+  blocks = peak.fit.blocks
+  table = labeled(points, grouping.best_grouping(blocks, limits, scorer_of(points, blocks)))
   grouping.with_top<Position, MedianScorer>(table)
 }
 
-fn tabulate_blocks<Position: Ordered + Copy>(
-  points: [Point<Position>],
-  blocks: [Block<Int>],
-  limits: Limits,
-) -> Table<Position, Int> {
-  spec is_valid = is_task(points, blocks, limits)
-  claim if is_valid { succeeds == can_tabulate(points, limits) }
-  claim if is_valid and succeeds { is_best_table(points, blocks, limits, result) }
-  claim if is_valid and succeeds { grouping.keeps_shape<MedianScorer>(result.blocks(), blocks) }
-
-  by_index = numbered(points)
-  proof if is_valid { numbering_changes_nothing(by_index, points, blocks, limits) }
-  labeled(points, group_blocks(by_index, blocks, limits))
-}
-
-// Gives each point its index in place of its position. A user's release proves the search's
-// `proved require` lines again, and this way their own type of position can't make that fail.
-fn numbered<Position: Ordered + Copy>(points: [Point<Position>]) -> List<Point<Int>> {
-  claim is_numbering(result, points)
-
-  List.filled_by(points.size, at => Point {
-    position: at,
-    value: points[at].value,
-    weight: points[at].weight,
-  })
-}
-
-inline fn labeled<Position: Ordered + Copy>(
+fn labeled<Position: Ordered + Copy>(
   points: [Point<Position>],
   groups: [Block<Int>],
 ) -> Table<Position, Int> {
-  labeling.table_of(points, groups, point => point.position, point => point.weight)
-}
-
-fn group_blocks(points: [Point<Int>], blocks: [Block<Int>], limits: Limits) -> List<Block<Int>> {
-  require can_group(points, blocks, limits)
-  claim succeeds == can_tabulate(points, limits)
-  claim if succeeds { is_best_grouping(points, blocks, limits, result) }
-  claim if succeeds { grouping.keeps_shape<MedianScorer>(result, blocks) }
-
-  entries = List.filled_by(points.size, index => {
-    Entry { value: points[index].value, index, weight: points[index].weight }
-  })
-
-  proof same_sums(points, entries, 0, points.size, 0)
-  medians = possible_medians(entries, blocks)
-  scorer = MedianScorer { ranking: Ranking.new(entries), medians }
-  proof scorer_is_sound(scorer, blocks)
-  proof scorer_agrees(points, scorer)
-  groups = grouping.best_grouping(blocks, limits, scorer)
-  proof {
-    best_score_is_least_error(points, blocks, limits, groups, scorer)
-    grouping.groups_keep_shape(groups, blocks, scorer)
+  require isotonic.share_out(groups, points.size)
+  require points.sum(point => i128(point.weight)) <= Int.max_value()
+  claim identical(result.blocks(), groups)
+  claim if are_valid(points) and is_partition(points, groups) {
+    is_labeled(points, result) and result.is_in_order()
   }
 
-  groups
+  // Unlike a mean, a median doesn't hold its weight.
+  sums = groups.map(group => Weight(points[group.start..group.end].sum(point => point.weight)))
+  labeling.table_of(points, groups, sums, point => point.position)
 }
 
-// Any fit's blocks pass. Testing that keeps the fit's own proofs out of a user's release.
-fn can_group(points: [Point<Int>], blocks: [Block<Int>], limits: Limits) -> Bool {
-  claim result == (is_numbered(points) and is_task(points, blocks, limits))
+fn MedianScorer.has_own_median(self, block: Block<Int>) -> Bool {
+  claim result == @describes(block)
 
-  limits.check() catch _ { return false }
-  weights.check_total(points, point => point.weight) catch _ { return false }
-  for at, point in points {
-    if point.position != at { return false }
-  }
-
-  isotonic.share_out(blocks, points.size)
-    and blocks.all(block => is_median_of(block.summary, points[block.start..block.end]))
+  if not (block.start <= block.end <= @ranking.entries.size) { return false }
+  own = @ranking.entries[block.start..block.end]
+  below = own.sum(entry => i128(if entry.value < block.summary { entry.weight } else { 0 }))
+  up_to = own.sum(entry => i128(if entry.value <= block.summary { entry.weight } else { 0 }))
+  2 * below < own.sum(entry => i128(entry.weight)) <= 2 * up_to
 }
 
-fn is_median_of(median: Int, points: [Point<Int>]) -> Bool {
-  below = points.sum(point => i128(if point.value < median { point.weight } else { 0 }))
-  up_to = points.sum(point => i128(if point.value <= median { point.weight } else { 0 }))
-  2 * below < points.sum(point => i128(point.weight)) <= 2 * up_to
+// `medians` has every value that a band's median could be, if its blocks' medians are all from
+// `lowest` to `highest`.
+type MedianScorer { ranking: Ranking, lowest: Int, highest: Int, medians: List<Int> }
+  claim are_in_order(@medians) and has_values_between(@medians, @ranking.entries, @lowest, @highest)
+
+// This leaves out the positions, which the search mustn't see.
+fn scorer_of<Position: Ordered + Copy>(
+  points: [Point<Position>],
+  blocks: [Block<Int>],
+) -> MedianScorer {
+  require points.sum(point => i128(point.weight)) <= Int.max_value()
+  claim result.is_for(points) and result.spans(blocks)
+
+  MedianScorer.new(Ranking.new(points.map(point => (point.value, point.weight))), blocks)
 }
 
-// `medians` has every value that a band's median could be.
-type MedianScorer { ranking: Ranking, medians: List<Int> }
-  claim are_in_order(@medians)
+fn MedianScorer.new(take ranked: Ranking, blocks: [Block<Int>]) -> MedianScorer {
+  claim identical(result.ranking, old ranked) and result.spans(blocks)
+
+  summaries = blocks.map(block => block.summary)
+  lowest = summaries.min() else Int.max_value()
+  highest = summaries.max() else Int.min_value()
+  medians = values_between(ranked.entries, lowest, highest)
+  MedianScorer { ranking: ranked, lowest, highest, medians }
+}
+
+// Returns them in order, and each only once.
+fn values_between(entries: [Entry], lowest: Int, highest: Int) -> List<Int> {
+  claim are_in_order(result) and has_values_between(result, entries, lowest, highest)
+
+  var values = entries.map(entry => entry.value).filter(value => lowest <= value <= highest)
+  values.sort()
+  values.dedup()
+  values
+}
 
 MedianScorer is Scorer {
   fn is_below(a: Int, b: Int) -> Bool { a < b }
+
+  fn accepts(self, blocks: [Block<Int>]) -> Bool {
+    proof if @spans(blocks) { scorer_is_sound(self, blocks) }
+    isotonic.share_out(blocks, @ranking.entries.size)
+      and blocks.all(block => @has_own_median(block))
+      and blocks.all(block => @lowest <= block.summary <= @highest)
+  }
 
   // The blocks have at most one peak, and so do these medians. So this takes linear time.
   fn score_prefixes(self, blocks: [Block<Int>]) -> List<Score<Int, AbsoluteError>> {
@@ -272,6 +261,10 @@ MedianScorer is Scorer {
     ranking.distance_of(@entries_in(0, count), level)
   }
 
+  spec fn spans(self, blocks: [Block<Int>]) -> Bool {
+    every block in blocks { @lowest <= block.summary <= @highest }
+  }
+
   spec fn expects(self, level: Int) -> Bool {
     any median in @medians { median == level }
   }
@@ -281,6 +274,14 @@ MedianScorer is Scorer {
   spec fn surplus(self, count: Int, level: Int) -> Int {
     opaque
     2 * ranking.weight_up_to(@entries_in(0, count), level) - @weight_of(0, count)
+  }
+}
+
+// It has a copy of each point's value and weight.
+spec fn MedianScorer.is_for<Position: Ordered + Copy>(self, points: [Point<Position>]) -> Bool {
+  opaque
+  @ranking.entries.size == points.size and every at, entry in @ranking.entries {
+    entry.value == points[at].value and entry.weight == points[at].weight
   }
 }
 

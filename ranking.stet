@@ -15,9 +15,14 @@ fn Entry.key(self) -> (Int, Size) { (@value, @index) }
 pub type Ranking { pub readonly entries: List<Entry>, sorted: List<Entry> }
   claim are_valid(@entries) and is_sorting(@sorted, @entries)
 
-internal fn Ranking.new(take entries: List<Entry>) -> Ranking {
-  proved require are_valid(entries)
-  claim result.entries == entries
+internal fn Ranking.new(values: [(Int, Weight)]) -> Ranking {
+  require values.sum(pair => i128(pair.1)) <= Int.max_value()
+  claim result.entries.size == values.size
+  claim every at, entry in result.entries { (entry.value, entry.weight) == values[at] }
+
+  entries = List.filled_by(values.size, index => {
+    Entry { value: values[index].0, index, weight: values[index].1 }
+  })
 
   sorted = entries.sorted_by(entry => entry.key())
   Ranking { entries, sorted }

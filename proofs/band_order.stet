@@ -23,10 +23,7 @@ proof fn bands_are_in_order<Position: Ordered + Copy, Point, Summary: Owned + Co
   position_of: fn(Point) -> Position,
 ) {
   require is_sorted(points, position_of), isotonic.covers(table.blocks(), 0, points.size)
-  require every band in table.bands {
-    band.start < points.size and identical(band.first_position, position_of(points[band.start]))
-  }
-
+  require has_own_positions(points, table, position_of)
   claim table.is_in_order()
 
   grouping.ends_are_in_order(table.blocks(), points.size)

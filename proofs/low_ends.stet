@@ -4,20 +4,21 @@
 
 part of means
 
-spec fn can_end_band(points: [Point<Int>], end: Int) -> Bool {
+spec fn can_end_band(points: [Unplaced], end: Int) -> Bool {
   end == points.size
     or (0 <= end < points.size and 0 < total_of(points, 0, end) < total_of(points, 0, points.size))
 }
 
 // The block ends with one of the groups, at a cut that's kept.
-spec fn is_joined(points: [Point<Int>], groups: [Block<Mean>], block: Block<Mean>) -> Bool {
+spec fn is_joined(points: [Unplaced], groups: [Block<Mean>], block: Block<Mean>) -> Bool {
   has_exact_sums(points, block) and can_end_band(points, block.end) and any group in groups {
     group.end == block.end and group.summary.weight <= block.summary.weight
   }
 }
 
-spec fn is_joining(points: [Point<Int>], groups: [Block<Mean>], joined: [Block<Mean>]) -> Bool {
-  is_partition(points, joined)
+spec fn is_joining(scorer: MeanScorer, groups: [Block<Mean>], joined: [Block<Mean>]) -> Bool {
+  points = scorer.points
+  grouping.are_described(joined, 0, scorer)
     and joined.size <= groups.size
     and (every block in joined { is_joined(points, groups, block) })
     and every group in groups {
@@ -25,7 +26,7 @@ spec fn is_joining(points: [Point<Int>], groups: [Block<Mean>], joined: [Block<M
     }
 }
 
-proof fn total_fits(points: [Point<Int>], start: Int, end: Int) {
+proof fn total_fits(points: [Unplaced], start: Int, end: Int) {
   require points.sum(point => point.mean.weight) <= Int.max_value(),
     0 <= start <= end <= points.size
   claim i128.min_value() <= total_of(points, start, end) <= i128.max_value()
@@ -33,42 +34,27 @@ proof fn total_fits(points: [Point<Int>], start: Int, end: Int) {
   total_is_within_ints(points, start, end)
 }
 
-proof fn grouping_keeps_shape(
-  points: [Point<Int>],
-  blocks: [Block<Mean>],
-  limits: Limits,
-  groups: [Block<Mean>],
-) {
-  require are_valid(points),
-    is_partition(points, blocks),
-    is_grouping(points, blocks, limits, groups)
-  claim grouping.keeps_shape<MeanScorer>(groups, blocks)
-
-  scorer = MeanScorer { points: proof_only(points) }
-  scorer_balances(scorer)
-  grouping.groups_keep_shape(groups, blocks, scorer)
-}
-
 proof fn kept_cuts_give_totals_above_zero(
-  points: [Point<Int>],
+  scorer: MeanScorer,
   blocks: [Block<Mean>],
   limits: Limits,
   groups: [Block<Mean>],
 ) {
-  require can_tabulate_above_zero(points, limits), is_partition(points, blocks)
+  require scorer.can_group_above_zero(limits), grouping.are_described(blocks, 0, scorer)
   require grouping.has_no_valley<MeanScorer>(blocks)
-  require is_grouping(points, blocks, limits, groups)
-  require every group in groups { can_end_band(points, group.end) }
+  require grouping.is_grouping(groups, blocks, limits, scorer)
+  require every group in groups { can_end_band(scorer.points, group.end) }
   claim every group in groups { group.summary.total > 0 }
 
   if not groups.is_empty() {
     last = groups.size - 1
-    grouping_keeps_shape(points, blocks, limits, groups)
+    scorer_balances(scorer)
+    grouping.groups_keep_shape(groups, blocks, scorer)
     prove groups[0].summary.total > 0
     prove groups[last].summary.total > 0 by {
-      prove total_of(points, 0, points.size)
-        == total_of(points, 0, groups[last].start) + groups[last].summary.total
-      prove if last > 0 { can_end_band(points, groups[last - 1].end) }
+      prove total_of(scorer.points, 0, scorer.size())
+        == total_of(scorer.points, 0, groups[last].start) + groups[last].summary.total
+      prove if last > 0 { can_end_band(scorer.points, groups[last - 1].end) }
     }
 
     prove every at in 1..last { groups[at].summary.total > 0 } by {
@@ -77,66 +63,68 @@ proof fn kept_cuts_give_totals_above_zero(
   }
 }
 
-proof fn running_total_rises(points: [Point<Int>], groups: [Block<Mean>], first: Int, last: Int) {
-  require is_partition(points, groups), 0 <= first <= last < groups.size
+proof fn running_total_rises(scorer: MeanScorer, groups: [Block<Mean>], first: Int, last: Int) {
+  require grouping.are_described(groups, 0, scorer), 0 <= first <= last < groups.size
   require every group in groups { group.summary.total > 0 }
   decreases last
 
-  claim total_of(points, 0, groups[first].start) < total_of(points, 0, groups[last].end)
+  claim total_of(scorer.points, 0, groups[first].start)
+    < total_of(scorer.points, 0, groups[last].end)
 
-  if first < last { running_total_rises(points, groups, first, last - 1) }
+  if first < last { running_total_rises(scorer, groups, first, last - 1) }
 }
 
-proof fn totals_above_zero_use_kept_cuts(points: [Point<Int>], groups: [Block<Mean>]) {
-  require is_partition(points, groups), every group in groups { group.summary.total > 0 }
-  claim every group in groups { can_end_band(points, group.end) }
+proof fn totals_above_zero_use_kept_cuts(scorer: MeanScorer, groups: [Block<Mean>]) {
+  require grouping.are_described(groups, 0, scorer),
+    every group in groups { group.summary.total > 0 }
+  claim every group in groups { can_end_band(scorer.points, group.end) }
 
-  prove every at in 0..groups.size - 1 { can_end_band(points, groups[at].end) } by {
+  prove every at in 0..groups.size - 1 { can_end_band(scorer.points, groups[at].end) } by {
     // The total is above zero before the cut, and after it.
-    running_total_rises(points, groups, 0, at)
-    running_total_rises(points, groups, at + 1, groups.size - 1)
+    running_total_rises(scorer, groups, 0, at)
+    running_total_rises(scorer, groups, at + 1, groups.size - 1)
   }
 }
 
 proof fn joining_first_is_best(
-  points: [Point<Int>],
+  scorer: MeanScorer,
   blocks: [Block<Mean>],
   joined: [Block<Mean>],
   limits: Limits,
   groups: [Block<Mean>],
 ) {
-  require can_tabulate_above_zero(points, limits), is_partition(points, blocks)
+  require scorer.can_group_above_zero(limits), grouping.are_described(blocks, 0, scorer)
   require grouping.has_no_valley<MeanScorer>(blocks)
-  require is_joining(points, blocks, joined), is_best_grouping(points, joined, limits, groups)
-  claim is_grouping_above_zero(points, blocks, limits, groups)
+  require is_joining(scorer, blocks, joined), grouping.is_best(groups, joined, limits, scorer)
+  claim scorer.is_above_zero(groups, blocks, limits)
   claim every rival: List<Block<Mean>> {
-    if is_grouping_above_zero(points, blocks, limits, rival) {
-      table_error(points, groups) <= table_error(points, rival)
+    if scorer.is_above_zero(rival, blocks, limits) {
+      grouping.total_error(groups, scorer) <= grouping.total_error(rival, scorer)
     }
   } by {
-    if is_grouping_above_zero(points, blocks, limits, rival) {
+    if scorer.is_above_zero(rival, blocks, limits) {
       // The search has tried this rival.
-      totals_above_zero_use_kept_cuts(points, rival)
-      prove is_grouping(points, joined, limits, rival)
+      totals_above_zero_use_kept_cuts(scorer, rival)
+      prove grouping.is_grouping(rival, joined, limits, scorer)
     }
   }
 
-  kept_cuts_give_totals_above_zero(points, blocks, limits, groups)
+  kept_cuts_give_totals_above_zero(scorer, blocks, limits, groups)
 }
 
 proof fn joining_last_is_allowed(
-  points: [Point<Int>],
+  scorer: MeanScorer,
   blocks: [Block<Mean>],
   limits: Limits,
   groups: [Block<Mean>],
   joined: [Block<Mean>],
 ) {
-  require can_tabulate_above_zero(points, limits), is_partition(points, blocks)
+  require scorer.can_group_above_zero(limits), grouping.are_described(blocks, 0, scorer)
   require grouping.has_no_valley<MeanScorer>(blocks)
-  require is_grouping(points, blocks, limits, groups), is_joining(points, groups, joined)
-  claim is_grouping_above_zero(points, blocks, limits, joined)
+  require grouping.is_grouping(groups, blocks, limits, scorer), is_joining(scorer, groups, joined)
+  claim scorer.is_above_zero(joined, blocks, limits)
 
-  kept_cuts_give_totals_above_zero(points, blocks, limits, joined)
+  kept_cuts_give_totals_above_zero(scorer, blocks, limits, joined)
 }
 
 proof fn errors_add_up(
@@ -159,25 +147,26 @@ spec fn are_errors_of(groups: [Block<Mean>], errors: [SquaredError]) -> Bool {
   }
 }
 
-proof fn errors_compare(
-  points: [Point<Int>],
+proof fn best_score_above_zero_is_least_error<Position: Ordered + Copy>(
+  points: [Point<Position>],
   blocks: [Block<Mean>],
   limits: Limits,
-  a: [Block<Mean>],
-  b: [Block<Mean>],
-  a_errors: [SquaredError],
-  b_errors: [SquaredError],
+  groups: [Block<Mean>],
+  scorer: MeanScorer,
 ) {
-  require are_valid(points), is_partition(points, blocks)
-  require is_grouping(points, blocks, limits, a), is_grouping(points, blocks, limits, b)
-  require are_errors_of(a, a_errors), are_errors_of(b, b_errors)
-  claim if grouping.exact_sum(b_errors) <= grouping.exact_sum(a_errors) {
-    table_error(points, b) <= table_error(points, a)
-  }
+  about scorer.is_for(points), scorer.is_best_above_zero(groups, blocks, limits)
 
-  scorer = MeanScorer { points: proof_only(points) }
-  groupings_agree(points, blocks, limits, a, scorer)
-  groupings_agree(points, blocks, limits, b, scorer)
-  errors_add_up(scorer, a, a_errors, a.size)
-  errors_add_up(scorer, b, b_errors, b.size)
+  require scorer.is_for(points), is_partition(points, blocks)
+  require scorer.is_best_above_zero(groups, blocks, limits)
+
+  claim is_best_grouping_above_zero(points, blocks, limits, groups)
+
+  groupings_agree(points, blocks, limits, groups, scorer)
+  prove every rival: List<Block<Mean>> {
+    if is_grouping_above_zero(points, blocks, limits, rival) {
+      table_error(points, groups) <= table_error(points, rival)
+    }
+  } by {
+    groupings_agree(points, blocks, limits, rival, scorer)
+  }
 }

@@ -28,7 +28,7 @@ proof fn sums_are_score(
   claim grouping.is_score(score, start, end, scorer)
 }
 
-proof fn error_expands(points: [Point<Int>], start: Int, end: Int, level: Int) {
+proof fn error_expands(points: [Unplaced], start: Int, end: Int, level: Int) {
   require 0 <= start <= end <= points.size
   decreases end
 
@@ -69,37 +69,95 @@ proof fn prefix_has_its_error(scorer: MeanScorer, groups: [Block<Mean>], count: 
   }
 }
 
-proof fn groupings_agree(
-  points: [Point<Int>],
+proof fn copies_have_same_sums<Position: Ordered + Copy>(
+  points: [Point<Position>],
+  scorer: MeanScorer,
+  start: Int,
+  end: Int,
+  level: Int,
+) {
+  require scorer.is_for(points), 0 <= start <= end <= points.size
+  decreases end
+
+  claim scorer.points.size == points.size
+  claim total_of(scorer.points, start, end) == total_of(points, start, end)
+  claim weight_of(scorer.points, start, end) == weight_of(points, start, end)
+  claim error_around(scorer.points, start, end, level) == error_around(points, start, end, level)
+
+  if start < end { copies_have_same_sums(points, scorer, start, end - 1, level) }
+}
+
+proof fn scorer_agrees<Position: Ordered + Copy>(
+  points: [Point<Position>],
+  groups: [Block<Mean>],
+  scorer: MeanScorer,
+) {
+  require scorer.is_for(points)
+  claim scorer.size() == points.size
+  claim every group in groups {
+    scorer.describes(group) == has_exact_sums(points, group)
+      and error_around(scorer.points, group.start, group.end, group.summary.level())
+        == error_around(points, group.start, group.end, group.summary.level())
+  } by {
+    if group.start <= group.end <= points.size {
+      copies_have_same_sums(points, scorer, group.start, group.end, group.summary.level())
+    }
+  }
+
+  claim table_error(scorer.points, groups) == table_error(points, groups)
+}
+
+proof fn fit_is_accepted<Position: Ordered + Copy>(
+  points: [Point<Position>],
+  blocks: [Block<Mean>],
+  scorer: MeanScorer,
+) {
+  about scorer.is_for(points), is_partition(points, blocks)
+
+  require scorer.is_for(points), is_partition(points, blocks)
+
+  claim grouping.are_described(blocks, 0, scorer) and scorer.size() == points.size
+  claim scorer.weight_of(0, points.size) == points.sum(point => point.mean.weight)
+  claim total_of(scorer.points, 0, points.size) == points.sum(point => point.mean.total)
+
+  scorer_agrees(points, blocks, scorer)
+  copies_have_same_sums(points, scorer, 0, points.size, 0)
+}
+
+proof fn groupings_agree<Position: Ordered + Copy>(
+  points: [Point<Position>],
   blocks: [Block<Mean>],
   limits: Limits,
   groups: [Block<Mean>],
   scorer: MeanScorer,
 ) {
-  require identical(scorer.points, points), is_partition(points, blocks)
+  require scorer.is_for(points), is_partition(points, blocks)
   claim is_grouping(points, blocks, limits, groups)
     == grouping.is_grouping(groups, blocks, limits, scorer)
   claim if grouping.is_grouping(groups, blocks, limits, scorer) {
     table_error(points, groups)
-      == error_around(points, 0, points.size, 0)
+      == error_around(scorer.points, 0, points.size, 0)
         + squared_error.common_factor() * grouping.total_error(groups, scorer)
   }
 
+  scorer_agrees(points, groups, scorer)
   if grouping.is_grouping(groups, blocks, limits, scorer) {
     prefix_has_its_error(scorer, groups, groups.size)
   }
 }
 
-proof fn best_score_is_least_error(
-  points: [Point<Int>],
+proof fn best_score_is_least_error<Position: Ordered + Copy>(
+  points: [Point<Position>],
   blocks: [Block<Mean>],
   limits: Limits,
   groups: [Block<Mean>],
   scorer: MeanScorer,
 ) {
-  require identical(scorer.points, points),
-    is_partition(points, blocks),
-    grouping.is_best(groups, blocks, limits, scorer)
+  about scorer.is_for(points), grouping.is_best(groups, blocks, limits, scorer)
+
+  require scorer.is_for(points), is_partition(points, blocks)
+  require grouping.is_best(groups, blocks, limits, scorer)
+
   claim is_best_grouping(points, blocks, limits, groups)
 
   groupings_agree(points, blocks, limits, groups, scorer)
@@ -121,6 +179,11 @@ proof fn levels_compare_as_means(a: Mean, b: Mean) {
     == (b.total * a.weight - a.total * b.weight) * squared_error.common_factor()
 }
 
+proof fn levels_follow_as_means(blocks: [Block<Mean>], direction: Direction) {
+  claim follows(blocks, direction)
+    == grouping.follows<MeanScorer>(blocks, 0, blocks.size, direction)
+}
+
 proof fn block_balances(scorer: MeanScorer, block: Block<Mean>, level: Int) {
   require scorer.describes(block)
   claim grouping.balances(block, level, scorer)
@@ -139,89 +202,4 @@ proof fn scorer_balances(scorer: MeanScorer) {
   } by {
     block_balances(scorer, block, level.exact)
   }
-}
-
-// The blocks are those of a fit, and the limits have been checked.
-spec fn is_task<Position: Ordered + Copy>(
-  points: [Point<Position>],
-  blocks: [Block<Mean>],
-  limits: Limits,
-) -> Bool {
-  limits.are_valid() and are_valid(points) and is_partition(points, blocks)
-}
-
-spec fn is_numbered(points: [Point<Int>]) -> Bool {
-  every at, point in points { point.position == at }
-}
-
-spec fn is_numbering<Position: Ordered + Copy>(
-  by_index: [Point<Int>],
-  points: [Point<Position>],
-) -> Bool {
-  by_index.size == points.size
-    and is_numbered(by_index)
-    and every at, point in by_index { point.mean == points[at].mean }
-}
-
-proof fn numbering_keeps_sums<Position: Ordered + Copy>(
-  by_index: [Point<Int>],
-  points: [Point<Position>],
-  start: Int,
-  end: Int,
-  level: Int,
-) {
-  require is_numbering(by_index, points), 0 <= start <= end <= points.size
-  decreases end
-
-  spec (copies, own) = (by_index[start..end], points[start..end])
-  claim copies.sum(point => point.mean.total) == own.sum(point => point.mean.total)
-  claim copies.sum(point => point.mean.weight) == own.sum(point => point.mean.weight)
-  claim error_around(by_index, start, end, level) == error_around(points, start, end, level)
-
-  if start < end {
-    numbering_keeps_sums(by_index, points, start, end - 1, level)
-  }
-}
-
-proof fn numbering_keeps_grouping<Position: Ordered + Copy>(
-  by_index: [Point<Int>],
-  points: [Point<Position>],
-  blocks: [Block<Mean>],
-  limits: Limits,
-  groups: [Block<Mean>],
-) {
-  require is_numbering(by_index, points), is_task(points, blocks, limits)
-  claim every group in groups {
-    has_exact_sums(by_index, group) == has_exact_sums(points, group)
-      and error_around(by_index, group.start, group.end, group.summary.level())
-        == error_around(points, group.start, group.end, group.summary.level())
-  } by {
-    if group.start <= group.end <= points.size {
-      numbering_keeps_sums(by_index, points, group.start, group.end, group.summary.level())
-    }
-  }
-
-  claim is_grouping(by_index, blocks, limits, groups) == is_grouping(points, blocks, limits, groups)
-  claim table_error(by_index, groups) == table_error(points, groups)
-}
-
-proof fn numbering_changes_nothing<Position: Ordered + Copy>(
-  by_index: [Point<Int>],
-  points: [Point<Position>],
-  blocks: [Block<Mean>],
-  limits: Limits,
-) {
-  require is_numbering(by_index, points), is_task(points, blocks, limits)
-  claim is_task(by_index, blocks, limits)
-  claim can_tabulate(by_index, limits) == can_tabulate(points, limits)
-  claim can_tabulate_above_zero(by_index, limits) == can_tabulate_above_zero(points, limits)
-  claim every groups: List<Block<Mean>> {
-    is_grouping(by_index, blocks, limits, groups) == is_grouping(points, blocks, limits, groups)
-      and table_error(by_index, groups) == table_error(points, groups)
-  } by {
-    numbering_keeps_grouping(by_index, points, blocks, limits, groups)
-  }
-
-  numbering_keeps_sums(by_index, points, 0, points.size, 0)
-  numbering_keeps_grouping(by_index, points, blocks, limits, blocks)
 }

@@ -12,12 +12,9 @@ spec fn are_in_order(values: [Int]) -> Bool {
   }
 }
 
-spec fn has_values_between(values: [Int], entries: [Entry], blocks: [Block<Int>]) -> Bool {
+spec fn has_values_between(values: [Int], entries: [Entry], lowest: Int, highest: Int) -> Bool {
   every entry in entries {
-    if (any block in blocks { block.summary <= entry.value })
-        and (any block in blocks { block.summary >= entry.value }) {
-      values.has(entry.value)
-    }
+    if lowest <= entry.value <= highest { values.has(entry.value) }
   }
 }
 
@@ -250,7 +247,7 @@ proof fn median_is_a_value(entries: [Entry], level: Int) {
 }
 
 proof fn scorer_is_sound(scorer: MedianScorer, blocks: [Block<Int>]) {
-  require has_values_between(scorer.medians, scorer.ranking.entries, blocks)
+  require scorer.spans(blocks)
   claim grouping.is_sound(scorer) and grouping.expects_every_band(scorer, blocks)
 
   scorer_balances(scorer)

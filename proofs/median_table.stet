@@ -7,17 +7,18 @@ spec fn MedianScorer.entries_in(self, start: Int, end: Int) -> [Entry] {
   if 0 <= start <= end <= @ranking.entries.size { @ranking.entries[start..end] } else { [] }
 }
 
-spec fn are_entries(entries: [Entry], points: [Point<Int>]) -> Bool {
-  entries.size == points.size and every at, entry in entries {
-    entry.value == points[at].value and entry.weight == points[at].weight
-  }
-}
-
-proof fn same_sums(points: [Point<Int>], entries: [Entry], start: Int, end: Int, level: Int) {
-  require are_entries(entries, points), 0 <= start <= end <= points.size
+proof fn same_sums<Position: Ordered + Copy>(
+  points: [Point<Position>],
+  scorer: MedianScorer,
+  start: Int,
+  end: Int,
+  level: Int,
+) {
+  require scorer.is_for(points), 0 <= start <= end <= points.size
   decreases end
 
-  spec own = points[start..end]
+  spec (own, entries) = (points[start..end], scorer.ranking.entries)
+  claim entries.size == points.size
   claim ranking.weight_of(entries[start..end]) == own.sum(point => point.weight)
   claim ranking.weight_up_to(entries[start..end], level - 1)
     == own.sum(point => if point.value < level { point.weight } else { 0 })
@@ -26,10 +27,14 @@ proof fn same_sums(points: [Point<Int>], entries: [Entry], start: Int, end: Int,
   claim ranking.distance_of(entries[start..end], level)
     == own.sum(point => (point.value - level).abs() * point.weight)
 
-  if start < end { same_sums(points, entries, start, end - 1, level) }
+  if start < end { same_sums(points, scorer, start, end - 1, level) }
 }
 
-spec fn MedianScorer.agrees_on(self, points: [Point<Int>], block: Block<Int>) -> Bool {
+spec fn MedianScorer.agrees_on<Position: Ordered + Copy>(
+  self,
+  points: [Point<Position>],
+  block: Block<Int>,
+) -> Bool {
   @describes(block) == has_lower_median(points, block)
     and @error_of(block) == block_error(points, block)
     and if block.start <= block.end <= points.size {
@@ -37,13 +42,32 @@ spec fn MedianScorer.agrees_on(self, points: [Point<Int>], block: Block<Int>) ->
     }
 }
 
-proof fn scorer_agrees(points: [Point<Int>], scorer: MedianScorer) {
-  require are_entries(scorer.ranking.entries, points)
+proof fn scorer_agrees<Position: Ordered + Copy>(points: [Point<Position>], scorer: MedianScorer) {
+  require scorer.is_for(points)
+  claim scorer.size() == points.size
   claim every block: Block<Int> { scorer.agrees_on(points, block) } by {
     if block.start <= block.end <= points.size {
-      same_sums(points, scorer.ranking.entries, block.start, block.end, block.summary)
+      same_sums(points, scorer, block.start, block.end, block.summary)
     }
   }
+}
+
+proof fn fit_is_accepted<Position: Ordered + Copy>(
+  points: [Point<Position>],
+  blocks: [Block<Int>],
+  scorer: MedianScorer,
+) {
+  about scorer.is_for(points), is_partition(points, blocks)
+
+  require scorer.is_for(points), is_partition(points, blocks)
+  require every block in blocks { has_lower_median(points, block) }
+
+  claim grouping.are_described(blocks, 0, scorer) and scorer.size() == points.size
+  claim scorer.weight_of(0, points.size) == points.sum(point => point.weight)
+
+  scorer_agrees(points, scorer)
+  prove every block in blocks { scorer.agrees_on(points, block) }
+  same_sums(points, scorer, 0, points.size, 0)
 }
 
 proof fn weight_grows_with_level(entries: [Entry], low: Int, high: Int) {
@@ -72,14 +96,14 @@ proof fn median_is_score(
   }
 }
 
-proof fn groupings_agree(
-  points: [Point<Int>],
+proof fn groupings_agree<Position: Ordered + Copy>(
+  points: [Point<Position>],
   blocks: [Block<Int>],
   limits: Limits,
   groups: [Block<Int>],
   scorer: MedianScorer,
 ) {
-  require are_entries(scorer.ranking.entries, points), is_partition(points, blocks)
+  require scorer.is_for(points), is_partition(points, blocks)
   claim is_grouping(points, blocks, limits, groups)
     == grouping.is_grouping(groups, blocks, limits, scorer)
   claim if grouping.is_grouping(groups, blocks, limits, scorer) {
@@ -90,16 +114,19 @@ proof fn groupings_agree(
   prove every group in groups { scorer.agrees_on(points, group) }
 }
 
-proof fn best_score_is_least_error(
-  points: [Point<Int>],
+proof fn best_score_is_least_error<Position: Ordered + Copy>(
+  points: [Point<Position>],
   blocks: [Block<Int>],
   limits: Limits,
   groups: [Block<Int>],
   scorer: MedianScorer,
 ) {
-  require are_entries(scorer.ranking.entries, points),
+  about scorer.is_for(points), grouping.is_best(groups, blocks, limits, scorer)
+
+  require scorer.is_for(points),
     is_partition(points, blocks),
     grouping.is_best(groups, blocks, limits, scorer)
+
   claim is_best_grouping(points, blocks, limits, groups)
 
   groupings_agree(points, blocks, limits, groups, scorer)
@@ -130,97 +157,4 @@ proof fn scorer_balances(scorer: MedianScorer) {
   } by {
     block_balances(scorer, block, level.exact)
   }
-}
-
-// The blocks are those of a fit, and the limits have been checked.
-spec fn is_task<Position: Ordered + Copy>(
-  points: [Point<Position>],
-  blocks: [Block<Int>],
-  limits: Limits,
-) -> Bool {
-  limits.are_valid()
-    and are_valid(points)
-    and is_partition(points, blocks)
-    and every block in blocks { has_lower_median(points, block) }
-}
-
-spec fn is_numbered(points: [Point<Int>]) -> Bool {
-  every at, point in points { point.position == at }
-}
-
-spec fn is_numbering<Position: Ordered + Copy>(
-  by_index: [Point<Int>],
-  points: [Point<Position>],
-) -> Bool {
-  by_index.size == points.size and is_numbered(by_index) and every at, point in by_index {
-    point.value == points[at].value and point.weight == points[at].weight
-  }
-}
-
-proof fn numbering_keeps_sums<Position: Ordered + Copy>(
-  by_index: [Point<Int>],
-  points: [Point<Position>],
-  start: Int,
-  end: Int,
-  level: Int,
-) {
-  require is_numbering(by_index, points), 0 <= start <= end <= points.size
-  decreases end
-
-  spec (copies, own) = (by_index[start..end], points[start..end])
-  claim copies.sum(point => point.weight) == own.sum(point => point.weight)
-  claim copies.sum(point => if point.value < level { point.weight } else { 0 })
-    == own.sum(point => if point.value < level { point.weight } else { 0 })
-  claim copies.sum(point => if point.value <= level { point.weight } else { 0 })
-    == own.sum(point => if point.value <= level { point.weight } else { 0 })
-  claim copies.sum(point => (point.value - level).abs() * point.weight)
-    == own.sum(point => (point.value - level).abs() * point.weight)
-
-  if start < end {
-    numbering_keeps_sums(by_index, points, start, end - 1, level)
-  }
-}
-
-proof fn numbering_keeps_grouping<Position: Ordered + Copy>(
-  by_index: [Point<Int>],
-  points: [Point<Position>],
-  blocks: [Block<Int>],
-  limits: Limits,
-  groups: [Block<Int>],
-) {
-  require is_numbering(by_index, points), is_task(points, blocks, limits)
-  claim every group in groups {
-    has_lower_median(by_index, group) == has_lower_median(points, group)
-      and block_error(by_index, group) == block_error(points, group)
-      and if group.start <= group.end <= points.size {
-        weight_of(by_index, group.start, group.end) == weight_of(points, group.start, group.end)
-      }
-  } by {
-    if group.start <= group.end <= points.size {
-      numbering_keeps_sums(by_index, points, group.start, group.end, group.summary)
-    }
-  }
-
-  claim is_grouping(by_index, blocks, limits, groups) == is_grouping(points, blocks, limits, groups)
-  claim fit_error(by_index, groups) == fit_error(points, groups)
-}
-
-proof fn numbering_changes_nothing<Position: Ordered + Copy>(
-  by_index: [Point<Int>],
-  points: [Point<Position>],
-  blocks: [Block<Int>],
-  limits: Limits,
-) {
-  require is_numbering(by_index, points), is_task(points, blocks, limits)
-  claim is_task(by_index, blocks, limits)
-  claim can_tabulate(by_index, limits) == can_tabulate(points, limits)
-  claim every groups: List<Block<Int>> {
-    is_grouping(by_index, blocks, limits, groups) == is_grouping(points, blocks, limits, groups)
-      and fit_error(by_index, groups) == fit_error(points, groups)
-  } by {
-    numbering_keeps_grouping(by_index, points, blocks, limits, groups)
-  }
-
-  numbering_keeps_sums(by_index, points, 0, points.size, 0)
-  numbering_keeps_grouping(by_index, points, blocks, limits, blocks)
 }
