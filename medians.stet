@@ -164,9 +164,13 @@ fn scorer_of<Position: Ordered + Copy>(
   blocks: [Block<Int>],
 ) -> MedianScorer {
   require points.sum(point => i128(point.weight)) <= Int.max_value()
-  claim result.is_for(points) and result.spans(blocks)
+  claim result.is_for(points)
+  claim result.weight_of(0, result.size()) == points.sum(point => point.weight)
+  claim if are_own_medians(points, blocks) { result.accepts(blocks) }
 
-  MedianScorer.new(Ranking.new(points.map(point => (point.value, point.weight))), blocks)
+  scorer = MedianScorer.new(Ranking.new(points.map(point => (point.value, point.weight))), blocks)
+  proof fit_is_accepted(points, blocks, scorer)
+  scorer
 }
 
 fn MedianScorer.new(take ranked: Ranking, blocks: [Block<Int>]) -> MedianScorer {
@@ -275,6 +279,14 @@ MedianScorer is Scorer {
     opaque
     2 * ranking.weight_up_to(@entries_in(0, count), level) - @weight_of(0, count)
   }
+}
+
+spec fn are_own_medians<Position: Ordered + Copy>(
+  points: [Point<Position>],
+  blocks: [Block<Int>],
+) -> Bool {
+  isotonic.covers(blocks, 0, points.size)
+    and every block in blocks { has_lower_median(points, block) }
 }
 
 // It has a copy of each point's value and weight.

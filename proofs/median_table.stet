@@ -57,13 +57,9 @@ proof fn fit_is_accepted<Position: Ordered + Copy>(
   blocks: [Block<Int>],
   scorer: MedianScorer,
 ) {
-  about scorer.is_for(points), is_partition(points, blocks)
-
-  require scorer.is_for(points), is_partition(points, blocks)
-  require every block in blocks { has_lower_median(points, block) }
-
-  claim grouping.are_described(blocks, 0, scorer) and scorer.size() == points.size
-  claim scorer.weight_of(0, points.size) == points.sum(point => point.weight)
+  require scorer.is_for(points)
+  claim if are_own_medians(points, blocks) { grouping.are_described(blocks, 0, scorer) }
+  claim scorer.weight_of(0, scorer.size()) == points.sum(point => point.weight)
 
   scorer_agrees(points, scorer)
   prove every block in blocks { scorer.agrees_on(points, block) }
