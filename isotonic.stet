@@ -198,13 +198,14 @@ internal fn push_pooled<R: Rule>(
   direction: Direction,
   rule: R,
 ) {
-  spec first = if (old blocks).is_empty() { (old block).start } else { (old blocks)[0].start }
-  spec is_valid = rule.accepts(items)
-    and is_fit(items, old blocks, first, (old block).start, direction, rule)
-    and (old block).start < (old block).end
-    and is_described(items, old block, direction, rule)
-  claim if is_valid { never fails CannotCombine {} }
-  claim if is_valid and succeeds { is_fit(items, blocks, first, block.end, direction, rule) }
+  spec next = old block
+  spec first = if (old blocks).is_empty() { next.start } else { (old blocks)[0].start }
+  spec extends_fit = rule.accepts(items)
+    and is_fit(items, old blocks, first, next.start, direction, rule)
+    and next.start < next.end
+    and is_described(items, next, direction, rule)
+  claim if extends_fit { never fails CannotCombine {} }
+  claim if extends_fit and succeeds { is_fit(items, blocks, first, block.end, direction, rule) }
 
   // Only the last block is new.
   claim if succeeds {
@@ -218,11 +219,11 @@ internal fn push_pooled<R: Rule>(
   while blocks.last() is some(before)
       and is_out_of_order(before.summary, last.summary, direction, rule) {
     invariant blocks.size <= unpooled.size and identical(blocks, unpooled[..blocks.size])
-    invariant if is_valid {
+    invariant if extends_fit {
       last.start == (blocks.last()?.end else first) and last.start < last.end and last.end == end
     }
 
-    invariant if is_valid { is_described(items, last, direction, rule) }
+    invariant if extends_fit { is_described(items, last, direction, rule) }
 
     last = merge(items, blocks.remove(blocks.size - 1), last, direction, rule)
   }
@@ -238,18 +239,20 @@ fn merge<R: Rule>(
   _direction: Direction,
   rule: R,
 ) -> Block<R.Summary> {
-  spec is_valid = rule.accepts(_items)
-    and (old earlier).start < (old earlier).end
-    and (old earlier).end == (old later).start
-    and (old later).start < (old later).end
-    and is_described(_items, old earlier, _direction, rule)
-    and is_described(_items, old later, _direction, rule)
-    and is_out_of_order((old earlier).summary, (old later).summary, _direction, rule)
+  spec left = old earlier
+  spec right = old later
+  spec need_pooling = rule.accepts(_items)
+    and left.start < left.end
+    and left.end == right.start
+    and right.start < right.end
+    and is_described(_items, left, _direction, rule)
+    and is_described(_items, right, _direction, rule)
+    and is_out_of_order(left.summary, right.summary, _direction, rule)
   claim if succeeds { result.start == earlier.start and result.end == later.end }
-  claim if is_valid { never fails CannotCombine {} }
-  claim if is_valid and succeeds { is_described(_items, result, _direction, rule) }
+  claim if need_pooling { never fails CannotCombine {} }
+  claim if need_pooling and succeeds { is_described(_items, result, _direction, rule) }
 
-  prove if is_valid {
+  prove if need_pooling {
     rule.describes(_items, earlier, _direction) and rule.describes(_items, later, _direction)
   }
 
@@ -260,7 +263,7 @@ fn merge<R: Rule>(
   }
 
   // A user's release has to find this proof again, and this step shortens that search.
-  prove if is_valid { rule.describes(_items, pooled, _direction) } by { cases _direction }
+  prove if need_pooling { rule.describes(_items, pooled, _direction) } by { cases _direction }
   pooled
 }
 

@@ -106,30 +106,28 @@ pub fn pool<R: PeakRule>(items: [R.Item], rule: R) -> Peak<R.Summary>
   claim if not R.Error.can_be_nan() { never fails NanError {} }
 
   isotonic.check_sorted(items, rule)
-  cut = best_cut(items, rule) catch CannotCombine(_) { isotonic.rule_is_unsafe() }
-  var blocks = isotonic.pool_range(items, 0, cut, :rising, rule) catch CannotCombine(_) {
-    isotonic.rule_is_unsafe()
-  }
+  (cut, rise, fall) = fit_sides(items, rule) catch CannotCombine(_) { isotonic.rule_is_unsafe() }
 
-  fall = isotonic.pool_range(items, cut, items.size, :falling, rule) catch CannotCombine(_) {
-    isotonic.rule_is_unsafe()
-  }
-
-  top = find_top(blocks, fall, rule)
-  spec rising = blocks
-  spec falling = fall
+  top = find_top(rise, fall, rule)
+  spec (rising, falling) = (rise, fall)
+  var blocks = rise
   blocks.append(fall)
   check_total_error(blocks, rule)
-  proof fit_at_best_cut_is_best(
-    items,
-    rising,
-    falling,
-    cut,
-    Peak { fit: Fit { blocks }, top },
-    rule,
-  )
-  proof isotonic.cuts_separate(items, blocks, rule)
-  Peak { fit: Fit { blocks }, top }
+  peak = Peak { fit: Fit { blocks }, top }
+  proof fit_at_best_cut_is_best(items, rising, falling, cut, peak, rule)
+  proof isotonic.cuts_separate(items, peak.fit.blocks, rule)
+  peak
+}
+
+// Returns the best cut, the rising fit before it and the falling fit after it.
+inline fn fit_sides<R: PeakRule>(
+  items: [R.Item],
+  rule: R,
+) -> (Size, List<Block<R.Summary>>, List<Block<R.Summary>>) {
+  cut = best_cut(items, rule)
+  rise = isotonic.pool_range(items, 0, cut, :rising, rule)
+  fall = isotonic.pool_range(items, cut, items.size, :falling, rule)
+  (cut, rise, fall)
 }
 
 pub spec fn has_one_peak<R: Rule>(peak: Peak<R.Summary>, rule: R) -> Bool {
@@ -220,33 +218,20 @@ type LastBlock<Error: Cost> { start: Size, error: Error }
 
 // Pools the positions in the order that the walk meets them.
 fn climb<R: PeakRule>(items: [R.Item], walk: Walk<R>) -> Climb<R.Error> {
-  spec is_valid = walk.is_for(items)
-  claim if is_valid { never fails CannotCombine {} }
-  claim if is_valid and succeeds { result.last_blocks.size == walk.cuts.size - 1 }
-  claim if is_valid and succeeds { has_least_errors(items, result.last_blocks, walk) }
+  claim if walk.is_for(items) { never fails CannotCombine {} }
+  claim if walk.is_for(items) and succeeds { is_whole_climb(items, result, walk) }
 
   var blocks = List<Block<R.Summary>>(), last_blocks = List<LastBlock<R.Error>>()
   for step in 0..walk.cuts.size - 1 {
     invariant last_blocks.size == step
-    invariant if is_valid {
-      every at in 0..step { last_blocks[at].start <= at }
-    }
-
-    invariant if is_valid { isotonic.is_fit(items, blocks, 0, step, :rising, walk) }
-    invariant if is_valid {
-      every block in blocks { is_noted(items, block, last_blocks, walk) }
-    }
-
-    invariant if is_valid { has_least_errors(items, last_blocks, walk) }
+    invariant if walk.is_for(items) { is_climb_so_far(items, blocks, last_blocks, walk) }
 
     spec earlier = last_blocks
     isotonic.push_pooled(items, edit blocks, walk.block_at(items, step), :rising, walk)
     last = blocks[blocks.size - 1]
     last_blocks.push(LastBlock { start: last.start, error: walk.rule.error(last.summary) })
-    proof if is_valid {
-      noted_error_is_right(items, last, last_blocks[step].error, walk)
-      prove every at in 0..blocks.size - 1 { is_noted(items, blocks[at], earlier, walk) }
-      step_has_least_error(items, blocks, earlier, last_blocks, walk)
+    proof if walk.is_for(items) {
+      step_extends_climb(items, blocks, earlier, last_blocks, walk)
     }
   }
 
@@ -402,4 +387,21 @@ spec fn Walk.end_of(self, first: Int, end: Int) -> Size {
   require 0 <= first <= end < @cuts.size
 
   @cuts[if @direction == :rising { end } else { @cuts.size - 1 - first }]
+}
+
+// `blocks` is the fit of the steps so far, and `last_blocks` gives the least error after each.
+spec fn is_climb_so_far<R: PeakRule>(
+  items: [R.Item],
+  blocks: [Block<R.Summary>],
+  last_blocks: [LastBlock<R.Error>],
+  walk: Walk<R>,
+) -> Bool {
+  isotonic.is_fit(items, blocks, 0, last_blocks.size, :rising, walk)
+    and (every block in blocks { is_noted(items, block, last_blocks, walk) })
+    and (every step, block in last_blocks { block.start <= step })
+    and has_least_errors(items, last_blocks, walk)
+}
+
+spec fn is_whole_climb<R: PeakRule>(items: [R.Item], done: Climb<R.Error>, walk: Walk<R>) -> Bool {
+  done.last_blocks.size == walk.cuts.size - 1 and has_least_errors(items, done.last_blocks, walk)
 }

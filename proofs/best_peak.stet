@@ -261,6 +261,31 @@ proof fn step_has_least_error<R: PeakRule>(
   }
 }
 
+proof fn step_extends_climb<R: PeakRule>(
+  items: [R.Item],
+  blocks: [Block<R.Summary>],
+  earlier: [LastBlock<R.Error>],
+  later: [LastBlock<R.Error>],
+  walk: Walk<R>,
+) {
+  require walk.is_for(items), has_least_errors(items, earlier, walk)
+  require earlier.size + 1 == later.size,
+    later.size < walk.cuts.size,
+    identical(earlier, later[..earlier.size])
+  require isotonic.is_fit(items, blocks, 0, later.size, :rising, walk)
+  require every step, block in earlier { block.start <= step }
+  require every at in 0..blocks.size - 1 { is_noted(items, blocks[at], earlier, walk) }
+
+  spec (last, noted) = (blocks[blocks.size - 1], later[earlier.size])
+
+  require noted.start == last.start, identical(noted.error, walk.rule.error(last.summary))
+
+  claim is_climb_so_far(items, blocks, later, walk)
+
+  noted_error_is_right(items, last, noted.error, walk)
+  step_has_least_error(items, blocks, earlier, later, walk)
+}
+
 spec data Errors { rise: Int, fall: Int }
 
 spec fn sides(cut: Int, size: Int, scale: Int) -> (Side, Side) {
