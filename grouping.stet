@@ -5,7 +5,7 @@
 // Long runs of equal blocks are shortened first, in runs.stet.
 
 part grouping_terms, runs
-part proofs/best_plan, proofs/table_shape, proofs/needless_cuts, proofs/joined_runs
+part proofs/best_plan, proofs/table_shape, proofs/needless_seams, proofs/fused_runs
 
 import big { Integer }
 import ./bands { Limits, PeakTable, Table, TooLight }
@@ -115,10 +115,10 @@ internal fn best_grouping<S: Scorer>(
   if weight < limits.min_weight { fail TooLight { weight, min_weight: limits.min_weight } }
 
   task = Task { blocks, limits, scorer }
-  cuts = task.needed_cuts(scores)
-  joined = task.join_between(cuts)
-  best = search_all(Task { blocks: joined, limits, scorer })
-  proof joining_loses_nothing(task, cuts, joined, best)
+  seams = task.needed_seams(scores)
+  fused = task.fuse_between(seams)
+  best = search_all(Task { blocks: fused, limits, scorer })
+  proof fusing_loses_nothing(task, seams, fused, best)
   proof groups_keep_shape(best, blocks, scorer)
   best
 }

@@ -3,8 +3,9 @@
 
 part of medians
 
-// Returns the pairs of medians that these blocks could differ over, or none if trying those would
-// take more than a pass over all of the points for each block.
+// Returns the pairs of medians that these blocks could differ over: one below their own, and one
+// above. It gives up if trying those would take more than a pass over all the points for each
+// block.
 fn MedianScorer.disputed_pairs(self, blocks: [Block<Int>]) -> List<(Int, Int)>? {
   proved require grouping.is_stretch(blocks, self)
   claim if result is some(pairs) { @has_disputed_pairs(pairs, blocks, @medians.size) }
@@ -15,17 +16,21 @@ fn MedianScorer.disputed_pairs(self, blocks: [Block<Int>]) -> List<(Int, Int)>? 
   greatest = values.max() else panic("a block has points")
   median = blocks[0].summary
   var pairs = List<(Int, Int)>()
-  for at, low in @medians {
+  for at, below in @medians {
     invariant @has_disputed_pairs(pairs, blocks, at)
 
-    if low < median {
+    if below < median {
       // Every value is nearer to the same one of a pair, unless their midpoint is among the values.
-      first = @medians.partition_point(high => high <= median or i128(low) + high < 2 * i128(least))
-      end = @medians.partition_point(high => i128(low) + high <= 2 * i128(greatest))
-      if first < end { pairs.append(@medians[first..end].map(high => (low, high))) }
+      first =
+        @medians.partition_point(above => above <= median or i128(below) + above < 2 * i128(least))
+      end = @medians.partition_point(above => i128(below) + above <= 2 * i128(greatest))
+      if first < end {
+        pairs.append(@medians[first..end].map(above => (below, above)))
+      }
+
       if i128(pairs.size) * own.size > i128(blocks.size) * @ranking.entries.size { return none }
-      prove every other, high in @medians {
-        if @is_disputed(low, high, blocks) { pairs.has((low, high)) }
+      prove every other, above in @medians {
+        if @is_disputed(below, above, blocks) { pairs.has((below, above)) }
       } by {
         prove first <= other < end
       }
@@ -85,6 +90,9 @@ fn MedianScorer.lean(self, block: Block<Int>, before: Int, after: Int) -> i128 {
 
 // A band at or above these blocks' median may as well take them all from a higher one. But the last
 // few may do as well in either, if their weight splits evenly, and then the earliest end wins.
+//
+// Only tests hold this right, since the proofs don't say which table wins a tie. It could return
+// nothing and they'd all pass. tests/groupings.tests has the ties inside a run.
 fn MedianScorer.tied_ends(self, blocks: [Block<Int>], min_weight: Int) -> Set<Size> {
   proved require grouping.is_stretch(blocks, self)
 

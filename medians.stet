@@ -229,13 +229,13 @@ MedianScorer is Scorer {
   fn best_ends(self, blocks: [Block<Int>], min_weight: Int) -> Set<Size>? {
     pairs = try @disputed_pairs(blocks)
     var ends = @tied_ends(blocks, min_weight)
-    for at, (low, high) in pairs {
+    for at, (below, above) in pairs {
       invariant every (a, b) in pairs[..at] {
         @settles(ends, blocks, a, b) and @settles(ends, blocks, b, a)
       }
 
-      _ = ends.add(@best_end(blocks, low, high))
-      _ = ends.add(@best_end(blocks, high, low))
+      _ = ends.add(@best_end(blocks, below, above))
+      _ = ends.add(@best_end(blocks, above, below))
     }
 
     proof disputed_pairs_are_enough(self, blocks, pairs, ends)

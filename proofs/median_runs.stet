@@ -18,13 +18,13 @@ spec fn has_values_between(values: [Int], entries: [Entry], lowest: Int, highest
   }
 }
 
-spec fn MedianScorer.is_disputed(self, low: Int, high: Int, blocks: [Block<Int>]) -> Bool {
+spec fn MedianScorer.is_disputed(self, below: Int, above: Int, blocks: [Block<Int>]) -> Bool {
   opaque
   last = blocks.last() else return false
   own = @entries_in(blocks[0].start, last.end)
-  low < blocks[0].summary < high
-    and (any entry in own { 2 * entry.value <= low + high })
-    and any entry in own { 2 * entry.value >= low + high }
+  below < blocks[0].summary < above
+    and (any entry in own { 2 * entry.value <= below + above })
+    and any entry in own { 2 * entry.value >= below + above }
 }
 
 // It has those whose lower one is among the first `count` medians.
@@ -35,8 +35,8 @@ spec fn MedianScorer.has_disputed_pairs(
   count: Int,
 ) -> Bool {
   count <= @medians.size and every at in 0..count {
-    every high in @medians {
-      if @is_disputed(@medians[at], high, blocks) { pairs.has((@medians[at], high)) }
+    every above in @medians {
+      if @is_disputed(@medians[at], above, blocks) { pairs.has((@medians[at], above)) }
     }
   }
 }
@@ -218,8 +218,8 @@ proof fn disputed_pairs_are_enough(
 ) {
   require grouping.is_level_stretch(blocks, scorer),
     scorer.has_disputed_pairs(pairs, blocks, scorer.medians.size)
-  require every (low, high) in pairs {
-    scorer.settles(ends, blocks, low, high) and scorer.settles(ends, blocks, high, low)
+  require every (below, above) in pairs {
+    scorer.settles(ends, blocks, below, above) and scorer.settles(ends, blocks, above, below)
   }
 
   claim grouping.has_best_ends(ends, blocks, scorer)

@@ -1,349 +1,0 @@
-// Why the cuts that are kept in a run are enough. A band's error is least at its own level, so it's
-// no more than at the level that the band had before one of its ends moved. And a block adds no
-// more error at its own level than at any other.
-
-part of grouping
-
-// The index of the first point after a cut.
-spec fn Task.index_of(self, cut: Int) -> Size {
-  if 0 < cut <= @blocks.size { @blocks[cut - 1].end } else { 0 }
-}
-
-spec fn Task.has_scores(self, scores: [Score<S.Summary, S.Error>]) -> Bool {
-  scores.size == @blocks.size and are_scores(scores, @blocks, @scorer)
-}
-
-spec fn Task.is_heavy(self, first: Int, end: Int) -> Bool {
-  0 <= first < end <= @blocks.size
-    and @scorer.weight_of(@index_of(first), @index_of(end)) >= @limits.min_weight
-}
-
-spec fn Task.group(self, first: Int, end: Int) -> Block<S.Summary> {
-  (start, stop) = (@index_of(first), @index_of(end))
-  Block { start, end: stop, summary: @scorer.summary_of(start, stop) }
-}
-
-spec fn Task.level_of(self, first: Int, end: Int) -> Int {
-  opaque
-  S.level(@group(first, end).summary)
-}
-
-spec fn Task.error_at(self, first: Int, end: Int, level: Int) -> Int {
-  error_at(@index_of(first), @index_of(end), level, @scorer)
-}
-
-spec fn Task.error_of(self, first: Int, end: Int) -> Int {
-  opaque
-  @error_at(first, end, @level_of(first, end))
-}
-
-spec fn Task.is_level(self, first: Int, end: Int) -> Bool {
-  0 <= first < end <= @blocks.size and every at in first..end {
-    S.level(@blocks[at].summary) == S.level(@blocks[first].summary)
-  }
-}
-
-spec fn Task.is_run(self, run: Run) -> Bool {
-  @is_level(run.first, run.end)
-    and if run.low < run.high {
-      (run.first == 0 or @is_heavy(run.first - 1, run.low))
-        and (run.end == @blocks.size or @is_heavy(run.high, run.end + 1))
-    }
-}
-
-spec fn Task.keeps(self, run: Run, ends: Set<Size>?, cut: Int) -> Bool {
-  cut <= run.low or cut >= run.high or (ends?.has(@index_of(cut)) else true)
-}
-
-spec fn are_cuts_up_to(cuts: [Size], end: Int) -> Bool {
-  cuts.size > 0
-    and cuts[0] == 0
-    and cuts[cuts.size - 1] == end
-    and (every cut in cuts { cut <= end })
-    and every at in 1..cuts.size { cuts[at - 1] < cuts[at] }
-}
-
-// The two bands that meet at `cut` may as well meet at `other`, or be one band if that's their end.
-spec fn Task.can_move(self, first: Int, cut: Int, end: Int, other: Int) -> Bool {
-  error = @error_of(first, cut) + @error_of(cut, end)
-  if other == end { return @error_of(first, end) <= error }
-  @is_heavy(first, other)
-    and @is_heavy(other, end)
-    and @error_of(first, other) + @error_of(other, end) <= error
-}
-
-spec fn Task.can_move_to_any(self, first: Int, cut: Int, end: Int, cuts: [Size]) -> Bool {
-  opaque
-  if @is_heavy(first, cut) and @is_heavy(cut, end) {
-    @can_move(first, cut, end, end) or any other in cuts { @can_move(first, cut, end, other) }
-  }
-}
-
-spec fn Task.can_do_without(self, cut: Int, cuts: [Size]) -> Bool {
-  opaque
-  every first in 0..cut {
-    every end in cut + 1..=@blocks.size { @can_move_to_any(first, cut, end, cuts) }
-  }
-}
-
-proof fn cuts_are_in_order<S: Scorer>(task: Task<S>, first: Int, end: Int) {
-  require 0 <= first <= task.blocks.size, 0 <= end <= task.blocks.size
-  claim (first < end) == (task.index_of(first) < task.index_of(end))
-  claim task.index_of(end) <= task.scorer.size()
-}
-
-proof fn part_is_described<S: Scorer>(task: Task<S>, first: Int, end: Int) {
-  require 0 <= first < end <= task.blocks.size
-  claim is_stretch(task.blocks[first..end], task.scorer)
-
-  ends_are_in_order(task.blocks, task.scorer.size())
-}
-
-proof fn middle_is_level<S: Scorer>(task: Task<S>, run: Run) {
-  require task.is_run(run), run.low < run.high
-  claim is_level_stretch(task.blocks[run.low..run.high], task.scorer)
-
-  part_is_described(task, run.low, run.high)
-}
-
-proof fn group_is_lawful<S: Scorer>(task: Task<S>, first: Int, end: Int) {
-  require 0 <= first < end <= task.blocks.size
-  claim task.scorer.describes(task.group(first, end))
-    and task.index_of(first) < task.index_of(end) <= task.scorer.size()
-  claim adds_up(task.group(first, end), task.scorer)
-}
-
-proof fn weight_is_difference<S: Scorer>(
-  task: Task<S>,
-  first: Int,
-  end: Int,
-  scores: [Score<S.Summary, S.Error>],
-) {
-  require task.has_scores(scores), 0 <= first < end <= task.blocks.size
-  claim task.scorer.weight_of(task.index_of(first), task.index_of(end))
-    == scores[end - 1].weight - if first == 0 { 0 } else { scores[first - 1].weight }
-
-  group_is_lawful(task, first, end)
-}
-
-proof fn wider_is_heavy<S: Scorer>(task: Task<S>, first: Int, low: Int, high: Int, end: Int) {
-  require 0 <= first <= low, high <= end <= task.blocks.size, task.is_heavy(low, high)
-  claim task.is_heavy(first, end)
-
-  group_is_lawful(task, low, high)
-  if first < low { group_is_lawful(task, first, low) }
-  if high < end { group_is_lawful(task, high, end) }
-}
-
-proof fn own_level_is_best<S: Scorer>(block: Block<S.Summary>, level: Int, scorer: S) {
-  require has_best_summaries(scorer), scorer.describes(block)
-  claim fits_best(block, level, scorer)
-}
-
-proof fn error_is_least<S: Scorer>(task: Task<S>, first: Int, end: Int, level: Int) {
-  require 0 <= first < end <= task.blocks.size
-  claim task.error_of(first, end) == task.error_at(first, end, task.level_of(first, end))
-  claim task.error_of(first, end) <= task.error_at(first, end, level)
-
-  own_level_is_best(task.group(first, end), level, task.scorer)
-}
-
-proof fn level_of_run_is_best<S: Scorer>(
-  task: Task<S>,
-  run: Run,
-  first: Int,
-  end: Int,
-  level: Int,
-) {
-  require task.is_level(run.first, run.end), run.first <= first <= end <= run.end
-  decreases end
-  claim task.error_at(first, end, S.level(task.blocks[run.first].summary))
-    <= task.error_at(first, end, level)
-
-  if first < end {
-    level_of_run_is_best(task, run, first, end - 1, level)
-    own_level_is_best(task.blocks[end - 1], level, task.scorer)
-  }
-}
-
-// `cut` is in the middle of the run, and parts two bands that are heavy enough.
-spec fn Task.is_deep(self, run: Run, first: Int, cut: Int, end: Int) -> Bool {
-  @is_run(run) and run.low < cut < run.high and @is_heavy(first, cut) and @is_heavy(cut, end)
-}
-
-proof fn earlier_band_can_grow<S: Scorer>(task: Task<S>, run: Run, first: Int, cut: Int, end: Int) {
-  require task.is_deep(run, first, cut, end), run.first <= first
-
-  spec other = if end <= run.end { end } else { run.high }
-  claim task.can_move(first, cut, end, other)
-
-  error_is_least(task, first, other, S.level(task.blocks[run.first].summary))
-  level_of_run_is_best(task, run, first, cut, task.level_of(first, cut))
-  level_of_run_is_best(task, run, cut, other, task.level_of(cut, end))
-  if end > run.end {
-    error_is_least(task, other, end, task.level_of(cut, end))
-    wider_is_heavy(task, first, first, cut, other)
-  }
-}
-
-proof fn later_band_can_grow<S: Scorer>(task: Task<S>, run: Run, first: Int, cut: Int, end: Int) {
-  require task.is_deep(run, first, cut, end), first < run.first, end <= run.end
-  claim task.can_move(first, cut, end, run.low)
-
-  error_is_least(task, run.low, end, S.level(task.blocks[run.first].summary))
-  error_is_least(task, first, run.low, task.level_of(first, cut))
-  level_of_run_is_best(task, run, run.low, cut, task.level_of(first, cut))
-  level_of_run_is_best(task, run, cut, end, task.level_of(cut, end))
-  wider_is_heavy(task, first, run.first - 1, run.low, run.low)
-}
-
-proof fn crossing_bands_can_meet<S: Scorer>(
-  task: Task<S>,
-  run: Run,
-  first: Int,
-  cut: Int,
-  end: Int,
-  other: Int,
-) {
-  spec levels = Levels { before: task.level_of(first, cut), after: task.level_of(cut, end) }
-
-  require task.is_deep(run, first, cut, end),
-    first < run.first,
-    run.end < end,
-    run.low <= other <= run.high
-  require levels.gap(task.index_of(other), task.scorer)
-    <= levels.gap(task.index_of(cut), task.scorer)
-
-  claim task.can_move(first, cut, end, other)
-
-  error_is_least(task, first, other, levels.before)
-  error_is_least(task, other, end, levels.after)
-  wider_is_heavy(task, first, run.first - 1, run.low, other)
-}
-
-proof fn level_is_expected<S: Scorer>(task: Task<S>, first: Int, end: Int) {
-  require 0 <= first < end <= task.blocks.size
-  require expects_every_band(task.scorer, task.blocks)
-  claim task.scorer.expects(task.level_of(first, end))
-
-  span_is_bracketed(task.group(first, end), task.blocks, first, end - 1, task.scorer)
-}
-
-// The scorer has found the best ends in the middle of the run, and `cuts` has all that are kept.
-spec fn Task.are_kept(self, run: Run, ends: Set<Size>?, cuts: [Size]) -> Bool {
-  @is_run(run)
-    and expects_every_band(@scorer, @blocks)
-    and (every cut in run.first..=run.end {
-      if @keeps(run, ends, cut) { cuts.has(cut) }
-    })
-    and if run.high - run.low >= 2 and ends is some(found) {
-      has_best_ends(found, @blocks[run.low..run.high], @scorer)
-    }
-}
-
-proof fn a_best_cut_is_kept<S: Scorer>(
-  task: Task<S>,
-  run: Run,
-  ends: Set<Size>,
-  levels: Levels,
-  cut: Int,
-) {
-  spec middle = task.blocks[run.low..run.high]
-
-  require run.low < cut < run.high <= task.blocks.size, has_best_ends(ends, middle, task.scorer)
-  require task.scorer.expects(levels.before), task.scorer.expects(levels.after)
-
-  claim any other in run.low..=run.high {
-    task.keeps(run, ends, other)
-      and levels.gap(task.index_of(other), task.scorer)
-        <= levels.gap(task.index_of(cut), task.scorer)
-  }
-
-  prove levels.has_best_end(ends, middle, task.scorer)
-  prove middle[0].start == task.index_of(run.low)
-    and middle[middle.size - 1].end == task.index_of(run.high)
-}
-
-proof fn deep_cut_can_move<S: Scorer>(
-  task: Task<S>,
-  run: Run,
-  ends: Set<Size>?,
-  cuts: [Size],
-  first: Int,
-  cut: Int,
-  end: Int,
-) {
-  require task.are_kept(run, ends, cuts), run.first < cut <= run.end
-  claim task.can_move_to_any(first, cut, end, cuts)
-
-  if not (task.is_heavy(first, cut) and task.is_heavy(cut, end)) { return }
-  if task.keeps(run, ends, cut) {
-    // A cut that's kept needn't move.
-    prove task.can_move(first, cut, end, cut) and cuts.has(cut)
-  } else if run.first <= first {
-    earlier_band_can_grow(task, run, first, cut, end)
-    prove cuts.has(run.high)
-  } else if end <= run.end {
-    later_band_can_grow(task, run, first, cut, end)
-  } else if ends is some(found) {
-    levels = Levels { before: task.level_of(first, cut), after: task.level_of(cut, end) }
-    level_is_expected(task, first, cut)
-    a_best_cut_is_kept(task, run, found, levels, cut)
-    prove every other in run.low..=run.high {
-      if task.keeps(run, ends, other)
-          and levels.gap(task.index_of(other), task.scorer)
-            <= levels.gap(task.index_of(cut), task.scorer) {
-        task.can_move_to_any(first, cut, end, cuts)
-      }
-    } by {
-      crossing_bands_can_meet(task, run, first, cut, end, other)
-    }
-  }
-}
-
-proof fn kept_cuts_are_enough<S: Scorer>(task: Task<S>, run: Run, ends: Set<Size>?, cuts: [Size]) {
-  require task.are_kept(run, ends, cuts)
-  claim every cut in run.first + 1..=run.end { task.can_do_without(cut, cuts) } by {
-    prove every first in 0..cut {
-      every end in cut + 1..=task.blocks.size { task.can_move_to_any(first, cut, end, cuts) }
-    } by {
-      deep_cut_can_move(task, run, ends, cuts, first, cut, end)
-    }
-  }
-}
-
-proof fn more_cuts_do_no_harm<S: Scorer>(task: Task<S>, fewer: [Size], cuts: [Size], last: Int) {
-  require every cut in fewer { cuts.has(cut) }
-  require every cut in 1..=last { task.can_do_without(cut, fewer) }
-  claim every cut in 1..=last { task.can_do_without(cut, cuts) } by {
-    prove every first in 0..cut {
-      every end in cut + 1..=task.blocks.size { task.can_move_to_any(first, cut, end, cuts) }
-    } by {
-      prove task.can_move_to_any(first, cut, end, fewer)
-    }
-  }
-}
-
-// If no block prefers the later level, the best end is the last, and likewise the other way around.
-internal proof fn unanimous_blocks_go_together<S: Scorer>(
-  blocks: [Block<S.Summary>],
-  levels: Levels,
-  scorer: S,
-) {
-  require is_stretch(blocks, scorer)
-  claim if every block in blocks { levels.lean(block, scorer) <= 0 } {
-    levels.is_best_end(blocks[blocks.size - 1].end, blocks, scorer)
-  } by {
-    prove every at in 0..blocks.size {
-      levels.gap(blocks[blocks.size - 1].end, scorer) <= levels.gap(blocks[at].end, scorer)
-    }
-  }
-
-  claim if every block in blocks { levels.lean(block, scorer) >= 0 } {
-    levels.is_best_end(blocks[0].start, blocks, scorer)
-  } by {
-    prove every at in 0..blocks.size {
-      levels.gap(blocks[0].end, scorer) <= levels.gap(blocks[at].end, scorer)
-    }
-  }
-}
