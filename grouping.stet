@@ -32,11 +32,10 @@ internal trait Scorer {
     claim result.size == blocks.size and are_scores(result, blocks, self)
 
   // Suppose that two bands with any values meet somewhere among these blocks, which have one value.
-  // This returns each `end` inside them that could be the earliest place with the least error, or
-  // none if trying them all would be quicker than finding out.
-  best_ends(self, blocks: [Block<Self.Summary>], min_weight: Int) -> Set<Size>?
+  // This returns each `end` inside them that could be the earliest place with the least error.
+  best_ends(self, blocks: [Block<Self.Summary>], min_weight: Int) -> Ends
     proved require is_level_stretch(blocks, self)
-    claim if result is some(ends) { has_best_ends(ends, blocks, self) }
+    claim if result is :only(ends) { has_best_ends(ends, blocks, self) }
 
   // The rest is only for proofs. This is the number of points.
   spec size(self) -> Int
@@ -67,6 +66,17 @@ internal trait Scorer {
 
   // A sum over the first `count` points. `levels_balance` says what it has to meet.
   spec surplus(self, count: Int, level: Int) -> Int
+}
+
+// Which of some blocks' ends the search has to try. A scorer may say `every_one` if that would be
+// quicker than finding out.
+pub type Ends = every_one | only(Set<Size>)
+
+fn Ends.has(self, end: Size) -> Bool {
+  match self {
+    :every_one => true
+    :only(ends) => ends.has(end)
+  }
 }
 
 pub data Score<Summary: Owned + Copy, Error: ExactError> {
@@ -164,10 +174,15 @@ type Task<S: Scorer> { blocks: [Block<S.Summary>], limits: Limits, scorer: read 
   claim @blocks.size > 0 and are_described(@blocks, 0, @scorer) and @limits.are_valid()
   claim is_sound(@scorer)
 
-// The plans of up to this many bands have to be searched for. No table has more bands than blocks,
-// so a limit that high needs no more search than none does.
-fn Task.searched_limit(self) -> Int {
-  if @limits.max_bands is some(limit) and limit < @blocks.size { limit } else { 0 }
+// The limit on bands, or none if it rules nothing out. No table has more bands than blocks.
+fn Task.binding_limit(self) -> Int? {
+  if @limits.max_bands is some(limit) and limit < @blocks.size { limit } else { none }
+}
+
+// How many plans to keep from one block on, if the best of all has `band_count` bands. That one is
+// kept, and one for each smaller number of bands that the limit could leave.
+fn Task.plan_count(self, band_count: Size) -> Int {
+  min(band_count, if @binding_limit() is some(limit) { limit + 1 } else { 1 })
 }
 
 // For each first block, `best` has the best plans of at most one band, at most two, and so on. The
@@ -206,10 +221,9 @@ fn Search.plans_from(self, task: Task<S>, first: Size) -> List<Plan<S>> {
     scores,
   }
 
-  // A limit only needs a search of its own if the best plan of all has more bands.
   unlimited = @choose(task, choices, choices.scores.size)
   var plans = List<Plan<S>>()
-  for max_bands in 1..min(task.searched_limit() + 1, unlimited.band_count) {
+  for max_bands in 1..task.plan_count(unlimited.band_count) {
     invariant plans.size == max_bands - 1
     invariant every at, plan in plans { @is_best_plan(task, first, plan, at + 1) }
 

@@ -11,7 +11,7 @@ part proofs/low_ends
 
 import big { Integer }
 import ./bands { Limits, PeakTable, Table }
-import ./grouping { Levels, Score, Scorer }
+import ./grouping { Ends, Levels, Score, Scorer }
 import ./isotonic { Block, Direction, Fit, Rule }
 import ./labeling
 import ./peaks { Peak, PeakRule }
@@ -252,10 +252,10 @@ MeanScorer is Scorer {
   }
 
   // Blocks with one mean are all nearer to the same band, so it may as well take them all.
-  fn best_ends(self, _blocks: [Block<Mean>], _min_weight: Int) -> Set<Size>? {
+  fn best_ends(self, _blocks: [Block<Mean>], _min_weight: Int) -> Ends {
     ends = Set<Size>()
     proof equal_means_go_together(self, _blocks, ends)
-    ends
+    :only(ends)
   }
 
   spec fn size(self) -> Int { @points.size }

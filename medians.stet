@@ -7,7 +7,7 @@ part median_ends, proofs/least_distance, proofs/median_peak, proofs/median_table
 
 import big { Integer }
 import ./bands { Limits, PeakTable, Table }
-import ./grouping { ExactError, Levels, Score, Scorer }
+import ./grouping { Ends, ExactError, Levels, Score, Scorer }
 import ./isotonic { Block, Direction, Fit, Rule }
 import ./labeling
 import ./peaks { Cost, Peak, PeakRule }
@@ -226,8 +226,8 @@ MedianScorer is Scorer {
     scores
   }
 
-  fn best_ends(self, blocks: [Block<Int>], min_weight: Int) -> Set<Size>? {
-    pairs = try @disputed_pairs(blocks)
+  fn best_ends(self, blocks: [Block<Int>], min_weight: Int) -> Ends {
+    pairs = @disputed_pairs(blocks) else return :every_one
     var ends = @tied_ends(blocks, min_weight)
     for at, (below, above) in pairs {
       invariant every (a, b) in pairs[..at] {
@@ -239,7 +239,7 @@ MedianScorer is Scorer {
     }
 
     proof disputed_pairs_are_enough(self, blocks, pairs, ends)
-    ends
+    :only(ends)
   }
 
   spec fn size(self) -> Int { @ranking.entries.size }

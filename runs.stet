@@ -88,8 +88,8 @@ fn Task.add_seams(self, run: Run, edit seams: List<Size>) {
 
   middle = @blocks[run.middle_first..run.middle_end]
   proof if run.middle_end - run.middle_first >= 2 { middle_is_level(self, run) }
-  ends: Set<Size>? = if middle.size < 2 {
-    Set()
+  ends: Ends = if middle.size < 2 {
+    :only(Set())
   } else {
     @scorer.best_ends(middle, @limits.min_weight)
   }
@@ -102,9 +102,7 @@ fn Task.add_seams(self, run: Run, edit seams: List<Size>) {
       if @keeps(run, ends, other) { seams.has(other) }
     }
 
-    if seam <= run.middle_first
-        or seam >= run.middle_end
-        or (ends?.has(@blocks[seam].start) else true) {
+    if seam <= run.middle_first or seam >= run.middle_end or ends.has(@blocks[seam].start) {
       seams.push(seam)
     }
   }

@@ -63,7 +63,9 @@ spec fn Task.is_heavy_from(self, first: Int) -> Bool {
 }
 
 spec fn Task.is_searched(self, first: Int, max_bands: Int) -> Bool {
-  max_bands >= 1 and (max_bands <= @searched_limit() or max_bands >= @blocks.size - first)
+  max_bands >= 1
+    and ((@binding_limit() is some(limit) and max_bands <= limit)
+      or max_bands >= @blocks.size - first)
 }
 
 // A grouping of the blocks from `first` on, whose first band includes the block `last`.
@@ -113,7 +115,7 @@ spec fn Search.is_best_plan(
 spec fn Search.is_row(self, task: Task<S>, first: Int, plans: [Plan<S>]) -> Bool {
   if plans.is_empty() { return not task.is_heavy_from(first) }
   unlimited = plans[plans.size - 1]
-  plans.size == min(task.searched_limit() + 1, unlimited.band_count) and every at, plan in plans {
+  plans.size == task.plan_count(unlimited.band_count) and every at, plan in plans {
     @is_best_plan(
       task,
       first,

@@ -51,8 +51,8 @@ spec fn Task.is_run(self, run: Run) -> Bool {
     }
 }
 
-spec fn Task.keeps(self, run: Run, ends: Set<Size>?, seam: Int) -> Bool {
-  seam <= run.middle_first or seam >= run.middle_end or (ends?.has(@index_of(seam)) else true)
+spec fn Task.keeps(self, run: Run, ends: Ends, seam: Int) -> Bool {
+  seam <= run.middle_first or seam >= run.middle_end or ends.has(@index_of(seam))
 }
 
 spec fn are_seams_up_to(seams: [Size], end: Int) -> Bool {
@@ -248,13 +248,13 @@ proof fn level_is_expected<S: Scorer>(task: Task<S>, first: Int, end: Int) {
 }
 
 // The scorer has found the best ends in the middle of the run, and `seams` has all that are kept.
-spec fn Task.are_kept(self, run: Run, ends: Set<Size>?, seams: [Size]) -> Bool {
+spec fn Task.are_kept(self, run: Run, ends: Ends, seams: [Size]) -> Bool {
   @is_run(run)
     and expects_every_band(@scorer, @blocks)
     and (every seam in run.first..=run.end {
       if @keeps(run, ends, seam) { seams.has(seam) }
     })
-    and if run.middle_end - run.middle_first >= 2 and ends is some(found) {
+    and if run.middle_end - run.middle_first >= 2 and ends is :only(found) {
       has_best_ends(found, @blocks[run.middle_first..run.middle_end], @scorer)
     }
 }
@@ -273,7 +273,7 @@ proof fn a_best_seam_is_kept<S: Scorer>(
   require task.scorer.expects(levels.before), task.scorer.expects(levels.after)
 
   claim any other in run.middle_first..=run.middle_end {
-    task.keeps(run, ends, other)
+    task.keeps(run, :only(ends), other)
       and levels.gap(task.index_of(other), task.scorer)
         <= levels.gap(task.index_of(seam), task.scorer)
   }
@@ -286,7 +286,7 @@ proof fn a_best_seam_is_kept<S: Scorer>(
 proof fn deep_seam_can_move<S: Scorer>(
   task: Task<S>,
   run: Run,
-  ends: Set<Size>?,
+  ends: Ends,
   seams: [Size],
   first: Int,
   seam: Int,
@@ -304,7 +304,7 @@ proof fn deep_seam_can_move<S: Scorer>(
     prove seams.has(run.middle_end)
   } else if end <= run.end {
     later_band_can_grow(task, run, first, seam, end)
-  } else if ends is some(found) {
+  } else if ends is :only(found) {
     levels = Levels { before: task.level_of(first, seam), after: task.level_of(seam, end) }
     level_is_expected(task, first, seam)
     a_best_seam_is_kept(task, run, found, levels, seam)
@@ -320,12 +320,7 @@ proof fn deep_seam_can_move<S: Scorer>(
   }
 }
 
-proof fn kept_seams_are_enough<S: Scorer>(
-  task: Task<S>,
-  run: Run,
-  ends: Set<Size>?,
-  seams: [Size],
-) {
+proof fn kept_seams_are_enough<S: Scorer>(task: Task<S>, run: Run, ends: Ends, seams: [Size]) {
   require task.are_kept(run, ends, seams)
   claim every seam in run.first + 1..=run.end { task.can_do_without(seam, seams) } by {
     prove every first in 0..seam {
