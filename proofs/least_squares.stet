@@ -6,23 +6,6 @@
 
 part of means
 
-spec fn total_of<Position: Ordered + Copy>(points: [Point<Position>], start: Int, end: Int) -> Int {
-  require 0 <= start <= end <= points.size
-
-  points[start..end].sum(point => point.mean.total)
-}
-
-spec fn weight_of<Position: Ordered + Copy>(
-  points: [Point<Position>],
-  start: Int,
-  end: Int,
-) -> Int {
-  require 0 <= start <= end <= points.size
-  claim result >= 0
-
-  points[start..end].sum(point => point.mean.weight)
-}
-
 proof fn total_is_within_ints<Position: Ordered + Copy>(
   points: [Point<Position>],
   start: Int,

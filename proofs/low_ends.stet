@@ -4,28 +4,6 @@
 
 part of means
 
-spec fn can_end_band(points: [Unplaced], end: Int) -> Bool {
-  end == points.size
-    or (0 <= end < points.size and 0 < total_of(points, 0, end) < total_of(points, 0, points.size))
-}
-
-// The block ends with one of the groups, at a cut that's kept.
-spec fn is_joined(points: [Unplaced], groups: [Block<Mean>], block: Block<Mean>) -> Bool {
-  has_exact_sums(points, block) and can_end_band(points, block.end) and any group in groups {
-    group.end == block.end and group.summary.weight <= block.summary.weight
-  }
-}
-
-spec fn is_joining(scorer: MeanScorer, groups: [Block<Mean>], joined: [Block<Mean>]) -> Bool {
-  points = scorer.points
-  grouping.are_described(joined, 0, scorer)
-    and joined.size <= groups.size
-    and (every block in joined { is_joined(points, groups, block) })
-    and every group in groups {
-      if can_end_band(points, group.end) { bands.is_end_of_block(group.end, joined) }
-    }
-}
-
 proof fn total_fits(points: [Unplaced], start: Int, end: Int) {
   require points.sum(point => point.mean.weight) <= Int.max_value(),
     0 <= start <= end <= points.size

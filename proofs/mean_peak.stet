@@ -4,16 +4,6 @@
 
 part of means
 
-spec fn level_of(mean: Mean, scale: Int) -> Int {
-  opaque
-
-  claim if squared_error.is_common(scale) {
-    scale > 0 and result * mean.weight == mean.total * scale
-  }
-
-  mean.total * squared_error.share(scale, mean.weight)
-}
-
 proof fn levels_are_in_order(a: Mean, b: Mean, scale: Int) {
   require squared_error.is_common(scale), a.total * b.weight >= b.total * a.weight
   claim level_of(a, scale) >= level_of(b, scale)

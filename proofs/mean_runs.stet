@@ -3,18 +3,6 @@
 
 part of means
 
-spec fn MeanScorer.mean_of(self, start: Size, end: Size) -> Mean {
-  opaque
-
-  claim if start < end <= @points.size {
-    has_exact_sums(@points, Block { start, end, summary: result })
-  }
-
-  if not (start < end <= @points.size) { return Mean { total: 0, weight: 1 } }
-  proof total_fits(@points, start, end)
-  Mean { total: total_of(@points, start, end), weight: weight_of(@points, start, end) }
-}
-
 spec fn square(n: Int) -> Int {
   opaque
 

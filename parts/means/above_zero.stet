@@ -191,42 +191,24 @@ spec fn MeanScorer.is_best_above_zero(
   }
 }
 
-pub spec fn can_tabulate_above_zero<Position: Ordered + Copy>(
-  points: [Point<Position>],
-  limits: Limits,
-) -> Bool {
-  can_tabulate(points, limits) and (points.is_empty() or points.sum(point => point.mean.total) > 0)
+spec fn can_end_band(points: [Unplaced], end: Int) -> Bool {
+  end == points.size
+    or (0 <= end < points.size and 0 < total_of(points, 0, end) < total_of(points, 0, points.size))
 }
 
-pub spec fn is_grouping_above_zero<Position: Ordered + Copy>(
-  points: [Point<Position>],
-  blocks: [Block<Mean>],
-  limits: Limits,
-  groups: [Block<Mean>],
-) -> Bool {
-  is_grouping(points, blocks, limits, groups) and every group in groups { group.summary.total > 0 }
-}
-
-pub spec fn is_best_above_zero<Position: Ordered + Copy>(
-  points: [Point<Position>],
-  blocks: [Block<Mean>],
-  limits: Limits,
-  table: Table<Position, Mean>,
-) -> Bool {
-  is_best_grouping_above_zero(points, blocks, limits, table.blocks())
-    and is_labeled(points, table)
-    and table.is_in_order()
-}
-
-pub spec fn is_best_grouping_above_zero<Position: Ordered + Copy>(
-  points: [Point<Position>],
-  blocks: [Block<Mean>],
-  limits: Limits,
-  groups: [Block<Mean>],
-) -> Bool {
-  is_grouping_above_zero(points, blocks, limits, groups) and every rival: List<Block<Mean>> {
-    if is_grouping_above_zero(points, blocks, limits, rival) {
-      table_error(points, groups) <= table_error(points, rival)
-    }
+// The block ends with one of the groups, at a cut that's kept.
+spec fn is_joined(points: [Unplaced], groups: [Block<Mean>], block: Block<Mean>) -> Bool {
+  has_exact_sums(points, block) and can_end_band(points, block.end) and any group in groups {
+    group.end == block.end and group.summary.weight <= block.summary.weight
   }
+}
+
+spec fn is_joining(scorer: MeanScorer, groups: [Block<Mean>], joined: [Block<Mean>]) -> Bool {
+  points = scorer.points
+  grouping.are_described(joined, 0, scorer)
+    and joined.size <= groups.size
+    and (every block in joined { is_joined(points, groups, block) })
+    and every group in groups {
+      if can_end_band(points, group.end) { bands.is_end_of_block(group.end, joined) }
+    }
 }
