@@ -6,63 +6,6 @@ part of medians
 // A proof's Ints have no limit, and some of these facts only hold for 64 bits.
 type Value = Int where Int.min_value() <= it <= Int.max_value()
 
-spec fn are_in_order(values: [Int]) -> Bool {
-  every later in 0..values.size {
-    every earlier in 0..later { values[earlier] <= values[later] }
-  }
-}
-
-spec fn has_values_between(values: [Int], entries: [Entry], lowest: Int, highest: Int) -> Bool {
-  every entry in entries {
-    if lowest <= entry.value <= highest { values.has(entry.value) }
-  }
-}
-
-spec fn MedianScorer.is_disputed(self, below: Int, above: Int, blocks: [Block<Int>]) -> Bool {
-  opaque
-  last = blocks.last() else return false
-  own = @entries_in(blocks[0].start, last.end)
-  below < blocks[0].summary < above
-    and (any entry in own { 2 * entry.value <= below + above })
-    and any entry in own { 2 * entry.value >= below + above }
-}
-
-// It has those whose lower one is among the first `count` medians.
-spec fn MedianScorer.has_disputed_pairs(
-  self,
-  pairs: [(Int, Int)],
-  blocks: [Block<Int>],
-  count: Int,
-) -> Bool {
-  count <= @medians.size and every at in 0..count {
-    every above in @medians {
-      if @is_disputed(@medians[at], above, blocks) { pairs.has((@medians[at], above)) }
-    }
-  }
-}
-
-spec fn MedianScorer.is_best_end(
-  self,
-  end: Size,
-  blocks: [Block<Int>],
-  before: Int,
-  after: Int,
-) -> Bool {
-  blocks.size > 0
-    and (end == blocks[0].start or bands.is_end_of_block(end, blocks))
-    and Levels { before, after }.is_best_end(end, blocks, self)
-}
-
-spec fn MedianScorer.settles(
-  self,
-  ends: Set<Size>,
-  blocks: [Block<Int>],
-  before: Int,
-  after: Int,
-) -> Bool {
-  any end in ends { @is_best_end(end, blocks, before, after) }
-}
-
 // The least level from this one up that has at least half of the weight at or below it.
 spec fn median_from(entries: [Entry], level: Value) -> Value {
   opaque

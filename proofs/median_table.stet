@@ -3,10 +3,6 @@
 
 part of medians
 
-spec fn MedianScorer.entries_in(self, start: Int, end: Int) -> [Entry] {
-  if 0 <= start <= end <= @ranking.entries.size { @ranking.entries[start..end] } else { [] }
-}
-
 proof fn same_sums<Position: Ordered + Copy>(
   points: [Point<Position>],
   scorer: MedianScorer,

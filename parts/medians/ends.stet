@@ -116,3 +116,48 @@ fn upper_median(entries: [Entry], median: Int) -> Int {
   is_even = 2 * above.sum(entry => i128(entry.weight)) == entries.sum(entry => i128(entry.weight))
   if is_even { next.value } else { median }
 }
+
+spec fn MedianScorer.is_disputed(self, below: Int, above: Int, blocks: [Block<Int>]) -> Bool {
+  opaque
+  last = blocks.last() else return false
+  own = @entries_in(blocks[0].start, last.end)
+  below < blocks[0].summary < above
+    and (any entry in own { 2 * entry.value <= below + above })
+    and any entry in own { 2 * entry.value >= below + above }
+}
+
+// It has those whose lower one is among the first `count` medians.
+spec fn MedianScorer.has_disputed_pairs(
+  self,
+  pairs: [(Int, Int)],
+  blocks: [Block<Int>],
+  count: Int,
+) -> Bool {
+  count <= @medians.size and every at in 0..count {
+    every above in @medians {
+      if @is_disputed(@medians[at], above, blocks) { pairs.has((@medians[at], above)) }
+    }
+  }
+}
+
+spec fn MedianScorer.is_best_end(
+  self,
+  end: Size,
+  blocks: [Block<Int>],
+  before: Int,
+  after: Int,
+) -> Bool {
+  blocks.size > 0
+    and (end == blocks[0].start or bands.is_end_of_block(end, blocks))
+    and Levels { before, after }.is_best_end(end, blocks, self)
+}
+
+spec fn MedianScorer.settles(
+  self,
+  ends: Set<Size>,
+  blocks: [Block<Int>],
+  before: Int,
+  after: Int,
+) -> Bool {
+  any end in ends { @is_best_end(end, blocks, before, after) }
+}
