@@ -127,6 +127,24 @@ internal proof fn middle_is_no_valley<S: Scorer>(blocks: [Block<S.Summary>], at:
     >= min(S.level(blocks[0].summary), S.level(blocks[blocks.size - 1].summary))
 }
 
+// The index of a block in the group that's no lower than it if `:rising`, and else no higher.
+spec fn peer_of<S: Scorer>(
+  group: Block<S.Summary>,
+  blocks: [Block<S.Summary>],
+  direction: Direction,
+) -> Int {
+  opaque
+
+  claim if is_bracketed<S>(group, blocks) {
+    0 <= result < blocks.size
+      and is_inside(blocks[result], group)
+      and is_toward<S>(group, blocks[result], direction)
+  }
+
+  blocks.find_where(block => is_inside(block, group) and is_toward<S>(group, block, direction))
+    else 0
+}
+
 proof fn three_groups_are_no_valley<S: Scorer>(
   groups: [Block<S.Summary>],
   blocks: [Block<S.Summary>],
@@ -145,6 +163,17 @@ proof fn three_groups_are_no_valley<S: Scorer>(
   group_is_bracketed(groups, left, blocks, scorer)
   group_is_bracketed(groups, middle, blocks, scorer)
   group_is_bracketed(groups, right, blocks, scorer)
+
+  // Blocks that would make a valley if the groups did. A user's release doesn't always find them.
+  (before, low, after) = (
+    peer_of<S>(groups[left], blocks, :rising),
+    peer_of<S>(groups[middle], blocks, :falling),
+    peer_of<S>(groups[right], blocks, :rising),
+  )
+  prove before < low < after
+
+  // The blocks have none.
+  prove not is_valley<S>(blocks[before], blocks[low], blocks[after])
 }
 
 internal proof fn groups_keep_shape<S: Scorer>(
