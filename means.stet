@@ -16,12 +16,12 @@ part proofs/low_ends
 
 import big { Integer }
 import ./bands { Limits, PeakTable, Table }
-import ./grouping { Ends, Levels, Score, Scorer }
+import ./private_grouping as grouping { Ends, Levels, Score, Scorer }
 import ./isotonic { Block, Direction, Fit, Rule }
-import ./labeling
+import ./private_labeling as labeling
 import ./peaks { Peak, PeakRule }
 import ./rivals { Rival, Unit }
-import ./squared_error { SquaredError }
+import ./private_squared_error as squared_error { SquaredError }
 import ./weights { Weight }
 
 // The exact fraction `total / weight`. It isn't reduced, so `==` tells 1/2 from 2/4. To compare

@@ -17,13 +17,13 @@ part proofs/median_runs
 
 import big { Integer }
 import ./bands { Limits, PeakTable, Table }
-import ./grouping { Ends, ExactError, Levels, Score, Scorer }
+import ./private_grouping as grouping { Ends, ExactError, Levels, Score, Scorer }
 import ./isotonic { Block, Direction, Fit, Rule }
-import ./labeling
+import ./private_labeling as labeling
 import ./peaks { Cost, Peak, PeakRule }
-import ./ranking { Cursor, Entry, Ranking }
+import ./private_ranking as ranking { Cursor, Entry, Ranking }
 import ./rivals { Rival }
-import ./tally { Measure, Median, Tally }
+import ./private_tally as tally { Measure, Median, Tally }
 import ./weights { Weight }
 
 pub type Point<Position: Ordered + Copy> {

@@ -6,7 +6,7 @@
 
 pub module
 
-part peak_terms, proofs/best_peak, proofs/least_error
+part parts/peaks/terms, proofs/best_peak, proofs/least_error
 
 import math
 import ./isotonic { Block, CannotCombine, Direction, Fit, Rule, Unsorted }

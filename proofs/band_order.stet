@@ -1,6 +1,6 @@
 // Why the bands of sorted points are in order of position.
 
-part of labeling
+part of private_labeling
 
 proof fn positions_are_in_order<Position: Ordered + Copy, Point>(
   points: [Point],

@@ -1,7 +1,7 @@
 // Why the search finds the least error. A rival's first band is one that the search tried, and the
 // rest of the rival is no better than the plan that the search put after that band.
 
-part of grouping
+part of private_grouping
 
 proof fn roundings_add_up<S: Scorer>(rounded: Int, exact: Int, rest: Plan<S>) {
   require is_rounded(rounded, 1, exact, S.Error.scale())

@@ -1,7 +1,7 @@
 // Why a cursor's sums stay right. No entry lies between two neighbors in the sorted order, so a
 // step from one to the next passes just one entry, and changes every distance by the same amount.
 
-part of ranking
+part of private_ranking
 
 spec fn precedes(a: Entry, b: Entry) -> Bool {
   a.value < b.value or (a.value == b.value and a.index < b.index)

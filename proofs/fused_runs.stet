@@ -1,7 +1,7 @@
 // Why the best grouping of the fused blocks is the best of all. A rival's seams can be moved to
 // ones that were kept, one at a time from the first, without adding to its error or its bands.
 
-part of grouping
+part of private_grouping
 
 spec fn Task.is_fusing(self, seams: [Size], fused: [Block<S.Summary>]) -> Bool {
   (every seam in 1..=@blocks.size { @can_do_without(seam, seams) })

@@ -2,7 +2,7 @@
 // it's no more than at the level that the band had before one of its ends moved. And a block adds
 // no more error at its own level than at any other.
 
-part of grouping
+part of private_grouping
 
 // The index of the first point after a seam.
 spec fn Task.index_of(self, seam: Int) -> Size {

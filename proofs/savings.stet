@@ -2,7 +2,7 @@
 // Those are measured at a scale that every weight divides, and the last lemmas show that there is
 // one.
 
-part of squared_error
+part of private_squared_error
 
 spec fn net_saving(squares: [MapEntry<Weight, Integer>], scale: Int) -> Int {
   squares.sum(entry => entry.value.value() * share(scale, entry.key))

@@ -1,7 +1,7 @@
 // Why any grouping of a fit's blocks has the fit's shape. A group has a block that's no higher than
 // itself and one that's no lower, so groups that were out of order would hold blocks that are.
 
-part of grouping
+part of private_grouping
 
 spec fn is_inside<Summary: Owned>(block: Block<Summary>, group: Block<Summary>) -> Bool {
   group.start <= block.start and block.end <= group.end

@@ -3,7 +3,7 @@
 // The *spread* of two values is a kind of distance, and steps of some spread never add up to a
 // larger one. So the values of each half stay near each other, and on one side of the other half's.
 
-part of tally
+part of private_tally
 
 // A proof's Ints have no limit, and these facts only hold for 64 bits.
 type Value = Int where Int.min_value() <= it <= Int.max_value()

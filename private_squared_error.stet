@@ -3,7 +3,7 @@
 part proofs/savings
 
 import big { Integer }
-import ./grouping { ExactError }
+import ./private_grouping as grouping { ExactError }
 import ./peaks { Cost }
 import ./rivals { Unit }
 import ./weights { Weight }

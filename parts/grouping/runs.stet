@@ -7,7 +7,7 @@
 // meets another such band, or leaves its neighbor with the least weight. A seam in the middle of a
 // run only matters if neither band lies within it.
 
-part of grouping
+part of private_grouping
 
 // Four seams. The blocks in `first..end` have one value. A band that comes in from an earlier block
 // is heavy enough once it reaches `middle_first`, and so is one that leaves for a later block from

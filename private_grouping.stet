@@ -2,9 +2,9 @@
 //
 // The best grouping of the blocks from any one on is a first band, and then the best grouping of
 // the rest with one band fewer. So this works back from the last block, and tries every first band.
-// Long runs of equal blocks are shortened first, in runs.stet.
+// Long runs of equal blocks are shortened first, in parts/grouping/runs.stet.
 
-part grouping_terms, runs
+part parts/grouping/terms, parts/grouping/runs
 part proofs/best_plan, proofs/table_shape, proofs/needless_seams, proofs/fused_runs
 
 import big { Integer }

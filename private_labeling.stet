@@ -3,7 +3,7 @@
 part proofs/band_order
 
 import ./bands { Band, Table }
-import ./grouping
+import ./private_grouping as grouping
 import ./isotonic { Block }
 import ./weights { Weight }
 

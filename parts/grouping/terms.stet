@@ -1,7 +1,7 @@
 // What it means for a grouping to be the best, and what a scorer has to meet for the search to find
 // that one. Only claims use these.
 
-part of grouping
+part of private_grouping
 
 // The blocks share out the points from `start` on, and each has the summary of its own.
 pub spec fn are_described<S: Scorer>(blocks: [Block<S.Summary>], start: Int, scorer: S) -> Bool {
