@@ -4,11 +4,10 @@ import isotonic { Direction }
 import random
 import isotonic/means
 import isotonic/medians
+import /test/support/sampling { Sample, mean_points, median_points }
+import /test/support/timing { confirm, timed }
 
 type Shape = noisy_hill | climb | zigzag | flat | far_from_zero | heavy_swings | one_position
-
-data Sample { position: Int, value: Int, weight: Int }
-data WrongAnswer { about: Text }
 
 fn sample(shape: Shape, at: Int, count: Int, edit rng: random.Rng) -> Sample {
   (value, weight) = match shape {
@@ -31,36 +30,30 @@ fn sample(shape: Shape, at: Int, count: Int, edit rng: random.Rng) -> Sample {
   Sample { position: if shape == :one_position { 0 } else { at }, value, weight }
 }
 
-fn timed<E>(label: Str, is_right: fn() -> Bool fails E) {
-  start = Clock.monotonic()
-  if not is_right() { fail WrongAnswer { about: label } }
-  Console.print("{label}: {(Clock.monotonic() - start).ms()} ms")
-}
+fn check<E>(label: Str, is_right: fn() -> Bool fails E) { confirm(label, timed(label, is_right)) }
 
 fn fit_means(shape: Shape, samples: [Sample]) {
-  points =
-    samples.map(Sample { position, value, weight } => means.Point.of(position, value, weight))
+  points = mean_points(samples)
   total = points.sum(point => point.mean.total)
   for direction in Direction.all {
-    timed("{shape}, {direction} means", () => {
+    check("{shape}, {direction} means", () => {
       means.fit(points, direction).blocks.sum(block => block.summary.total) == total
     })
   }
 
-  timed("{shape}, peak of means", () => {
+  check("{shape}, peak of means", () => {
     means.fit_peak(points).fit.blocks.sum(block => block.summary.total) == total
   })
 }
 
 fn fit_medians(shape: Shape, samples: [Sample]) {
-  points =
-    samples.map(Sample { position, value, weight } => medians.Point.of(position, value, weight))
-  timed("{shape}, rising medians", () => medians.fit(points, :rising).fitted().is_sorted())
-  timed(
+  points = median_points(samples)
+  check("{shape}, rising medians", () => medians.fit(points, :rising).fitted().is_sorted())
+  check(
     "{shape}, falling medians",
     () => medians.fit(points, :falling).fitted().reversed().is_sorted(),
   )
-  timed("{shape}, peak of medians", () => medians.fit_peak(points).fit.fitted().size == points.size)
+  check("{shape}, peak of medians", () => medians.fit_peak(points).fit.fitted().size == points.size)
 }
 
 fn main() {

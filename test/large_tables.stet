@@ -4,12 +4,11 @@ import random
 import isotonic/bands { Limits, Table }
 import isotonic/means
 import isotonic/medians
+import /test/support/sampling { Sample, mean_points, median_points }
+import /test/support/timing { confirm, timed }
 
 // Each of these stays 1,000 blocks in a fit with a peak.
 type Shape = climb | hill | flat | stairs | long_plateau | heavy_ends | far_from_zero
-
-data Sample { position: Int, value: Int, weight: Int }
-data WrongAnswer { about: Text }
 
 fn sample(shape: Shape, at: Int) -> Sample {
   (value, weight) = match shape {
@@ -33,38 +32,33 @@ fn sample(shape: Shape, at: Int) -> Sample {
   Sample { position: at, value, weight }
 }
 
-fn timed<Summary: Owned + Copy, E>(
+fn check<Summary: Owned + Copy, E>(
   label: Str,
   samples: [Sample],
   limits: Limits,
   tabulate: fn() -> Table<Int, Summary> fails E,
 ) {
-  start = Clock.monotonic()
-  bands = tabulate().bands
-  Console.print("{label}: {bands.size} bands in {(Clock.monotonic() - start).ms()} ms")
+  bands = timed(label, tabulate).bands
   is_right = bands.sum(band => band.weight) == samples.sum(sample => sample.weight)
     and bands.all(band => band.weight >= limits.min_weight)
     and bands.size <= (limits.max_bands else samples.size)
-  if not is_right { fail WrongAnswer { about: label } }
+  confirm(label, is_right)
 }
 
 fn tabulate_both(label: Str, samples: [Sample], block_count: Int, limits: Limits) {
-  by_mean =
-    samples.map(Sample { position, value, weight } => means.Point.of(position, value, weight))
-  if means.fit_peak(by_mean).fit.blocks.size != block_count { fail WrongAnswer { about: label } }
-  timed("{label}, means", samples, limits, () => means.tabulate_peak(by_mean, limits).table)
+  by_mean = mean_points(samples)
+  confirm(label, means.fit_peak(by_mean).fit.blocks.size == block_count)
+  check("{label}, means", samples, limits, () => means.tabulate_peak(by_mean, limits).table)
 
-  by_median =
-    samples.map(Sample { position, value, weight } => medians.Point.of(position, value, weight))
-  timed("{label}, medians", samples, limits, () => medians.tabulate_peak(by_median, limits).table)
+  by_median = median_points(samples)
+  check("{label}, medians", samples, limits, () => medians.tabulate_peak(by_median, limits).table)
 }
 
 fn tabulate_above_zero(label: Str, samples: [Sample], limits: Limits) {
-  points =
-    samples.map(Sample { position, value, weight } => means.Point.of(position, value, weight))
-  timed("{label}, above zero", samples, limits, () => {
+  points = mean_points(samples)
+  check("{label}, above zero", samples, limits, () => {
     table = means.tabulate_peak_above_zero(points, limits).table
-    if table.bands.any(band => band.summary.total <= 0) { fail WrongAnswer { about: label } }
+    confirm(label, table.bands.all(band => band.summary.total > 0))
     table
   })
 }
@@ -81,12 +75,11 @@ fn million_samples(height_of: fn(Int) -> Int) -> List<Sample> {
 
 fn look_up_a_million() {
   table = means.tabulate(List.filled_by(1000, at => means.Point.of(1000 * at, at)), :rising)
-  start = Clock.monotonic()
-  for position in 0..1_000_000 {
-    if table.look_up(position)?.index != position / 1000 { fail WrongAnswer { about: "a lookup" } }
-  }
-
-  Console.print("a million lookups: {(Clock.monotonic() - start).ms()} ms")
+  timed("a million lookups", () => {
+    for position in 0..1_000_000 {
+      confirm("a lookup", table.look_up(position)?.index == position / 1000)
+    }
+  })
 }
 
 fn main() {

@@ -5,38 +5,21 @@ import random
 import isotonic/bands { Limits, Table }
 import isotonic/means
 import isotonic/medians
-
-data WrongAnswer { expected: Text, got: Text }
-data TooSlow { about: Text }
+import /test/support/sampling { mean_points, median_points }
+import /test/support/timing { confirm, timed }
 
 const thirty = Limits { min_weight: 30 }
 
-fn timed<Summary: Owned + Copy, E>(
-  label: Str,
-  tabulate: fn() -> Table<Int, Summary> fails E,
-) -> Table<Int, Summary> {
-  start = Clock.monotonic()
-  table = tabulate()
-  time = Clock.monotonic() - start
-  Console.print("{label}: {table.bands.size} bands in {time.ms()} ms")
-  if time > 20s { fail TooSlow { about: label } }
-  table
+fn quickly<Answer, E>(label: Str, call: fn() -> Answer fails E) -> Answer {
+  timed(label, call, limit: 20s)
 }
 
 fn check<Summary: Owned + Copy + Shown, E>(
   expected: Str,
   tabulate: fn() -> Table<Int, Summary> fails E,
 ) {
-  got = timed(expected, tabulate).bands.map(band => "{band.summary} to {band.end}").join(", ")
-  if got != expected { fail WrongAnswer { expected, got } }
-}
-
-fn by_mean(values: [Int]) -> List<means.Point<Int>> {
-  List.filled_by(values.size, at => means.Point.of(at, values[at]))
-}
-
-fn by_median(values: [Int]) -> List<medians.Point<Int>> {
-  List.filled_by(values.size, at => medians.Point.of(at, values[at]))
+  got = quickly(expected, tabulate).bands.map(band => "{band.summary} to {band.end}").join(", ")
+  confirm("expected {expected}, but got {got}", got == expected)
 }
 
 // Whether each of 100,000 units failed, from the youngest to the oldest.
@@ -51,23 +34,23 @@ fn study() -> List<Int> {
 
 fn check_known_tables() {
   failures =
-    by_mean(List.filled_by(30_000, at => if at >= 20_000 and at % 100 == 0 { 1 } else { 0 }))
+    mean_points(List.filled_by(30_000, at => if at >= 20_000 and at % 100 == 0 { 1 } else { 0 }))
   ten = Limits { ..thirty, max_bands: 10 }
   check("0/20000 to 20000, 100/10000 to 30000", () => means.tabulate(failures, :rising))
   check(
     "1/20100 to 20100, 99/9900 to 30000",
     () => means.tabulate_above_zero(failures, :rising, ten),
   )
-  _ = timed("a study", () => means.tabulate_above_zero(by_mean(study()), :rising, ten))
+  _ = quickly("a study", () => means.tabulate_above_zero(mean_points(study()), :rising, ten))
 
-  ratings = by_median(List.filled_by(50_000, at => 1 + at / 10_000))
+  ratings = median_points(List.filled_by(50_000, at => 1 + at / 10_000))
   for limits in [Limits {}, Limits { ..thirty, max_bands: 5 }] {
     check("1 to 10000, 2 to 20000, 3 to 30000, 4 to 40000, 5 to 50000", () => {
       medians.tabulate(ratings, :rising, limits)
     })
   }
 
-  spike = by_mean(List.filled_by(40_010, at => if 20_000 <= at < 20_010 { 1 } else { 0 }))
+  spike = mean_points(List.filled_by(40_010, at => if 20_000 <= at < 20_010 { 1 } else { 0 }))
   check("0/19980 to 19980, 10/30 to 20010", () => means.tabulate(spike[..20_010], :rising, thirty))
   check("0/19980 to 19980, 10/30 to 20010, 0/20000 to 40010", () => {
     means.tabulate_peak(spike, thirty).table
@@ -80,19 +63,22 @@ fn time_every_kind(label: Str, values: [Int], limits: Limits) {
   for direction in Direction.all {
     slope = if direction == :rising { hill[..values.size] } else { hill[values.size..] }
     about = "{label}, {direction}"
-    _ = timed("{about}, means", () => means.tabulate(by_mean(slope), direction, limits))
-    _ = timed("{about}, medians", () => medians.tabulate(by_median(slope), direction, limits))
-    _ = timed(
+    _ = quickly("{about}, means", () => means.tabulate(mean_points(slope), direction, limits))
+    _ = quickly("{about}, medians", () => medians.tabulate(median_points(slope), direction, limits))
+    _ = quickly(
       "{about}, above zero",
-      () => means.tabulate_above_zero(by_mean(slope), direction, limits),
+      () => means.tabulate_above_zero(mean_points(slope), direction, limits),
     )
   }
 
-  _ = timed("{label}, peak, means", () => means.tabulate_peak(by_mean(hill), limits).table)
-  _ = timed("{label}, peak, medians", () => medians.tabulate_peak(by_median(hill), limits).table)
-  _ = timed(
+  _ = quickly("{label}, peak, means", () => means.tabulate_peak(mean_points(hill), limits).table)
+  _ = quickly(
+    "{label}, peak, medians",
+    () => medians.tabulate_peak(median_points(hill), limits).table,
+  )
+  _ = quickly(
     "{label}, peak, above zero",
-    () => means.tabulate_peak_above_zero(by_mean(hill), limits).table,
+    () => means.tabulate_peak_above_zero(mean_points(hill), limits).table,
   )
 }
 

@@ -3,7 +3,8 @@ import isotonic { Block, Direction }
 import isotonic/bands { Band, Limits, Table }
 import isotonic/means { Mean, TotalNotPositive }
 import isotonic/medians
-import ./model { LargeDraw, Ratio, Sample, SmallDraw, ratio }
+import ./model { LargeDraw, Ratio, SmallDraw, ratio }
+import /test/support/sampling { Sample, mean_points, median_points, samples_of }
 
 // Every way to group the blocks, as the index at which each band ends.
 fn groupings(block_ends: [Int]) -> List<List<Int>> {
@@ -153,8 +154,7 @@ fn check_tables(drawn: [Sample], setup: Setup) {
 }
 
 fn check_means(samples: [Sample], limits: Limits) {
-  points =
-    samples.map(Sample { position, value, weight } => means.Point.of(position, value, weight))
+  points = mean_points(samples)
   for direction in Direction.all {
     expect means.tabulate(points, direction, limits)
       == best_table(samples, means.fit(points, direction).blocks, limits, score_by_mean)
@@ -166,8 +166,7 @@ fn check_means(samples: [Sample], limits: Limits) {
 }
 
 fn check_above_zero(samples: [Sample], limits: Limits) {
-  points =
-    samples.map(Sample { position, value, weight } => means.Point.of(position, value, weight))
+  points = mean_points(samples)
   sum = samples.sum(sample => i128(sample.value) * sample.weight)
   if sum <= 0 and not samples.is_empty() {
     for direction in Direction.all {
@@ -194,8 +193,7 @@ fn check_above_zero(samples: [Sample], limits: Limits) {
 }
 
 fn check_medians(samples: [Sample], limits: Limits) {
-  points =
-    samples.map(Sample { position, value, weight } => medians.Point.of(position, value, weight))
+  points = median_points(samples)
   for direction in Direction.all {
     expect medians.tabulate(points, direction, limits)
       == best_table(samples, medians.fit(points, direction).blocks, limits, score_by_median)
@@ -229,17 +227,14 @@ test "ties go to the fewest bands, and then to the earliest ends" (
   values: [Level; 7],
   setup: Setup,
 ) {
-  check_tables(
-    List.filled_by(7, at => Sample { position: at, value: values[at], weight: 1 }),
-    setup,
-  )
+  check_tables(samples_of(values.map(level => Int(level))), setup)
 }
 
 test "every four small values get the joined table, or else a better one" {
   set_time_limit(120s)
   values = List.filled_by(4, _ => each(-1..=4))
   check_above_zero(
-    List.filled_by(4, at => Sample { position: at, value: values[at], weight: 1 }),
+    samples_of(values),
     each(Limits {}, Limits { max_bands: 2 }, Limits { max_bands: 3 }),
   )
 }
@@ -289,7 +284,7 @@ test "a long run of equal blocks gets the best grouping" (
 fn median_ends(positions: [List<Int>], limits: Limits) -> List<Int> {
   samples = samples_at(positions)
   check_medians(samples, limits)
-  points = samples.map(sample => medians.Point.of(sample.position, sample.value))
+  points = median_points(samples)
   medians.tabulate(points, :rising, limits).bands.map(band => band.last_position)
 }
 

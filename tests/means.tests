@@ -1,21 +1,16 @@
 import isotonic { Block, Direction, Unsorted }
 import isotonic/means { Mean, Point }
 import isotonic/weights { WeightError }
-import ./model { LargeDraw, Ratio, Sample, SmallDraw, ratio }
-
-fn points_of(values: [Int]) -> List<Point<Int>> {
-  var points = List<Point<Int>>()
-  for index, value in values { points.push(Point.of(index, value)) }
-  points
-}
+import ./model { LargeDraw, Ratio, SmallDraw, ratio }
+import /test/support/sampling { Sample, mean_points }
 
 fn fitted(points: [Point<Int>], direction: Direction) -> List<F64> {
   means.fit(points, direction).fitted().map(mean => mean.to_float())
 }
 
 expect fitted([], :rising).is_empty()
-expect fitted(points_of([1, 3, 2, 4]), :rising) == [1.0, 2.5, 2.5, 4.0]
-expect fitted(points_of([1, 3, 2, 0]), :falling) == [2.0, 2.0, 2.0, 0.0]
+expect fitted(mean_points([1, 3, 2, 4]), :rising) == [1.0, 2.5, 2.5, 4.0]
+expect fitted(mean_points([1, 3, 2, 0]), :falling) == [2.0, 2.0, 2.0, 0.0]
 expect fitted([Point.of(1, 10, weight: 3), Point.of(2, 2)], :rising) == [8.0, 8.0]
 expect fitted([Point.of(1, 0), Point.of(1, 5)], :rising) == [2.5, 2.5]
 
@@ -106,13 +101,8 @@ fn formula(points: [Point<Int>], cuts: [Int], at: Int, sign: Int) -> Ratio {
 }
 
 fn as_points(samples: [Sample], are_totals: Bool) -> List<Point<Int>> {
-  samples.map(Sample { position, value, weight } => {
-    if are_totals {
-      Point.of_total(position, value, weight)
-    } else {
-      Point.of(position, value, weight)
-    }
-  })
+  if not are_totals { return mean_points(samples) }
+  samples.map(Sample { position, value, weight } => Point.of_total(position, value, weight))
 }
 
 fn matches_formula(samples: [Sample], are_totals: Bool, direction: Direction) -> Bool {
@@ -133,7 +123,7 @@ test "large points get the formula's fit" (draws: [LargeDraw], are_totals: Bool,
 }
 
 fn peak_of(values: [Int]) -> (List<F64>, Size?) {
-  peak = means.fit_peak(points_of(values))
+  peak = means.fit_peak(mean_points(values))
   (peak.fit.fitted().map(mean => mean.to_float()), peak.top)
 }
 
@@ -151,8 +141,8 @@ test "of two peaks that are as good, the earlier wins" {
 
 test "a peak that's better by less than floats can show wins" {
   n = 1 << 60
-  expect means.fit_peak(points_of([0, n, 0, n + 1, 0])).top == 2
-  expect means.fit_peak(points_of([0, n + 1, 0, n, 0])).top == 1
+  expect means.fit_peak(mean_points([0, n, 0, n + 1, 0])).top == 2
+  expect means.fit_peak(mean_points([0, n + 1, 0, n, 0])).top == 1
 }
 
 test "a peak refuses what a plain fit does" {

@@ -1,20 +1,15 @@
 import isotonic { Block, Direction, Fit, Unsorted }
 import isotonic/medians { Point }
-import ./model { LargeDraw, Sample, SmallDraw }
-
-fn points_of(values: [Int]) -> List<Point<Int>> {
-  var points = List<Point<Int>>()
-  for index, value in values { points.push(Point.of(index, value)) }
-  points
-}
+import ./model { LargeDraw, SmallDraw }
+import /test/support/sampling { Sample, median_points }
 
 fn fitted(points: [Point<Int>], direction: Direction) -> List<Int> {
   medians.fit(points, direction).fitted()
 }
 
 expect fitted([], :rising).is_empty()
-expect fitted(points_of([1, 900, 3, 4, 5]), :rising) == [1, 3, 3, 4, 5]
-expect fitted(points_of([5, -2, 4, -3]), :falling) == [5, -2, -2, -3]
+expect fitted(median_points([1, 900, 3, 4, 5]), :rising) == [1, 3, 3, 4, 5]
+expect fitted(median_points([5, -2, 4, -3]), :falling) == [5, -2, -2, -3]
 expect fitted([Point.of(1, 10, weight: 3), Point.of(2, 2, weight: 2)], :rising) == [10, 10]
 
 test "a value above one position's median can be the median of its block" {
@@ -41,10 +36,6 @@ test "bad weights and unsorted points are refused" {
   expect fitted([Point.of(1, 1), Point.of(0, 2)], :rising) fails Unsorted { index: 1 }
 }
 
-fn as_points(samples: [Sample]) -> List<Point<Int>> {
-  samples.map(Sample { position, value, weight } => Point.of(position, value, weight))
-}
-
 // Checks that each block has its lower median, and returns the error of the whole fit.
 fn checked_error(samples: [Sample], fit: Fit<Int>) -> i128 {
   expect fit.fitted().size == samples.size
@@ -57,7 +48,7 @@ fn checked_error(samples: [Sample], fit: Fit<Int>) -> i128 {
 }
 
 fn check_fit(samples: [Sample], direction: Direction) {
-  fit = medians.fit(as_points(samples), direction)
+  fit = medians.fit(median_points(samples), direction)
   is_rising = direction == :rising
   expect (if is_rising { fit.fitted() } else { fit.fitted().reversed() }).is_sorted()
   expect checked_error(samples, fit) == model.least_absolute_error(samples, is_rising)
@@ -72,14 +63,14 @@ test "large points get the least absolute error" (draws: [LargeDraw], direction:
 }
 
 test "one outlier doesn't take the peak" {
-  peak = medians.fit_peak(points_of([1, 12, 1, 2, 8, 9, 8, 3]))
+  peak = medians.fit_peak(median_points([1, 12, 1, 2, 8, 9, 8, 3]))
   expect peak.fit.fitted() == [1, 1, 1, 2, 8, 9, 8, 3] and peak.top == 4
 }
 
-expect medians.fit_peak(points_of([])).top is none
+expect medians.fit_peak(median_points<Int>([])).top is none
 
 test "of two peaks that are as good, the earlier wins" {
-  peak = medians.fit_peak(points_of([0, 4, 0, 4, 0]))
+  peak = medians.fit_peak(median_points([0, 4, 0, 4, 0]))
   expect peak.fit.fitted() == [0, 4, 0, 0, 0] and peak.top == 1
 }
 
@@ -97,7 +88,7 @@ test "a peak refuses what a plain fit does" {
 }
 
 fn check_peak(samples: [Sample]) {
-  points = as_points(samples)
+  points = median_points(samples)
   peak = medians.fit_peak(points)
   cuts = model.cuts(samples)
   errors = cuts.map(cut => {

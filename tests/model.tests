@@ -1,6 +1,7 @@
 // Generated samples, and slow, plain versions to check the fits against. They call nothing of the
 // package's.
 import big { Integer }
+import /test/support/sampling { Sample }
 
 // Narrow ranges make ties and near misses common.
 type SmallValue = Int where -4 <= it <= 4
@@ -12,8 +13,6 @@ pub data SmallDraw { moves: Bool, value: SmallValue, weight: SmallWeight }
 // Any value, and weights as large as 64 samples can have.
 pub data LargeDraw { moves: Bool, value: Int, weight: LargeWeight }
 type LargeWeight = Int where 1 <= it < 1 << 57
-
-pub data Sample { position: Int, value: Int, weight: Int }
 
 pub fn small_samples(draws: [SmallDraw]) -> List<Sample> {
   large_samples(draws.map(SmallDraw { moves, value, weight } => LargeDraw { moves, value, weight }))

@@ -1,6 +1,7 @@
 import isotonic { Block, Rule, Unsorted }
 import isotonic/peaks { Cost, PeakRule }
-import ./model { FloatDraw, Sample, SmallDraw }
+import ./model { FloatDraw, SmallDraw }
+import /test/support/sampling { Sample, samples_of }
 
 // The lowest fit that's never under a sample. Its error is the area under it, and its summary also
 // says which positions it covers, so that groups combined in the wrong order are noticed.
@@ -26,10 +27,6 @@ Ceiling is Rule, PeakRule {
 
   fn is_below(self, a: Span, b: Span) -> Bool { a.height < b.height }
   fn error(self, summary: Span) -> Int { summary.height * summary.weight }
-}
-
-fn samples_of(values: [Int]) -> List<Sample> {
-  List.filled_by(values.size, position => Sample { position, value: values[position], weight: 1 })
 }
 
 fn ceiling(samples: [Sample]) -> (List<Int>, Size?) {

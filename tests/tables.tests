@@ -2,16 +2,13 @@ import isotonic { Unsorted }
 import isotonic/bands { Band, LimitError, Limits, Place, Table, TooLight }
 import isotonic/means { Mean, TotalNotPositive }
 import isotonic/medians
+import /test/support/sampling { mean_points, median_points }
 
 // Ages, failures and units.
 fn study() -> List<means.Point<Int>> {
   [(1, 0, 50), (2, 0, 40), (3, 3, 40), (4, 1, 30), (6, 6, 25), (8, 3, 10), (9, 2, 2)].map(
     ((age, failures, units)) => means.Point.of_total(age, failures, units)
   )
-}
-
-fn mean_points(values: [Int]) -> List<means.Point<Int>> {
-  List.filled_by(values.size, at => means.Point.of(at + 1, values[at]))
 }
 
 fn shown<Summary: Owned + Copy + Shown>(chart: Table<Int, Summary>) -> Text {
@@ -90,7 +87,7 @@ test "points that weigh less than the least weight are refused, unless there are
   expect rising(study(), Limits { min_weight: 197 }) == "1-9 at 15/197"
   expect rising(study(), Limits { min_weight: 198 }) fails TooLight { weight: 197, min_weight: 198 }
 
-  empty = means.tabulate(mean_points([]), :rising, Limits { min_weight: 198 })
+  empty = means.tabulate(mean_points<Int>([]), :rising, Limits { min_weight: 198 })
   expect empty.bands.is_empty() and empty.look_up(1) is none
 }
 
@@ -127,10 +124,6 @@ test "a table outlives its points, whether its positions are owned or borrowed" 
   expect grades<Text>(["b", "d", "f"]).look_up("e")?.index == 1
   expect grades<Str>(["b", "d", "f"]).look_up("e")?.index == 1
   expect grades([(1, 0.5), (1, 2.5), (2, 0.0)]).look_up((1, 9.0))?.index == 1
-}
-
-fn median_points(values: [Int]) -> List<medians.Point<Int>> {
-  List.filled_by(values.size, at => medians.Point.of(at + 1, values[at]))
 }
 
 test "a band by medians has its points' median and weight" {
@@ -290,8 +283,8 @@ test "points whose total isn't above zero are refused, unless there are none" {
   expect "{TotalNotPositive { total: -3 }}"
     == "the points have a total of -3, but a band's total has to be above zero"
 
-  expect means.tabulate_above_zero(mean_points([]), :rising).bands.is_empty()
-  empty = means.tabulate_peak_above_zero(mean_points([]))
+  expect means.tabulate_above_zero(mean_points<Int>([]), :rising).bands.is_empty()
+  empty = means.tabulate_peak_above_zero(mean_points<Int>([]))
   expect empty.table.bands.is_empty() and empty.top is none
 }
 
