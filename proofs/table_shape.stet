@@ -145,6 +145,24 @@ spec fn peer_of<S: Scorer>(
     else 0
 }
 
+proof fn peers_are_in_order<S: Scorer>(
+  groups: [Block<S.Summary>],
+  blocks: [Block<S.Summary>],
+  earlier: Int,
+  later: Int,
+  first: Int,
+  second: Int,
+  scorer: S,
+) {
+  require isotonic.covers(groups, 0, scorer.size()), isotonic.covers(blocks, 0, scorer.size())
+  require 0 <= earlier < later < groups.size, 0 <= first < blocks.size, 0 <= second < blocks.size
+  require is_inside(blocks[first], groups[earlier]), is_inside(blocks[second], groups[later])
+  claim first < second
+
+  ends_are_in_order(blocks, scorer.size())
+  ends_are_in_order(groups, scorer.size())
+}
+
 proof fn three_groups_are_no_valley<S: Scorer>(
   groups: [Block<S.Summary>],
   blocks: [Block<S.Summary>],
@@ -158,21 +176,16 @@ proof fn three_groups_are_no_valley<S: Scorer>(
     0 <= left < middle < right < groups.size
   claim not is_valley<S>(groups[left], groups[middle], groups[right])
 
-  ends_are_in_order(blocks, scorer.size())
-  ends_are_in_order(groups, scorer.size())
+  // These blocks would make a valley if the groups did. Keep the steps, since a user's release
+  // doesn't always find the proof without them.
+  before = peer_of<S>(groups[left], blocks, :rising)
+  low = peer_of<S>(groups[middle], blocks, :falling)
+  after = peer_of<S>(groups[right], blocks, :rising)
   group_is_bracketed(groups, left, blocks, scorer)
   group_is_bracketed(groups, middle, blocks, scorer)
   group_is_bracketed(groups, right, blocks, scorer)
-
-  // Blocks that would make a valley if the groups did. A user's release doesn't always find them.
-  (before, low, after) = (
-    peer_of<S>(groups[left], blocks, :rising),
-    peer_of<S>(groups[middle], blocks, :falling),
-    peer_of<S>(groups[right], blocks, :rising),
-  )
-  prove before < low < after
-
-  // The blocks have none.
+  peers_are_in_order(groups, blocks, left, middle, before, low, scorer)
+  peers_are_in_order(groups, blocks, middle, right, low, after, scorer)
   prove not is_valley<S>(blocks[before], blocks[low], blocks[after])
 }
 
