@@ -1,11 +1,11 @@
 #!/bin/sh
 # Releases a program that has a claim of its own, and calls every fit and table with positions and
 # rules that the prover can say little about. It fails if that makes a release depend on any proof
-# about a user's types, as a `proved require` in generic code would.
+# about a user's types (RELEASES.md, rules 2 and 3).
 . test/support/user.sh
 start_project tool empty
 
-expect_release 0 9 9 9 9 9 9 9 2 <<'END'
+expect_release 0 9 9 9 9 9 9 9 9 2 <<'END'
 import stats/isotonic { Rule }
 import stats/isotonic/means
 import stats/isotonic/medians
@@ -67,6 +67,7 @@ fn main() {
   call_everything(0.5)
   call_everything<Text>("one")
   call_everything((1, 0.5))
+  call_everything<List<F64>>([0.5])
   call_everything<List<List<F64>>>([[0.5]])
   call_everything(Outline { height: 0.5, parts: [] })
   call_everything(())

@@ -1,5 +1,5 @@
 #!/bin/sh
-# Releases programs that mustn't panic, as README.md says to write them.
+# Releases programs that mustn't panic, as README.md says to write them (RELEASES.md, rule 4).
 . test/support/user.sh
 start_project tool empty
 

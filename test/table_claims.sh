@@ -1,6 +1,7 @@
 #!/bin/sh
 # Releases programs that claim a table's rule for a function of their own. A user doesn't get
-# proofs/found, so this fails if one of the package's proofs can't be found again.
+# proofs/found, so this fails if one of the package's proofs can't be found again
+# (RELEASES.md, rule 5).
 . test/support/user.sh
 start_project tool empty
 

@@ -1,7 +1,6 @@
 #!/bin/sh
-# Releases a program that makes tables whose positions are lists. Some of the package's proofs don't
-# go through for those, so this fails if a user's release comes to depend on one. It would if a
-# function with a `proved require` were `pub` and not `internal`.
+# Releases a program that has no claim, which mustn't have to prove anything. It would if a function
+# with a `proved require` were `pub` and not `internal` (RELEASES.md, rule 1).
 . test/support/user.sh
 start_project tool empty
 
@@ -22,3 +21,5 @@ fn main() {
   Console.print("{means.tabulate_peak_above_zero(zero_first).table.bands[0].summary}")
 }
 END
+
+if stet release 2>&1 | grep '^Proved'; then exit 1; fi
