@@ -1,5 +1,7 @@
 // Pools adjacent items into blocks until the blocks' summaries only rise or only fall. This is the
 // pool adjacent violators algorithm, for any rule that can summarize, combine and compare.
+//
+// The claims here have conditions where you might expect a `proved require` (RELEASES.md, rule 2).
 
 pub module
 
@@ -58,11 +60,9 @@ pub Unsorted is Shown {
   fn text(self) -> Text { "the items aren't sorted by position, at index {@index}" }
 }
 
-// A rule's `can_combine` was false. This is passed up to where its items were accepted, and panics
-// there, since only there is enough known to prove that it never happens.
+// A rule's `can_combine` was false. This only ever becomes a panic (RELEASES.md, rule 4).
 internal data CannotCombine {}
 
-// It's inline so that a user's `must not panic` can see that it's never called.
 internal inline fn rule_is_unsafe() -> never {
   panic("a rule can't combine items that it accepted")
 }
@@ -117,9 +117,6 @@ internal fn check_sorted<R: Rule>(items: [R.Item], rule: R) {
 }
 
 // Pools the items in `first..end`.
-//
-// Code that takes a rule puts what it needs in its claims' conditions, and never in a
-// `proved require`. Every user's release would have to prove that, and can't for some rules.
 internal fn pool_range<R: Rule>(
   items: [R.Item],
   first: Size,

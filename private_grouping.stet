@@ -105,7 +105,7 @@ pub trait ExactError: Owned + Copy {
 }
 
 // Returns the best grouping of a fit's blocks, for limits that have been checked. This is the only
-// way in to the search, and it tests its input at run time.
+// way in to the search, and it tests its input at run time (RELEASES.md, rule 3).
 internal fn best_grouping<S: Scorer>(
   blocks: [Block<S.Summary>],
   limits: Limits,

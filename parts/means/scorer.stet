@@ -2,7 +2,7 @@
 
 part of means
 
-// A point without its position, which the search mustn't see.
+// A point without its position, which the search mustn't see (RELEASES.md, rule 3).
 type Unplaced = Point<()>
 
 type MeanScorer { points: List<Unplaced> }

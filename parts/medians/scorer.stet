@@ -7,7 +7,7 @@ part of medians
 type MedianScorer { ranking: Ranking, lowest: Int, highest: Int, medians: List<Int> }
   claim are_in_order(@medians) and has_values_between(@medians, @ranking.entries, @lowest, @highest)
 
-// This leaves out the positions, which the search mustn't see.
+// This leaves out the positions, which the search mustn't see (RELEASES.md, rule 3).
 fn scorer_of<Position: Ordered + Copy>(
   points: [Point<Position>],
   blocks: [Block<Int>],
