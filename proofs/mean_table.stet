@@ -119,9 +119,6 @@ proof fn fit_is_accepted<Position: Ordered + Copy>(
   claim grouping.are_described(blocks, 0, scorer) and scorer.size() == points.size
   claim scorer.weight_of(0, points.size) == points.sum(point => point.mean.weight)
   claim total_of(scorer.points, 0, points.size) == points.sum(point => point.mean.total)
-
-  scorer_agrees(points, blocks, scorer)
-  copies_have_same_sums(points, scorer, 0, points.size, 0)
 }
 
 proof fn groupings_agree<Position: Ordered + Copy>(

@@ -58,8 +58,6 @@ proof fn fit_is_accepted<Position: Ordered + Copy>(
   claim scorer.weight_of(0, scorer.size()) == points.sum(point => point.weight)
 
   scorer_agrees(points, scorer)
-  prove every block in blocks { scorer.agrees_on(points, block) }
-  same_sums(points, scorer, 0, points.size, 0)
 }
 
 proof fn weight_grows_with_level(entries: [Entry], low: Int, high: Int) {

@@ -160,6 +160,8 @@ proof fn peers_are_in_order<S: Scorer>(
   claim first < second
 
   ends_are_in_order(blocks, scorer.size())
+
+  // The earlier group ends before the later one starts.
   ends_are_in_order(groups, scorer.size())
 }
 

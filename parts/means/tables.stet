@@ -22,8 +22,13 @@ pub fn tabulate<Position: Ordered + Copy>(
   limits.check()
   blocks = fit(points, direction).blocks
   groups = grouping.best_grouping(blocks, limits, scorer_of(points))
-  proof levels_follow_as_means(blocks, direction)
-  proof levels_follow_as_means(groups, direction)
+
+  // The search keeps the order of its levels, and that's the order of the means.
+  proof {
+    levels_follow_as_means(blocks, direction)
+    levels_follow_as_means(groups, direction)
+  }
+
   labeled(points, groups)
 }
 
